@@ -1,0 +1,85 @@
+import ./drift { Arm, Drift }
+import ./geometry { degree }
+import ./helpers { knock_and_settle, still }
+
+fn burst_of(round: Round, scrap: Int) -> Burst {
+  round.bursts[round.burst_of[scrap] else panic("scrap {scrap} hasn't burst")]
+}
+
+// The scrap that set this one off, or none if the broom did.
+fn culprit(round: Round, scrap: Int) -> Int? {
+  trigger = burst_of(round, scrap).trigger else panic("a scrap's burst has a trigger")
+  round.bursts[trigger.parent].trigger?.scrap
+}
+
+test "a knock sets off the scraps near it, with plain bursts" {
+  var round = Round([still(:wider, 700), still(:slower, -500), still(:doubled, 0, y: 800)])
+  knock_and_settle(edit round, 0)
+  expect round.burst_of == [2, 1, none]
+  expect burst_of(round, 0).inherited == [] and burst_of(round, 0).shape == combine([])
+  expect round.cleared_count() == 2 and round.knocks_used() == 1 and not round.is_over()
+}
+
+test "quirks are inherited in the order they were passed on" {
+  var round =
+    Round([still(:wider, 700), still(:slower, 1400), still(:doubled, 2300), still(:wider, 3200)])
+  knock_and_settle(edit round, 0)
+  expect burst_of(round, 3).inherited == [:wider, :slower, :doubled]
+  expect burst_of(round, 3).shape == combine([:wider, :slower, :doubled])
+  expect round.is_clear() and round.is_over()
+}
+
+test "a scrap's quirk widens the next burst, and not its own" {
+  var round = Round([still(:wider, 700), still(:wider, 1600)])
+  knock_and_settle(edit round, 0)
+  expect round.cleared_count() == 1
+}
+
+test "a scrap inherits from the first burst to touch it, even if another began sooner" {
+  var round = Round([still(:wider, 300, y: 450), still(:slower, 600, y: -100), still(:wider, 850)])
+  knock_and_settle(edit round, 0)
+  expect burst_of(round, 0).tick < burst_of(round, 1).tick
+  expect burst_of(round, 0).touches(Point { x: 850 }, burst_of(round, 0).last_tick())
+  expect culprit(round, 2) == 1 and burst_of(round, 2).inherited == [:slower]
+}
+
+test "when twins touch a scrap at once, the one with the lower number wins" {
+  side = each(1, -1)
+  var round = Round([
+    still(:wider, 500, y: 300 * side),
+    still(:slower, 500, y: -300 * side),
+    still(:doubled, 1000),
+  ])
+
+  knock_and_settle(edit round, 0)
+  expect burst_of(round, 1).touches(Point { x: 1000 }, burst_of(round, 2).tick)
+  expect culprit(round, 2) == 0 and burst_of(round, 2).inherited == [:wider]
+}
+
+test "a scrap that drifts into a ring bursts where it was touched" {
+  drift = Drift { sweep: Arm { length: 2000, speed: degree } }
+  var round = Round([Scrap { quirk: :wider, drift }])
+  knock_and_settle(edit round, 0, y: 2000)
+  expect round.cleared_count() == 0
+  for _ in 0..20 { round.advance() }
+  knock_and_settle(edit round, 0, y: 2000)
+  expect burst_of(round, 0).center == drift.at(burst_of(round, 0).tick)
+}
+
+test "there are three knocks, and one that misses counts" {
+  var round = Round([still(:wider, 3000)])
+  for _ in 0..3 { knock_and_settle(edit round, 0) }
+  expect round.is_over() and not round.is_clear()
+  expect not round.knock(Point { x: 3000 })
+}
+
+test "a knock is refused during a chain, off the floor, and once the hall is clear" {
+  var round = Round([still(:wider, 0)])
+  expect not round.knock(Point { x: 3300, y: 3300 })
+  expect round.knock(Point { x: 3000 })
+  expect not round.knock(Point {})
+  while not round.is_quiet() { round.advance() }
+  knock_and_settle(edit round, 0)
+  expect not round.knock(Point {})
+  expect round.knocks_used() == 2
+}
