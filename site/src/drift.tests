@@ -1,5 +1,3 @@
-import ./geometry { degree }
-
 test "one arm goes round its center" {
   drift = Drift { center: Point { x: 100, y: 50 }, sweep: Arm { length: 1000, speed: degree } }
   expect drift.at(0) == Point { x: 1100, y: 50 }

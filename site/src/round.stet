@@ -13,6 +13,59 @@ pub type Round {
   pub readonly burst_of: List<Int?>,
   pub readonly now: Int,
 }
+  claim @burst_of.size == @scraps.size
+  claim @bursts.count(burst => burst.is_knock()) <= most_knocks
+  claim every burst in @bursts { burst.tick <= @now }
+  // Each scrap bursts once: a cleared scrap has a burst, and there's no other burst of that scrap.
+  claim every scrap, found in @burst_of {
+    if found is some(index) { 0 <= index < @bursts.size and @bursts[index].is_of(scrap) }
+  }
+  claim every index, burst in @bursts {
+    if burst.trigger is some(trigger) {
+      0 <= trigger.scrap < @scraps.size and @burst_of[trigger.scrap] == some(index)
+    }
+  }
+  // It's set off by an earlier burst that touches it, and inherits from that one.
+  claim every index in 0..@bursts.size { follows_its_parent(@bursts, index, @scraps) }
+  // Quirks combine in the order they were passed on.
+  claim every burst in @bursts { burst.shape == in_order(burst.inherited) }
+  // That burst was the first to touch it, and no touch is ever missed.
+  claim every scrap in 0..@scraps.size {
+    every rival in 0..@bursts.size {
+      every tick: Int {
+        if tick <= @now and @bursts[rival].touches(@scraps[scrap].drift.at(tick), tick) {
+          is_taken_by(@bursts, @burst_of[scrap], tick, rival)
+        }
+      }
+    }
+  }
+  claim every later in 1..@bursts.size { is_listed_before(@bursts[later - 1], @bursts[later]) }
+
+spec fn follows_its_parent(bursts: [Burst], index: Int, scraps: [Scrap]) -> Bool {
+  burst = bursts[index]
+  trigger = burst.trigger else return burst.inherited.is_empty()
+  if not (0 <= trigger.parent < index) { return false }
+  parent = bursts[trigger.parent]
+  burst.center == scraps[trigger.scrap].drift.at(burst.tick)
+    and parent.touches(burst.center, burst.tick)
+    and match parent.trigger {
+      some(above) => burst.inherited == parent.inherited + [scraps[above.scrap].quirk]
+      none => burst.inherited.is_empty()
+    }
+}
+
+// Whether a scrap had burst before `tick`, or burst in it from a parent no later than `rival`.
+spec fn is_taken_by(bursts: [Burst], found: Int?, tick: Int, rival: Int) -> Bool {
+  index = found else return false
+  burst = bursts[index]
+  trigger = burst.trigger else return false
+  burst.tick < tick or (burst.tick == tick and trigger.parent <= rival)
+}
+
+spec fn is_listed_before(first: Burst, second: Burst) -> Bool {
+  if first.tick != second.tick { return first.tick < second.tick }
+  first.trigger is some(a) and second.trigger is some(b) and a.scrap < b.scrap
+}
 
 pub fn Round.new(take scraps: List<Scrap>) -> Round {
   burst_of = List<Int?>.filled(scraps.size, none)
@@ -36,6 +89,13 @@ pub fn Round.can_knock(self) -> Bool { @is_quiet() and not @is_over() }
 
 // Returns false, and uses no knock, if the broom has to wait or `place` is off the floor.
 pub fn Round.knock(edit self, place: Point) -> Bool {
+  claim result == (old @can_knock() and place.is_on_floor())
+  claim if result {
+    @bursts == old @bursts + [Burst { tick: @now, center: place }]
+  }
+
+  claim if not result { identical(self, old self) }
+
   if not @can_knock() or not place.is_on_floor() { return false }
   @bursts.push(Burst { tick: @now, center: place })
   true
@@ -43,8 +103,17 @@ pub fn Round.knock(edit self, place: Point) -> Bool {
 
 // Moves on by one tick, and sets off each scrap that's touched in it.
 pub fn Round.advance(edit self) {
+  claim @now == old @now + 1 and @scraps == old @scraps
+
+  // Time never changes a burst that has happened, costs a knock, or starts a chain by itself.
+  claim @bursts[..old @bursts.size] == old @bursts
+  claim @knocks_used() == old @knocks_used()
+  claim if old @is_quiet() { @bursts == old @bursts }
+
   tick = @now + 1
   for scrap in 0..@scraps.size {
+    invariant @bursts.count(burst => burst.is_knock()) == old @knocks_used()
+
     if @burst_of[scrap] is not none { continue }
     center = @scraps[scrap].drift.at(tick)
 

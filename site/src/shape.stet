@@ -20,7 +20,7 @@ pub data Shape {
   ticks_traveling: Int = 40,
   ticks_at_rim: Int = 0,
   is_inside_out: Bool = false,
-}
+} where ticks_at_heart >= 0 and ticks_traveling > 0 and ticks_at_rim >= 0
 
 pub fn Shape.lifetime(self) -> Int { @ticks_at_heart + @ticks_traveling + @ticks_at_rim }
 
