@@ -19,3 +19,12 @@ pub fn Drift.at(self, tick: Int) -> Point {
 }
 
 fn Arm.tip_at(self, tick: Int) -> Point { polar(@length, @angle + @speed * tick) }
+
+// The same path, shrunk toward the middle of the hall.
+pub fn Drift.scaled(self, percent: Int) -> Drift {
+  Drift {
+    center: Point { x: @center.x * percent / 100, y: @center.y * percent / 100 },
+    sweep: Arm { ..@sweep, length: @sweep.length * percent / 100 },
+    curl: Arm { ..@curl, length: @curl.length * percent / 100 },
+  }
+}

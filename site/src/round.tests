@@ -13,7 +13,7 @@ fn culprit(round: Round, scrap: Int) -> Int? {
 }
 
 test "a knock sets off the scraps near it, with plain bursts" {
-  var round = Round([still(:wider, 700), still(:slower, -500), still(:doubled, 0, y: 800)])
+  var round = Round([still(:wider, 700), still(:slower, -500), still(:doubled, 0, y: 1100)])
   knock_and_settle(edit round, 0)
   expect round.burst_of == [2, 1, none]
   expect burst_of(round, 0).inherited == [] and burst_of(round, 0).shape == combine([])
@@ -22,7 +22,7 @@ test "a knock sets off the scraps near it, with plain bursts" {
 
 test "quirks are inherited in the order they were passed on" {
   var round =
-    Round([still(:wider, 700), still(:slower, 1400), still(:doubled, 2300), still(:wider, 3200)])
+    Round([still(:wider, 900), still(:slower, 1800), still(:doubled, 3000), still(:wider, 4200)])
   knock_and_settle(edit round, 0)
   expect burst_of(round, 3).inherited == [:wider, :slower, :doubled]
   expect burst_of(round, 3).shape == combine([:wider, :slower, :doubled])
@@ -30,29 +30,29 @@ test "quirks are inherited in the order they were passed on" {
 }
 
 test "a scrap's quirk widens the next burst, and not its own" {
-  var round = Round([still(:wider, 700), still(:wider, 1600)])
+  var round = Round([still(:wider, 700), still(:wider, 1900)])
   knock_and_settle(edit round, 0)
   expect round.cleared_count() == 1
 }
 
 test "a scrap inherits from the first burst to touch it, even if another began sooner" {
-  var round = Round([still(:wider, 300, y: 450), still(:slower, 600, y: -100), still(:wider, 850)])
+  var round = Round([still(:wider, 400, y: 650), still(:slower, 850, y: -100), still(:wider, 1150)])
   knock_and_settle(edit round, 0)
   expect burst_of(round, 0).tick < burst_of(round, 1).tick
-  expect burst_of(round, 0).touches(Point { x: 850 }, burst_of(round, 0).last_tick())
+  expect burst_of(round, 0).touches(Point { x: 1150 }, burst_of(round, 0).last_tick())
   expect culprit(round, 2) == 1 and burst_of(round, 2).inherited == [:slower]
 }
 
 test "when twins touch a scrap at once, the one with the lower number wins" {
   side = each(1, -1)
   var round = Round([
-    still(:wider, 500, y: 300 * side),
-    still(:slower, 500, y: -300 * side),
-    still(:doubled, 1000),
+    still(:wider, 600, y: 400 * side),
+    still(:slower, 600, y: -400 * side),
+    still(:doubled, 1300),
   ])
 
   knock_and_settle(edit round, 0)
-  expect burst_of(round, 1).touches(Point { x: 1000 }, burst_of(round, 2).tick)
+  expect burst_of(round, 1).touches(Point { x: 1300 }, burst_of(round, 2).tick)
   expect culprit(round, 2) == 0 and burst_of(round, 2).inherited == [:wider]
 }
 

@@ -5,8 +5,8 @@ pub type Quirk = wider | slower | doubled | inside_out
 
 pub const scrap_radius = 120
 pub const most_rings = 8
-const widening = 170
-const slowing = 22
+const widening = 200
+const slowing = 24
 const lingering = 30
 
 // A burst is one or more rings, which all move alike. Each waits at its heart, travels out to its
@@ -15,9 +15,9 @@ const lingering = 30
 pub data Shape {
   // The middle of each ring, measured from the place of the burst.
   hearts: List<Point> = [Point {}],
-  reach: Int = 640,
+  reach: Int = 900,
   ticks_at_heart: Int = 0,
-  ticks_traveling: Int = 40,
+  ticks_traveling: Int = 48,
   ticks_at_rim: Int = 0,
   is_inside_out: Bool = false,
 } where ticks_at_heart >= 0 and ticks_traveling > 0 and ticks_at_rim >= 0

@@ -13,26 +13,26 @@ fn first_touch(shape: Shape, x: Int) -> Int {
 }
 
 test "a plain burst reaches a scrap whose edge is on its rim, and none further off" {
-  expect not touching_ages(combine([]), 760).is_empty()
-  expect touching_ages(combine([]), 761).is_empty()
+  expect not touching_ages(combine([]), 1020).is_empty()
+  expect touching_ages(combine([]), 1021).is_empty()
 }
 
 test "a wider burst reaches further" {
-  expect not touching_ages(combine([:wider]), 930).is_empty()
-  expect touching_ages(combine([:wider]), 931).is_empty()
+  expect not touching_ages(combine([:wider]), 1220).is_empty()
+  expect touching_ages(combine([:wider]), 1221).is_empty()
 }
 
 test "a slower burst takes longer to reach its rim, and lingers there" {
   slow = combine([:slower])
-  expect slow.lifetime() == 92
-  expect slow.radius_at(31) == 480 and slow.radius_at(62) == 640 and slow.radius_at(92) == 640
+  expect slow.lifetime() == 102
+  expect slow.radius_at(36) == 675 and slow.radius_at(72) == 900 and slow.radius_at(102) == 900
 }
 
 test "a doubled burst is two smaller rings, side by side" {
   twins = combine([:doubled])
-  expect twins.hearts == [Point { x: -384 }, Point { x: 384 }] and twins.reach == 512
-  expect not touching_ages(twins, -1016).is_empty() and not touching_ages(twins, 1016).is_empty()
-  expect touching_ages(twins, 1017).is_empty()
+  expect twins.hearts == [Point { x: -540 }, Point { x: 540 }] and twins.reach == 720
+  expect not touching_ages(twins, -1380).is_empty() and not touching_ages(twins, 1380).is_empty()
+  expect touching_ages(twins, 1381).is_empty()
 }
 
 test "doubling stops at eight rings" {
@@ -50,14 +50,14 @@ expect combine([:inside_out, :inside_out]) == combine([])
 
 test "widening before doubling sets the rings further apart, and after it makes them larger" {
   (before, after) = (combine([:wider, :doubled]), combine([:doubled, :wider]))
-  expect before.hearts == [Point { x: -486 }, Point { x: 486 }] and before.reach == 648
-  expect after.hearts == [Point { x: -384 }, Point { x: 384 }] and after.reach == 682
+  expect before.hearts == [Point { x: -660 }, Point { x: 660 }] and before.reach == 880
+  expect after.hearts == [Point { x: -540 }, Point { x: 540 }] and after.reach == 920
 }
 
 test "slowing before turning inside out waits at the rim, and after it waits at the heart" {
   (before, after) = (combine([:slower, :inside_out]), combine([:inside_out, :slower]))
-  expect before.radius_at(30) == 640 and before.radius_at(62) > 0 and before.radius_at(92) == 0
-  expect after.radius_at(30) < 640 and after.radius_at(62) == 0 and after.radius_at(92) == 0
+  expect before.radius_at(30) == 900 and before.radius_at(72) > 0 and before.radius_at(102) == 0
+  expect after.radius_at(30) < 900 and after.radius_at(72) == 0 and after.radius_at(102) == 0
 }
 
 test "no ring jumps over a scrap that's within its reach" (quirks: List<Quirk>, distance: u16) {

@@ -1,0 +1,18 @@
+import ./helpers { played, winning_knocks }
+
+test "every hall can be cleared in three knocks" {
+  for hall in Hall.all { expect played(hall, winning_knocks(hall)).is_clear() }
+}
+
+test "every scrap stays on the floor, where the broom can reach it" (tick: u32) {
+  for hall in Hall.all {
+    expect hall.scraps().all(scrap => scrap.drift.at(tick).is_on_floor())
+  }
+}
+
+test "a hall has the quirks that its row lists" {
+  scraps = Hall.exams.scraps()
+  expect Quirk.all.map(quirk => scraps.count(scrap => scrap.quirk == quirk)) == [4, 14, 12, 18]
+}
+
+expect Hall.charms.next() == Hall.patience and Hall.exams.next() is none
