@@ -1,0 +1,11 @@
+.stage {
+  position: relative;
+  aspect-ratio: 1;
+}
+
+canvas {
+  position: absolute;
+  inset: 0;
+  width: 100%;
+  height: 100%;
+}
