@@ -14,7 +14,7 @@ fn mix(wider: Int, slower: Int, doubled: Int, inside_out: Int) -> Mix {
 // `spread` is the percentage of the floor's width that the paths cover. Scraps that keep closer
 // together are easier to clear.
 pub table Hall | title: Str          | pattern: Pattern | mix: Mix            | spread: Int {
-  charms       | "Beginners’ Charms" | :ovals           | mix(30, 0, 0, 0)    | 87
+  charms       | "Beginners’ Charms" | :ovals           | mix(16, 4, 6, 4)    | 86
   patience     | "Applied Patience"  | :eddies          | mix(16, 16, 0, 0)   | 82
   copying      | "Copying Class"     | :processions     | mix(11, 4, 15, 0)   | 100
   grammar      | "Backward Grammar"  | :petals          | mix(16, 6, 0, 18)   | 95

@@ -29,7 +29,7 @@ pub fn played(hall: Hall, knocks: [(Int, Int, Int)]) -> Round {
 // These were found by a search. A change to the rules or the halls may need new ones.
 pub fn winning_knocks(hall: Hall) -> List<(Int, Int, Int)> {
   match hall {
-    :charms => [(736, 1100, -880), (1308, 1790, 670)]
+    :charms => [(1021, 1320, 1210), (1388, -1430, -1020)]
     :patience => [(1081, 110, -190), (1579, 1340, 450), (1716, -70, 760)]
     :copying => [(1308, -400, 690), (1972, 610, 400), (2480, -3010, 910)]
     :grammar => [(1143, 2930, -20), (1676, -2280, 2120)]
