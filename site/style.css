@@ -3,8 +3,7 @@
 @palette { color: #ffc857 }
 
 /* It's always night in the hall. */
-:root {
-  color-scheme: dark;
+:root.dark {
   --background: #0c0a1c;
   --card: #17142f;
   --popover: #1a1636;
@@ -16,6 +15,7 @@
   --foreground: #f1ecff;
   --muted-foreground: #b3abd6;
   --font-heading: "Iowan Old Style", "Palatino Linotype", Palatino, Georgia, serif;
+  --font-size: 15px;
   --radius: 10px;
 }
 
@@ -30,6 +30,12 @@
   gap: 0.25rem;
   height: 3.5rem;
   padding-inline: 1.5rem;
+}
+
+h1,
+h2 {
+  font-family: var(--font-heading);
+  letter-spacing: 0;
 }
 
 h1 {
@@ -52,4 +58,11 @@ main {
 .middle {
   grid-area: middle;
   align-self: center;
+}
+
+.eyebrow {
+  font-size: 0.75rem;
+  letter-spacing: 0.12em;
+  text-transform: uppercase;
+  color: var(--muted-foreground);
 }

@@ -1,13 +1,77 @@
-import test_tabs { wait }
+import test_tabs { css, wait }
 import ./geometry { Point }
 import ./hall { Hall }
-import ./tabs { color_at, open_page }
+import ./helpers { played }
+import ./tabs { click_at, color_at, knocks, open_page, point_at, status }
 
 with test_tabs
 
 test "the scraps are drawn where their paths have taken them" {
   tab = open_page()
   wait(3s)
-  for scrap in Hall.charms.scraps() { expect color_at(tab, scrap.drift.at(170)).a == 255 }
+  for scrap in Hall.charms.scraps() { expect color_at(tab, scrap.drift.at(150)).a == 255 }
   expect color_at(tab, Point { x: 4400 }).a == 0
+}
+
+test "a knock starts a chain, and the score follows it" {
+  tab = open_page()
+  expect knocks(tab) == ["Unused", "Unused", "Unused"]
+  click_at(tab, Point { y: -2000 })
+  expect status(tab) == "The broom waits until the last burst has faded."
+  wait(4s)
+  expect tab.texts(css(".cleared")) == ["11 of 30 cleared"]
+  expect knocks(tab) == ["+11", "Unused", "Unused"]
+  expect status(tab) == "That knock cleared 11. You have 2 knocks for 19 scraps."
+}
+
+test "a cleared scrap is no longer drawn, and the rest still are" {
+  tab = open_page()
+  click_at(tab, Point { y: -2000 })
+  wait(5s)
+  round = played(:charms, [(0, 0, -2000)])
+  drawn = round.scraps.filter(scrap => color_at(tab, scrap.drift.at(250)).a == 255)
+  for number, scrap in round.scraps {
+    if round.burst_of[number] is none { expect drawn.has(scrap) }
+  }
+
+  expect drawn.size == 19
+}
+
+test "a ring is drawn as far out as the rules have it" {
+  tab = open_page()
+  click_at(tab, Point { x: -3000, y: -3000 })
+  wait(400ms)
+
+  // After 20 of its 48 ticks, a plain ring's radius is 594.
+  expect color_at(tab, Point { x: -3000, y: -3000 + 594 }).a > 150
+  expect color_at(tab, Point { x: -3000, y: -3000 + 720 }).a == 0
+}
+
+test "a double click, a right click and a click on the wall waste no knocks" {
+  tab = open_page()
+  click_at(tab, Point { x: 3400, y: 3400 })
+  point_at(tab, Point {})
+  tab.right_click(css("#hall"))
+  expect knocks(tab) == ["Unused", "Unused", "Unused"]
+  tab.double_click(css("#hall"))
+  wait(1s)
+  expect knocks(tab) == ["+0", "Unused", "Unused"]
+  expect status(tab) == "That knock touched nothing. You have 2 knocks for 30 scraps."
+}
+
+test "a finger knocks where it's lifted, unless it slid off the floor or was interrupted" {
+  tab = open_page()
+  side = tab.bounding_box(css("#hall")).width
+  tab.finger_down(css("#hall"), side / 2.0, side / 2.0)
+  tab.cancel_touch()
+  tab.finger_down(css("#hall"), side / 2.0, side / 2.0)
+  tab.finger_move(css("#hall"), side + 40.0, side / 2.0)
+  tab.finger_up()
+  expect knocks(tab) == ["Unused", "Unused", "Unused"]
+
+  tab.finger_down(css("#hall"), side / 2.0, side / 2.0)
+  tab.finger_move(css("#hall"), side / 2.0, side * 0.3)
+  tab.finger_up()
+  wait(4s)
+  expect knocks(tab) == ["+11", "Unused", "Unused"]
 }

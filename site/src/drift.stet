@@ -3,7 +3,7 @@
 import ./geometry { Point, degree, full_turn, hall_radius, polar }
 
 // The rules count time in ticks.
-pub const ticks_a_second = 60
+pub const ticks_a_second = 50
 
 // An arm turns by `speed` at each tick, starting from `angle`.
 pub data Arm { length: Int = 0, angle: Int = 0, speed: Int = 0 }

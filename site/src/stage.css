@@ -9,3 +9,8 @@ canvas {
   width: 100%;
   height: 100%;
 }
+
+#hall {
+  cursor: crosshair;
+  touch-action: none;
+}

@@ -1,8 +1,11 @@
 // The hall on its canvas, and the loop that keeps it moving.
 import browser
 import ./game
+import ./geometry { Point, hall_radius }
+import ./paint/broom
+import ./paint/bursts
 import ./paint/floor
-import ./paint/pen { Pen, begin, fit }
+import ./paint/pen { Pen, begin, fit, half_width }
 import ./paint/scraps
 
 // A hidden tab gets no frames, so a longer gap than this, in milliseconds, counts as a short one.
@@ -11,8 +14,34 @@ const longest_frame = 250.0
 pub view Stage() {
   <div class="stage">
     <canvas aria-hidden="true" on.mount={await keep_floor_painted(element)}></canvas>
-    <canvas id="hall" role="img" aria-label="The hall" on.mount={await animate(element)}></canvas>
+    <canvas
+      id="hall"
+      role="img"
+      aria-label="The hall"
+      on.mount={await animate(element)}
+      on.pointermove={game.aim_at(place_of(event))}
+      on.pointerdown={press(event)}
+      on.pointerup={if event.touch { game.knock(place_of(event)) }}
+    ></canvas>
   </div>
+}
+
+// A finger can't hover, so it aims while it's down and knocks when it's lifted.
+fn press(event: PointerEvent) {
+  if event.touch {
+    game.aim_at(place_of(event))
+  } else if event.button == 0 {
+    game.knock(place_of(event))
+  }
+}
+
+fn place_of(event: PointerEvent) -> Point {
+  Point { x: units_of(event.x / event.width), y: units_of(event.y / event.height) }
+}
+
+// A pointer that's held down can go far outside the canvas, and is then just off the floor.
+fn units_of(share: F64) -> Int {
+  ((share * 2.0 - 1.0) * half_width).round().to_int_clamped(-hall_radius - 1, hall_radius + 1)
 }
 
 fn keep_floor_painted(canvas: HTMLCanvasElement) {
@@ -42,4 +71,10 @@ fn animate(canvas: HTMLCanvasElement) {
   }
 }
 
-fn paint(pen: Pen, size: F64) { scraps.paint(pen, game.round, game.time(), size) }
+fn paint(pen: Pen, size: F64) {
+  time = game.time()
+  bursts.threads(pen, game.round, time)
+  bursts.paint(pen, game.round, time)
+  scraps.paint(pen, game.round, time, size)
+  broom.paint(pen, game.round, game.aim, time, size)
+}

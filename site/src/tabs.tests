@@ -2,6 +2,7 @@
 import test_tabs { BrowserTab, TestColor, css, open_blank_tab }
 import ./geometry { Point }
 
+// Each frame is ten ticks, so `wait(1s)` moves the hall on by exactly 50.
 pub fn open_page(address: Str = "/") -> BrowserTab {
   tab = open_blank_tab()
   tab.set_frame_rate(5)
@@ -15,7 +16,22 @@ fn pixel_of(tab: BrowserTab, place: Point) -> (F64, F64) {
   (F64(place.x + 5000) * scale, F64(place.y + 5000) * scale)
 }
 
+pub fn point_at(tab: BrowserTab, place: Point) {
+  (x, y) = pixel_of(tab, place)
+  tab.point_at(css("#hall"), x, y)
+}
+
+pub fn click_at(tab: BrowserTab, place: Point) {
+  point_at(tab, place)
+  tab.pointer_down()
+  tab.pointer_up()
+}
+
 pub fn color_at(tab: BrowserTab, place: Point) -> TestColor {
   (x, y) = pixel_of(tab, place)
   tab.color_at(css("#hall"), x, y)
 }
+
+pub fn status(tab: BrowserTab) -> Text { tab.texts(css(".score [role=status]")).join("") }
+
+pub fn knocks(tab: BrowserTab) -> List<Text> { tab.texts(css(".knocks li")) }

@@ -1,0 +1,67 @@
+.score,
+.figures {
+  display: grid;
+  gap: 1rem;
+}
+
+.score {
+  grid-area: score;
+  align-self: center;
+}
+
+h2 {
+  font-size: 1.9rem;
+  font-weight: 500;
+  line-height: 1.1;
+}
+
+.cleared {
+  color: var(--muted-foreground);
+}
+
+.cleared strong {
+  font-size: 2.2rem;
+  font-weight: 600;
+  font-variant-numeric: tabular-nums;
+  line-height: 1.2;
+  color: var(--foreground);
+}
+
+progress {
+  display: block;
+  width: 100%;
+}
+
+.knocks {
+  display: grid;
+  grid-template-columns: repeat(3, 1fr);
+  gap: 0.5rem;
+  margin: 0;
+  padding: 0;
+  list-style: none;
+}
+
+.knocks li {
+  display: grid;
+  place-items: center;
+  height: 2.75rem;
+  margin: 0;
+  border: 1px solid #ffc85766;
+  border-radius: var(--radius);
+  background: #ffc85714;
+  color: #ffd98a;
+  font-size: 1.3rem;
+  transition: background 0.4s, border-color 0.4s;
+}
+
+.knocks .used {
+  border-color: var(--border);
+  background: none;
+  color: var(--foreground);
+  font-size: 1.05rem;
+  font-variant-numeric: tabular-nums;
+}
+
+[role="status"] {
+  min-height: 3lh;
+}

@@ -1,0 +1,57 @@
+// The panel that says which hall this is, and how the round is going.
+import icons { Icon }
+import ./game
+import ./hall { Hall }
+import ./round { Round, most_knocks }
+import ./tally
+
+pub view Score() {
+  live cleared = game.round.cleared_count()
+  live total = game.round.scraps.size
+  live hauls = tally.hauls(game.round)
+
+  <section class="score">
+    <hgroup>
+      <p class="eyebrow">"Hall {game.hall.number()} of {Hall.all.size}"</p>
+      <h2>{game.hall.title}</h2>
+    </hgroup>
+    <div class="figures">
+      <div class="cleared">
+        <p><strong>{@cleared}</strong> " of {@total} cleared"</p>
+        <progress aria-label="Scraps cleared" value={@cleared} max={@total}></progress>
+      </div>
+      <ol class="knocks" aria-label="Knocks">
+        for knock in 0..most_knocks { <Knock haul={@hauls.get(knock)}/> }
+      </ol>
+    </div>
+    <p role="status">{advice(game.round)}</p>
+  </section>
+}
+
+// `haul` is none until the knock has been used.
+view Knock(haul: Int?) {
+  <li class.used={haul is not none}>
+    if haul is some(count) {
+      "+{count}"
+    } else {
+      <Icon name={icons.brush_cleaning}/>
+      <span class="sr-only">"Unused"</span>
+    }
+  </li>
+}
+
+fn advice(round: Round) -> Text {
+  haul = tally.hauls(round).last()
+    else return "Wait for the scraps to crowd together, then click or tap among them to knock the broom."
+
+  if not round.is_quiet() { return "The broom waits until the last burst has faded." }
+  knocks = round.knocks_used()
+  left = (round.scraps.size - round.cleared_count()).with_noun("scrap", "scraps")
+  if round.is_clear() {
+    return "Swept clean in {knocks.with_noun("knock", "knocks")}!"
+  }
+
+  if round.is_over() { return "Out of knocks, with {left} left." }
+  outcome = if haul == 0 { "That knock touched nothing." } else { "That knock cleared {haul}." }
+  "{outcome} You have {(most_knocks - knocks).with_noun("knock", "knocks")} for {left}."
+}
