@@ -66,3 +66,12 @@ main {
   text-transform: uppercase;
   color: var(--muted-foreground);
 }
+
+/* The row of controls under the hall. */
+.bar {
+  display: flex;
+  align-items: center;
+  justify-content: center;
+  gap: 0.5rem;
+  min-height: 3.5rem;
+}

@@ -1,12 +1,13 @@
+import ./controls { Controls }
 import ./score { Score }
 import ./stage { Stage }
 
 view Page() {
-  <div class="app">
+  <div class="app" on.keydown={controls.press(event)}>
     <header><h1>"Sweeping Up the Spells"</h1></header>
     <main>
       <Score/>
-      <div class="middle"><Stage/></div>
+      <div class="middle"><Stage/><Controls/></div>
     </main>
   </div>
 }

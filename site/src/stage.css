@@ -13,4 +13,5 @@ canvas {
 #hall {
   cursor: crosshair;
   touch-action: none;
+  outline: none;
 }

@@ -11,13 +11,20 @@ import ./paint/scraps
 // A hidden tab gets no frames, so a longer gap than this, in milliseconds, counts as a short one.
 const longest_frame = 250.0
 
+// How far an arrow key moves the broom, without Shift and with it.
+const key_step = 250
+const fine_step = 50
+
 pub view Stage() {
   <div class="stage">
     <canvas aria-hidden="true" on.mount={await keep_floor_painted(element)}></canvas>
     <canvas
       id="hall"
-      role="img"
-      aria-label="The hall"
+      role="application"
+      aria-label="The hall. The arrow keys move the broom, and Space knocks it."
+      tabindex="0"
+      autofocus
+      on.keydown={steer(event)}
       on.mount={await animate(element)}
       on.pointermove={game.aim_at(place_of(event))}
       on.pointerdown={press(event)}
@@ -33,6 +40,21 @@ fn press(event: PointerEvent) {
   } else if event.button == 0 {
     game.knock(place_of(event))
   }
+}
+
+fn steer(event: KeyEvent) {
+  if event.ctrl or event.meta or event.alt { return }
+  step = if event.shift { fine_step } else { key_step }
+  match event.key {
+    "ArrowLeft" => game.aim_at(game.aim.plus(Point { x: -step }))
+    "ArrowRight" => game.aim_at(game.aim.plus(Point { x: step }))
+    "ArrowUp" => game.aim_at(game.aim.plus(Point { y: -step }))
+    "ArrowDown" => game.aim_at(game.aim.plus(Point { y: step }))
+    " " | "Enter" => if not event.repeat { game.knock(game.aim) }
+    else => return
+  }
+
+  event.prevent_default()
 }
 
 fn place_of(event: PointerEvent) -> Point {

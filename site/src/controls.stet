@@ -1,0 +1,41 @@
+// The buttons under the hall, and the keys that do the same.
+import icons { Icon }
+import widgets/shortcuts { Command }
+import ./game
+
+pub type Action = pause | hurry | start_over
+
+pub const commands: List<Command<Action>> = [
+  Command { id: :pause, label: "Pause, or go on", keys: "p" },
+  Command { id: :hurry, label: "Hurry, or slow down", keys: "h" },
+  Command { id: :start_over, label: "Start over", keys: "r" },
+]
+
+var listener = shortcuts.Listener()
+
+pub fn press(event: KeyEvent) {
+  if @listener.press(event, commands) is some(action) and not event.repeat { run(action) }
+}
+
+fn run(chosen: Action) {
+  match chosen {
+    :pause => game.toggle_pause()
+    :hurry => game.toggle_hurry()
+    :start_over => game.start(game.hall)
+  }
+
+  // Space should knock the broom next, and not press the same button again.
+  Window.focus("hall")
+}
+
+pub view Controls() {
+  <div class="bar">
+    <button aria-pressed={game.is_paused} on.click={run(:pause)}>
+      <Icon name={icons.pause}/>"Pause"
+    </button>
+    <button aria-pressed={game.is_hurried} on.click={run(:hurry)}>
+      <Icon name={icons.fast_forward}/>"Hurry"
+    </button>
+    <button on.click={run(:start_over)}><Icon name={icons.rotate_ccw}/>"Start over"</button>
+  </div>
+}

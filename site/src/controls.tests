@@ -1,0 +1,59 @@
+import test_tabs { BrowserTab, wait }
+import ./geometry { Point }
+import ./hall { Hall }
+import ./tabs { click_at, color_at, knocks, open_page }
+
+with test_tabs
+
+fn shows_tick(tab: BrowserTab, tick: Int) -> Bool {
+  Hall.charms.scraps().all(scrap => color_at(tab, scrap.drift.at(tick)).a == 255)
+}
+
+test "Pause holds the scraps still, and a knock sets them going" {
+  tab = open_page()
+  tab.click("Pause")
+  wait(3s)
+  expect shows_tick(tab, 0) and tab.attribute("Pause", "aria-pressed") == "true"
+  click_at(tab, Point { y: -2000 })
+  wait(4s)
+  expect knocks(tab)[0] == "+11" and tab.attribute("Pause", "aria-pressed") == "false"
+}
+
+test "Hurry runs four times as fast, until a knock" {
+  tab = open_page()
+  tab.press("p")
+  tab.press("h")
+  wait(1s)
+  expect shows_tick(tab, 200) and not shows_tick(tab, 50)
+  expect tab.attribute("Hurry", "aria-pressed") == "true"
+  click_at(tab, Point {})
+  expect tab.attribute("Hurry", "aria-pressed") == "false"
+}
+
+test "Start over in the middle of a chain brings back every scrap and knock" {
+  tab = open_page()
+  click_at(tab, Point { y: -2000 })
+  wait(1s)
+  tab.click("Start over")
+  wait(1s)
+  expect shows_tick(tab, 50) and knocks(tab) == ["Unused", "Unused", "Unused"]
+}
+
+test "the arrow keys aim and Space knocks, even just after a button was clicked" {
+  tab = open_page()
+  tab.click("Start over")
+  for _ in 0..8 { tab.press("up") }
+  tab.key_down("space")
+  wait(4s)
+  tab.key_repeat("space")
+  expect knocks(tab) == ["+11", "Unused", "Unused"]
+}
+
+test "a hidden tab doesn't run on" {
+  tab = open_page()
+  tab.hide()
+  wait(1m)
+  tab.show()
+  wait(200ms)
+  expect shows_tick(tab, 12)
+}
