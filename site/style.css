@@ -75,3 +75,27 @@ main {
   gap: 0.5rem;
   min-height: 3.5rem;
 }
+
+.panel {
+  grid-area: side;
+  display: flex;
+  flex-direction: column;
+  gap: 0.75rem;
+  max-height: calc(100% - 1rem);
+  padding: 1rem;
+  overflow-y: auto;
+  border: 1px solid var(--border);
+  border-radius: 1rem;
+  background: #17142fcc;
+}
+
+.panel h2 {
+  margin: 0;
+  font-size: 1.3rem;
+  font-weight: 500;
+}
+
+.panel > p {
+  margin: 0;
+  font-size: 0.93rem;
+}

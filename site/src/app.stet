@@ -1,4 +1,5 @@
 import ./controls { Controls }
+import ./legend { Legend }
 import ./score { Score }
 import ./stage { Stage }
 
@@ -8,6 +9,7 @@ view Page() {
     <main>
       <Score/>
       <div class="middle"><Stage/><Controls/></div>
+      <Legend/>
     </main>
   </div>
 }

@@ -24,6 +24,11 @@ pub data Shape {
 
 pub fn Shape.lifetime(self) -> Int { @ticks_at_heart + @ticks_traveling + @ticks_at_rim }
 
+// How far from its place a burst gets. This is only for showing, and no rule depends on it.
+pub fn Shape.extent(self) -> F64 {
+  F64(@reach) + (@hearts.map(heart => F64(heart.x).hypot(F64(heart.y))).max() else 0.0)
+}
+
 // The shape of a burst that has inherited these quirks, the oldest first.
 pub fn combine(quirks: [Quirk]) -> Shape {
   claim result == in_order(quirks)

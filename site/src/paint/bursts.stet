@@ -21,7 +21,7 @@ pub fn paint(pen: Pen, round: Round, time: F64) {
   for index, burst in round.bursts {
     age = time - F64(burst.tick)
     color = color_of(round, burst)
-    if 0.0 <= age < F64(burst.shape.lifetime()) + fading_ticks { rings(pen, burst, age, color) }
+    rings(pen, burst, age, color)
     if 0.0 <= age < flash_ticks { flash(pen, spot_of(burst.center), index, age, color) }
   }
 
@@ -48,13 +48,14 @@ fn radius_at(shape: Shape, age: F64) -> F64 {
   before + (after - before) * (age - F64(tick))
 }
 
-fn rings(pen: Pen, burst: Burst, age: F64, color: Str) {
+pub fn rings(pen: Pen, burst: Burst, age: F64, color: Str, weight: F64 = 1.0) {
   shape = burst.shape
+  fade = min(1.0, 1.0 - (age - F64(shape.lifetime())) / fading_ticks)
+  if age < 0.0 or fade <= 0.0 { return }
   radius = radius_at(shape, age)
 
   // The wake lies where the ring has just been, so it's outside one that's rushing inward.
   wake = (radius - radius_at(shape, age - 9.0)).clamp(-260.0, 260.0)
-  fade = min(1.0, 1.0 - (age - F64(shape.lifetime())) / fading_ticks)
 
   // Many rings are each drawn fainter, or together they would white out the hall.
   strength = fade / F64(shape.hearts.size).pow(0.4)
@@ -63,7 +64,7 @@ fn rings(pen: Pen, burst: Burst, age: F64, color: Str) {
     pen.global_alpha = 0.1 * strength
     hoop(pen, center, radius - wake / 2.0, color, wake.abs() + 90.0)
     pen.global_alpha = 0.85 * strength
-    hoop(pen, center, radius, color, 24.0)
+    hoop(pen, center, radius, color, 24.0 * weight)
     beads(pen, burst, center, radius, age)
   }
 }
@@ -72,7 +73,7 @@ fn rings(pen: Pen, burst: Burst, age: F64, color: Str) {
 fn beads(pen: Pen, burst: Burst, center: Spot, radius: F64, age: F64) {
   for position, quirk in burst.inherited {
     angle = F64(burst.tick) + age * 0.035 - F64(position) * 0.15
-    dot(pen, center + toward(angle, radius), 44.0, look_of(quirk).color)
+    dot(pen, center + toward(angle, radius), min(44.0, radius / 10.0), look_of(quirk).color)
   }
 }
 

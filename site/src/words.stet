@@ -1,0 +1,26 @@
+// Bursts and quirks, put into words.
+import ./drift { ticks_a_second }
+import ./look { look_of }
+import ./shape { Quirk, Shape }
+
+pub table effect_of(quirk: Quirk) -> Str {
+  :wider      => "The ring reaches further."
+  :slower     => "It creeps, then lingers."
+  :doubled    => "Each ring splits in two."
+  :inside_out => "It runs in reverse."
+}
+
+pub fn capitalized(text: Str) -> Text { text[..1].upper_ascii() + text[1..] }
+
+pub fn recipe(quirks: [Quirk]) -> Text {
+  if quirks.is_empty() { return "A plain burst" }
+  capitalized(quirks.map(quirk => look_of(quirk).name).join(", then "))
+}
+
+pub fn measurements(shape: Shape) -> Text {
+  rings = shape.hearts.size.with_noun("ring", "rings")
+  direction = if shape.is_inside_out { "closing" } else { "opening" }
+  seconds = F64(shape.lifetime()) / F64(ticks_a_second)
+  width = shape.extent() / Shape {}.extent()
+  "{rings}, {direction} in {seconds.to_fixed(1)} s, at {width.to_fixed(1)}× plain size"
+}
