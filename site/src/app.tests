@@ -16,25 +16,25 @@ test "the scraps are drawn where their paths have taken them" {
 test "a knock starts a chain, and the score follows it" {
   tab = open_page()
   expect knocks(tab) == ["Unused", "Unused", "Unused"]
-  click_at(tab, Point { y: -2000 })
+  click_at(tab, Point { x: -1000, y: -2000 })
   expect status(tab) == "The broom waits until the last burst has faded."
-  wait(4s)
-  expect tab.texts(css(".cleared")) == ["11 of 30 cleared"]
-  expect knocks(tab) == ["+11", "Unused", "Unused"]
-  expect status(tab) == "That knock cleared 11. You have 2 knocks for 19 scraps."
+  wait(5s)
+  expect tab.texts(css(".cleared")) == ["8 of 30 cleared"]
+  expect knocks(tab) == ["+8", "Unused", "Unused"]
+  expect status(tab) == "That knock cleared 8. You have 2 knocks for 22 scraps."
 }
 
 test "a cleared scrap is no longer drawn, and the rest still are" {
   tab = open_page()
-  click_at(tab, Point { y: -2000 })
+  click_at(tab, Point { x: -1000, y: -2000 })
   wait(5s)
-  round = played(:charms, [(0, 0, -2000)])
+  round = played(:charms, [(0, -1000, -2000)])
   drawn = round.scraps.filter(scrap => color_at(tab, scrap.drift.at(250)).a == 255)
   for number, scrap in round.scraps {
     if round.burst_of[number] is none { expect drawn.has(scrap) }
   }
 
-  expect drawn.size == 19
+  expect drawn.size == 22
 }
 
 test "a ring is drawn as far out as the rules have it" {
@@ -70,8 +70,8 @@ test "a finger knocks where it's lifted, unless it slid off the floor or was int
   expect knocks(tab) == ["Unused", "Unused", "Unused"]
 
   tab.finger_down(css("#hall"), side / 2.0, side / 2.0)
-  tab.finger_move(css("#hall"), side / 2.0, side * 0.3)
+  tab.finger_move(css("#hall"), side * 0.4, side * 0.3)
   tab.finger_up()
-  wait(4s)
-  expect knocks(tab) == ["+11", "Unused", "Unused"]
+  wait(5s)
+  expect knocks(tab) == ["+8", "Unused", "Unused"]
 }

@@ -3,6 +3,10 @@ import ./drift { Drift }
 import ./geometry { Point }
 import ./shape { Quirk, Shape }
 
+// A scrap that's touched stops and flares for this long before its ring starts, so that the eye can
+// follow a chain from link to link.
+const fuse_ticks = 8
+
 // A scrap's quirk doesn't change its own burst. It's passed on to the scraps that the burst
 // touches.
 pub data Scrap { quirk: Quirk, drift: Drift }
@@ -25,10 +29,13 @@ pub fn Burst.is_of(self, scrap: Int) -> Bool {
   @trigger is some(trigger) and trigger.scrap == scrap
 }
 
-pub fn Burst.last_tick(self) -> Int { @tick + @shape.lifetime() }
+// A knock's ring starts at once.
+pub fn Burst.ring_tick(self) -> Int {
+  if @is_knock() { @tick } else { @tick + fuse_ticks }
+}
 
-// A burst touches nothing in the tick that it begins in, so a chain grows by at most one link a
-// tick.
+pub fn Burst.last_tick(self) -> Int { @ring_tick() + @shape.lifetime() }
+
 pub fn Burst.touches(self, place: Point, tick: Int) -> Bool {
-  @tick < tick <= @last_tick() and @shape.touches(@center, place, tick - @tick)
+  @ring_tick() < tick <= @last_tick() and @shape.touches(@center, place, tick - @ring_tick())
 }

@@ -14,9 +14,9 @@ test "Pause holds the scraps still, and a knock sets them going" {
   tab.click("Pause")
   wait(3s)
   expect shows_tick(tab, 0) and tab.attribute("Pause", "aria-pressed") == "true"
-  click_at(tab, Point { y: -2000 })
-  wait(4s)
-  expect knocks(tab)[0] == "+11" and tab.attribute("Pause", "aria-pressed") == "false"
+  click_at(tab, Point { x: -1000, y: -2000 })
+  wait(5s)
+  expect knocks(tab)[0] == "+8" and tab.attribute("Pause", "aria-pressed") == "false"
 }
 
 test "Hurry runs four times as fast, until a knock" {
@@ -32,7 +32,7 @@ test "Hurry runs four times as fast, until a knock" {
 
 test "Start over in the middle of a chain brings back every scrap and knock" {
   tab = open_page()
-  click_at(tab, Point { y: -2000 })
+  click_at(tab, Point { x: -1000, y: -2000 })
   wait(1s)
   tab.click("Start over")
   wait(1s)
@@ -43,10 +43,11 @@ test "the arrow keys aim and Space knocks, even just after a button was clicked"
   tab = open_page()
   tab.click("Start over")
   for _ in 0..8 { tab.press("up") }
+  for _ in 0..4 { tab.press("left") }
   tab.key_down("space")
-  wait(4s)
+  wait(5s)
   tab.key_repeat("space")
-  expect knocks(tab) == ["+11", "Unused", "Unused"]
+  expect knocks(tab) == ["+8", "Unused", "Unused"]
 }
 
 test "a hidden tab doesn't run on" {

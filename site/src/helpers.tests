@@ -29,14 +29,14 @@ pub fn played(hall: Hall, knocks: [(Int, Int, Int)]) -> Round {
 // These were found by a search. A change to the rules or the halls may need new ones.
 pub fn winning_knocks(hall: Hall) -> List<(Int, Int, Int)> {
   match hall {
-    :charms => [(1021, 1320, 1210), (1388, -1430, -1020)]
-    :patience => [(1081, 110, -190), (1579, 1340, 450), (1716, -70, 760)]
-    :copying => [(1308, -400, 690), (1972, 610, 400), (2480, -3010, 910)]
-    :grammar => [(1143, 2930, -20), (1676, -2280, 2120)]
-    :dueling => [(903, -570, -270), (1685, -1190, 710)]
-    :botany => [(747, 240, 960), (1116, -3330, 10), (1362, -860, -2350)]
-    :astronomy => [(586, -2970, -540), (1315, 390, -1510), (1424, -3760, -1080)]
-    :detention => [(1519, -1020, 1010), (1983, -2750, 1440)]
-    :exams => [(1128, 680, -990), (2175, -700, -1940)]
+    :charms => [(602, 1410, -680), (1076, 2310, -1170)]
+    :patience => [(1081, 110, -190), (2009, -1110, -1180), (2140, -260, 530)]
+    :copying => [(1201, -700, 560), (1947, 870, -600)]
+    :grammar => [(961, 1030, -30), (1428, -2840, -1610)]
+    :dueling => [(781, -250, -350), (1540, -50, 1460), (1794, 960, -110)]
+    :botany => [(903, 700, 190), (1762, -10, -730), (2203, 240, 620)]
+    :astronomy => [(963, -1460, -2750), (2080, 1120, 1700), (2317, -1970, 2460)]
+    :detention => [(903, 280, -1550), (1800, -1840, -1820)]
+    :exams => [(602, -1520, -1320), (1255, -1320, 1490), (1706, 2580, 770)]
   }
 }

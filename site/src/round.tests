@@ -83,3 +83,9 @@ test "a knock is refused during a chain, off the floor, and once the hall is cle
   expect not round.knock(Point {})
   expect round.knocks_used() == 2
 }
+
+test "a scrap's ring waits for its fuse, even when another scrap is right beside it" {
+  var round = Round([still(:wider, 1020), still(:wider, 1030)])
+  knock_and_settle(edit round, 0)
+  expect burst_of(round, 1).tick == burst_of(round, 0).tick + 9
+}

@@ -21,7 +21,7 @@ pub fn paint(pen: Pen, round: Round, time: F64) {
   for index, burst in round.bursts {
     age = time - F64(burst.tick)
     color = color_of(round, burst)
-    rings(pen, burst, age, color)
+    rings(pen, burst, time - F64(burst.ring_tick()), color)
     if 0.0 <= age < flash_ticks { flash(pen, spot_of(burst.center), index, age, color) }
   }
 
