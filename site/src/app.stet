@@ -1,5 +1,7 @@
 import ./controls { Controls }
+import ./explorer { Explorer }
 import ./legend { Legend }
+import ./review
 import ./score { Score }
 import ./stage { Stage }
 
@@ -9,7 +11,7 @@ view Page() {
     <main>
       <Score/>
       <div class="middle"><Stage/><Controls/></div>
-      <Legend/>
+      if review.report is some(report) { <Explorer report={report}/> } else { <Legend/> }
     </main>
   </div>
 }

@@ -2,9 +2,13 @@
 import ./drift { ticks_a_second }
 import ./geometry { Point }
 import ./hall { Hall }
+import ./review
 import ./round { Round }
 
 const hurry_speed = 4.0
+
+// The last sparks are given this many ticks to fade before the review opens.
+const closing_ticks = 40
 
 pub var hall = Hall.charms
 pub var round = Round(Hall.charms.scraps())
@@ -21,11 +25,13 @@ var spare = 0.0
 pub live is_hurried = @is_hurrying and not @is_paused
 
 pub fn start(chosen: Hall) {
+  review.close()
   @hall = chosen
   @round = Round(chosen.scraps())
   @spare = 0.0
   @is_paused = false
   @is_hurrying = false
+  Window.focus("hall")
 }
 
 pub fn toggle_pause() { @is_paused = not @is_paused }
@@ -50,10 +56,15 @@ pub fn knock(place: Point) {
 }
 
 pub fn pass(seconds: F64) {
-  if @is_paused { return }
+  if @is_paused or review.report is not none { return }
   @spare += seconds * F64(ticks_a_second) * (if @is_hurrying { hurry_speed } else { 1.0 })
   while @spare >= 1.0 {
     @spare -= 1.0
     @round.advance()
+  }
+
+  if @round.is_over()
+      and @round.bursts.all(burst => burst.last_tick() + closing_ticks <= @round.now) {
+    review.open(@round)
   }
 }

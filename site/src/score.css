@@ -65,3 +65,8 @@ progress {
 [role="status"] {
   min-height: 3lh;
 }
+
+.verdict {
+  display: grid;
+  gap: 0.75rem;
+}

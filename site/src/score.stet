@@ -2,6 +2,7 @@
 import icons { Icon }
 import ./game
 import ./hall { Hall }
+import ./review
 import ./round { Round, most_knocks }
 import ./tally
 
@@ -25,7 +26,24 @@ pub view Score() {
       </ol>
     </div>
     <p role="status">{advice(game.round)}</p>
+    if review.report is some(report) { <Verdict longest_chain={report.longest_chain()}/> }
   </section>
+}
+
+view Verdict(longest_chain: Int) {
+  live next = if game.round.is_clear() { game.hall.next() } else { none }
+
+  <div class="verdict">
+    <p class="muted">"Longest chain: {longest_chain.with_noun("scrap", "scraps")}"</p>
+    <div class="row">
+      if @next is some(hall) {
+        <button class="primary" on.click={game.start(hall)}>
+          "Next hall"<Icon name={icons.arrow_right}/>
+        </button>
+      }
+      <button class.primary={@next is none} on.click={game.start(game.hall)}>"Try again"</button>
+    </div>
+  </div>
 }
 
 // `haul` is none until the knock has been used.

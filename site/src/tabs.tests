@@ -1,5 +1,7 @@
 // Helpers for the tests that open the page.
-import test_tabs { BrowserTab, TestColor, css, open_blank_tab }
+import test_tabs { BrowserTab, TestColor, css, open_blank_tab, wait }
+import ./helpers { played }
+import ./round { Round }
 import ./geometry { Point }
 
 // Each frame is ten ticks, so `wait(1s)` moves the hall on by exactly 50.
@@ -35,3 +37,26 @@ pub fn color_at(tab: BrowserTab, place: Point) -> TestColor {
 pub fn status(tab: BrowserTab) -> Text { tab.texts(css(".score [role=status]")).join("") }
 
 pub fn knocks(tab: BrowserTab) -> List<Text> { tab.texts(css(".knocks li")) }
+
+// Plays the first hall to its review. One knock clears 8 scraps, and the other two miss.
+pub fn lose(tab: BrowserTab) {
+  click_at(tab, Point { x: -1000, y: -2000 })
+  wait(5s)
+  for _ in 0..2 {
+    click_at(tab, Point { x: 4450 })
+    wait(1s)
+  }
+
+  wait(3s)
+}
+
+// Clears the first hall with one knock, and waits for its review.
+pub fn win(tab: BrowserTab) {
+  click_at(tab, Point { x: 2000, y: 3000 })
+  wait(10s)
+}
+
+// The round that `lose` plays.
+pub fn lost_round() -> Round {
+  played(:charms, [(0, -1000, -2000), (250, 4450, 0), (300, 4450, 0)])
+}

@@ -3,6 +3,18 @@ import ./drift { ticks_a_second }
 import ./look { look_of }
 import ./shape { Quirk, Shape }
 
+// The lengths of these two lists have no common factor, so 77 scraps go by before a name repeats.
+const adjectives: List<Text> = [
+  "Soggy", "Sulky", "Wonky", "Dusty", "Giddy", "Singed", "Stray", "Inky", "Drowsy", "Sticky",
+  "Bashful",
+]
+
+const spells: List<Text> = ["Hex", "Charm", "Jinx", "Rune", "Wish", "Ward", "Curse"]
+
+pub fn scrap_name(number: Int) -> Text {
+  "{adjectives[number % adjectives.size]} {spells[number % spells.size]}"
+}
+
 pub table effect_of(quirk: Quirk) -> Str {
   :wider      => "The ring reaches further."
   :slower     => "It creeps, then lingers."

@@ -1,0 +1,66 @@
+import test_tabs { BrowserTab, css, role }
+import ./hall { Hall }
+import ./tabs { knocks, lose, open_page, status, win }
+
+with test_tabs
+
+fn story(tab: BrowserTab) -> List<Text> { tab.texts(css(".story h2, .story p, .story small")) }
+
+test "after three knocks, the tree lists each cleared scrap under what set it off" {
+  tab = open_page()
+  lose(tab)
+  expect status(tab) == "Out of knocks, with 22 scraps left."
+  expect tab.is_visible("Longest chain: 2 scraps") and not tab.is_visible("Next hall")
+  expect tab.texts(role(:treeitem)) == [
+    "Knock 1 +8",
+    "Giddy Wish +3",
+    "Inky Wish",
+    "Wonky Curse",
+    "Dusty Rune",
+    "Wonky Jinx",
+    "Bashful Hex +2",
+    "Sulky Charm",
+    "Dusty Wish",
+    "Knock 2",
+    "Knock 3",
+  ]
+
+  expect tab.texts(css("[aria-level='2']")) == ["Giddy Wish +3", "Wonky Jinx", "Bashful Hex +2"]
+}
+
+test "picking a row tells that scrap's story" {
+  tab = open_page()
+  lose(tab)
+  tab.click(css("[role=treeitem]", text: "Sulky Charm"))
+  expect story(tab) == [
+    "Sulky Charm",
+    "Set off by Bashful Hex. It set off nothing. Its own quirk is “doubled”.",
+    "1 ring, opening in 2.0 s, at 1.0× plain size",
+  ]
+
+  expect tab.name_of(css(".caught")) == "Slower"
+  tab.press("home")
+  tab.press("enter")
+  expect story(tab)[..2]
+    == ["Knock 1", "The broom struck the floor. It set off 3 scraps, which led to 5 more."]
+  expect tab.is_visible("It caught no quirks.")
+}
+
+test "a clear hall's tree has every scrap once, and the next hall follows" {
+  tab = open_page()
+  win(tab)
+  expect status(tab) == "Swept clean in 1 knock!"
+  names = tab.texts(role(:treeitem)).map(row => Text(row.cut_text(" +").0))
+  expect names[1..].sorted() == List.filled_by(30, number => words.scrap_name(number)).sorted()
+  tab.click("Next hall")
+  expect tab.is_visible(Hall.patience.title) and knocks(tab) == ["Unused", "Unused", "Unused"]
+  expect tab.count(role(:treeitem)) == 0
+}
+
+test "a small tree after a large one starts afresh" {
+  tab = open_page()
+  win(tab)
+  tab.click("Try again")
+  lose(tab)
+  expect story(tab)[0] == "Inky Wish"
+}
