@@ -2,6 +2,7 @@ import ./controls { Controls }
 import ./explorer { Explorer }
 import ./legend { Legend }
 import ./review
+import ./review_bar { ReviewBar }
 import ./score { Score }
 import ./stage { Stage }
 
@@ -10,7 +11,10 @@ view Page() {
     <header><h1>"Sweeping Up the Spells"</h1></header>
     <main>
       <Score/>
-      <div class="middle"><Stage/><Controls/></div>
+      <div class="middle">
+        <Stage/>
+        if review.report is none { <Controls/> } else { <ReviewBar/> }
+      </div>
       if review.report is some(report) { <Explorer report={report}/> } else { <Legend/> }
     </main>
   </div>

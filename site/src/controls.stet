@@ -1,6 +1,7 @@
 // The buttons under the hall, and the keys that do the same.
 import icons { Icon }
 import widgets/shortcuts { Command }
+import ./review
 import ./game
 
 pub type Action = pause | hurry | start_over
@@ -13,7 +14,9 @@ pub const commands: List<Command<Action>> = [
 
 var listener = shortcuts.Listener()
 
+// The keys are off in a review, where typing a scrap's name finds it in the list.
 pub fn press(event: KeyEvent) {
+  if review.report is not none { return }
   if @listener.press(event, commands) is some(action) and not event.repeat { run(action) }
 }
 

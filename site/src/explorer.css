@@ -40,3 +40,8 @@ h2 {
 .outline :global(.tree-row) {
   padding-inline-start: calc(var(--depth) * min(0.9rem, 5.5rem / var(--levels)));
 }
+
+.outline :global(.tree-row > *),
+.outline :global(.tree-row)::before {
+  --depth: 0;
+}

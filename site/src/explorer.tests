@@ -64,3 +64,10 @@ test "a small tree after a large one starts afresh" {
   lose(tab)
   expect story(tab)[0] == "Inky Wish"
 }
+
+test "typing a name in the list doesn't set off the game's keys" {
+  tab = open_page()
+  lose(tab)
+  for key in ["d", "r"] { tab.press_in(css("[role=tree]"), key) }
+  expect status(tab) == "Out of knocks, with 22 scraps left."
+}

@@ -56,7 +56,7 @@ pub fn knock(place: Point) {
 }
 
 pub fn pass(seconds: F64) {
-  if @is_paused or review.report is not none { return }
+  if @is_paused { return }
   @spare += seconds * F64(ticks_a_second) * (if @is_hurrying { hurry_speed } else { 1.0 })
   while @spare >= 1.0 {
     @spare -= 1.0

@@ -14,6 +14,8 @@ pub table look_of(quirk: Quirk) -> Look {
   :inside_out => Look { name: "inside out", color: "#8ff0a4", glyph: "M-1.5-1A2 2 0 0 1 2.5-1A4.5 4.5 0 0 1-6.5-1A6.75 6.75 0 0 1 7-1A9 9 0 0 1-1 8" }
 }
 
+pub const ink = "#1a1233"
+
 // The color of the broom, and of its knocks.
 pub const straw: Literal = "#fff1d0"
 

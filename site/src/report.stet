@@ -20,7 +20,12 @@ pub fn Report.new(take round: Round) -> Report {
 
 pub fn Report.name(self, node: Int) -> Text {
   if @tree[node].scrap is some(scrap) { return words.scrap_name(scrap) }
-  "Knock {@tree[..node + 1].count(other => other.scrap is none)}"
+  "Knock {@knock_number(node)}"
+}
+
+// Which knock's chain a node is in, counting from 1.
+pub fn Report.knock_number(self, node: Int) -> Int {
+  @tree[..node + 1].count(other => other.scrap is none)
 }
 
 // A knock has no quirk.

@@ -1,69 +1,52 @@
 // The hall on its canvas, and the loop that keeps it moving.
 import browser
 import ./game
-import ./geometry { Point, hall_radius }
+import ./input
 import ./paint/broom
 import ./paint/bursts
+import ./paint/diagram { Diagram }
 import ./paint/floor
-import ./paint/pen { Pen, begin, fit, half_width }
+import ./paint/pen { Pen, begin, fit, scrap_size, units_per_pixel }
 import ./paint/scraps
+import ./report { Report }
+import ./review
+import ./round { Round }
 
 // A hidden tab gets no frames, so a longer gap than this, in milliseconds, counts as a short one.
 const longest_frame = 250.0
-
-// How far an arrow key moves the broom, without Shift and with it.
-const key_step = 250
-const fine_step = 50
+const label_pixels = 13.0
 
 pub view Stage() {
-  <div class="stage">
-    <canvas aria-hidden="true" on.mount={await keep_floor_painted(element)}></canvas>
+  live is_reviewing = review.report is not none
+
+  <div class="stage" class.reviewing={@is_reviewing}>
+    <canvas
+      class="floor"
+      class.dimmed={@is_reviewing and review.mode == :family}
+      aria-hidden="true"
+      on.mount={await keep_floor_painted(element)}
+    ></canvas>
     <canvas
       id="hall"
-      role="application"
-      aria-label="The hall. The arrow keys move the broom, and Space knocks it."
+      class.over-node={@is_reviewing and review.hovered is not none}
+      role={if @is_reviewing { "img" } else { "application" }}
+      aria-label={
+        if @is_reviewing {
+          "The tree of what triggered what"
+        } else {
+          "The hall. The arrow keys move the broom, and Space knocks it."
+        }
+      }
       tabindex="0"
       autofocus
-      on.keydown={steer(event)}
       on.mount={await animate(element)}
-      on.pointermove={game.aim_at(place_of(event))}
-      on.pointerdown={press(event)}
-      on.pointerup={if event.touch { game.knock(place_of(event)) }}
+      on.keydown={input.steer(event)}
+      on.pointermove={input.point(event)}
+      on.pointerdown={input.press(event)}
+      on.pointerup={input.lift(event)}
+      on.pointerleave={review.hover(none)}
     ></canvas>
   </div>
-}
-
-// A finger can't hover, so it aims while it's down and knocks when it's lifted.
-fn press(event: PointerEvent) {
-  if event.touch {
-    game.aim_at(place_of(event))
-  } else if event.button == 0 {
-    game.knock(place_of(event))
-  }
-}
-
-fn steer(event: KeyEvent) {
-  if event.ctrl or event.meta or event.alt { return }
-  step = if event.shift { fine_step } else { key_step }
-  match event.key {
-    "ArrowLeft" => game.aim_at(game.aim.plus(Point { x: -step }))
-    "ArrowRight" => game.aim_at(game.aim.plus(Point { x: step }))
-    "ArrowUp" => game.aim_at(game.aim.plus(Point { y: -step }))
-    "ArrowDown" => game.aim_at(game.aim.plus(Point { y: step }))
-    " " | "Enter" => if not event.repeat { game.knock(game.aim) }
-    else => return
-  }
-
-  event.prevent_default()
-}
-
-fn place_of(event: PointerEvent) -> Point {
-  Point { x: units_of(event.x / event.width), y: units_of(event.y / event.height) }
-}
-
-// A pointer that's held down can go far outside the canvas, and is then just off the floor.
-fn units_of(share: F64) -> Int {
-  ((share * 2.0 - 1.0) * half_width).round().to_int_clamped(-hall_radius - 1, hall_radius + 1)
 }
 
 fn keep_floor_painted(canvas: HTMLCanvasElement) {
@@ -84,19 +67,33 @@ fn animate(canvas: HTMLCanvasElement) {
   loop {
     _ = fit(canvas)
     begin(pen)
+    width = F64(max(canvas.client_width, 1))
+    if review.report is some(report) {
+      paint_review(pen, report, width)
+    } else {
+      paint_game(pen, width)
+    }
 
-    // On a phone the scraps are drawn larger, so that their glyphs can still be read.
-    paint(pen, (560.0 / F64(max(canvas.client_width, 1))).clamp(1.0, 1.4))
     now = await Window.next_frame()
-    game.pass(min(now - last_frame, longest_frame) / 1000.0)
+    seconds = min(now - last_frame, longest_frame) / 1000.0
+    if review.report is none { game.pass(seconds) } else { review.pass(seconds) }
     last_frame = now
   }
 }
 
-fn paint(pen: Pen, size: F64) {
-  time = game.time()
-  bursts.threads(pen, game.round, time)
-  bursts.paint(pen, game.round, time)
-  scraps.paint(pen, game.round, time, size)
-  broom.paint(pen, game.round, game.aim, time, size)
+// In each of these, `width` is the canvas's width on the screen.
+fn paint_game(pen: Pen, width: F64) {
+  paint_moment(pen, game.round, game.time(), width)
+  broom.paint(pen, game.round, game.aim, game.time(), scrap_size(width))
+}
+
+fn paint_review(pen: Pen, report: Report, width: F64) {
+  diagram = Diagram(report, review.unfolded, scrap_size(width))
+  diagram.paint(pen, report, review.selected, review.hovered, label_pixels * units_per_pixel(width))
+}
+
+fn paint_moment(pen: Pen, round: Round, time: F64, width: F64) {
+  bursts.threads(pen, round, time)
+  bursts.paint(pen, round, time)
+  scraps.paint(pen, round, time, scrap_size(width))
 }

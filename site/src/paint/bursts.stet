@@ -3,11 +3,10 @@
 import browser
 import math { tau }
 import ../burst { Burst }
-import ../geometry { hall_radius }
 import ../look { color_of, look_of }
 import ../round { Round }
 import ../shape { Shape }
-import ./pen { Pen, Spot, circle, dot, glow, hoop, line, scatter, spot_of, tick_of, toward }
+import ./pen { Pen, Spot, dot, glow, hoop, keep_to_floor, line, scatter, spot_of, tick_of, toward }
 
 // A ring takes this many ticks to fade once it's spent, and the flash of a scrap lasts this many.
 const fading_ticks = 16.0
@@ -15,8 +14,7 @@ const flash_ticks = 44.0
 
 pub fn paint(pen: Pen, round: Round, time: F64) {
   pen.save()
-  circle(pen, Spot {}, F64(hall_radius))
-  pen.clip()
+  keep_to_floor(pen)
   pen.global_composite_operation = :lighter
   for index, burst in round.bursts {
     age = time - F64(burst.tick)

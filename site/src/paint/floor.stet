@@ -2,7 +2,7 @@
 import browser
 import math { pi, tau }
 import ../geometry { hall_radius }
-import ./pen { Pen, Spot, circle, dot, glow, hoop, scatter, toward }
+import ./pen { Pen, Spot, circle, dot, glow, hoop, keep_to_floor, scatter, toward }
 
 const floor_radius = F64(hall_radius)
 const wall_thickness = 300.0
@@ -12,8 +12,7 @@ const brass = "#c9a45c"
 
 pub fn paint(pen: Pen) {
   pen.save()
-  circle(pen, Spot {}, floor_radius)
-  pen.clip()
+  keep_to_floor(pen)
   dot(pen, Spot {}, floor_radius, "#0f0d22")
   flagstones(pen)
   inlay(pen)

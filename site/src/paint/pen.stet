@@ -2,12 +2,18 @@
 import browser
 import math { tau }
 import ../drift { Drift }
-import ../geometry { Point }
+import ../geometry { Point, hall_radius }
 
 pub type Pen = CanvasRenderingContext2D
 
 // The canvas is square, and reaches this far from its middle to each edge.
 pub const half_width = 5000.0
+
+// In these two, `width` is the canvas's width on the screen.
+pub fn units_per_pixel(width: F64) -> F64 { 2.0 * half_width / width }
+
+// On a phone the scraps are drawn larger, so that their glyphs can still be read.
+pub fn scrap_size(width: F64) -> F64 { (560.0 / width).clamp(1.0, 1.4) }
 
 // A place on the canvas, which may be between the points that the rules use.
 pub data Spot { x: F64 = 0.0, y: F64 = 0.0 }
@@ -58,6 +64,12 @@ pub fn begin(pen: Pen) {
 pub fn circle(pen: Pen, center: Spot, radius: F64) {
   pen.begin_path()
   pen.arc(center.x, center.y, max(radius, 0.0), 0, tau)
+}
+
+// Until the pen is restored, nothing is drawn beyond the wall.
+pub fn keep_to_floor(pen: Pen) {
+  circle(pen, Spot {}, F64(hall_radius))
+  pen.clip()
 }
 
 pub fn dot(pen: Pen, center: Spot, radius: F64, color: Str) {

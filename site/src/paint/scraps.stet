@@ -2,12 +2,11 @@
 import browser
 import math { tau }
 import ../burst { Scrap }
-import ../look { look_of }
+import ../look { ink, look_of }
 import ../round { Round }
 import ./pen { Pen, Spot, dot, glow, line, scatter, spot_at, spot_of, tick_of, toward }
 
 const paper_radius = 165.0
-const ink = "#1a1233"
 const ticks_between_dots = 18
 
 // The scraps that haven't burst by `time`.

@@ -1,0 +1,70 @@
+// What the pointer and the keys do on the canvas. In play they work the broom, and in a review they
+// pick from the tree.
+import ./game
+import ./geometry { Point, hall_radius }
+import ./paint/diagram { Diagram }
+import ./paint/pen { Spot, half_width, scrap_size, units_per_pixel }
+import ./report { Report }
+import ./review
+
+// How far an arrow key moves the broom, without Shift and with it.
+const key_step = 250
+const fine_step = 50
+
+pub fn point(event: PointerEvent) {
+  if review.report is some(report) {
+    review.hover(node_under(event, report))
+  } else {
+    game.aim_at(place_of(event))
+  }
+}
+
+// A finger can't hover, so it aims while it's down, and acts when it's lifted.
+pub fn press(event: PointerEvent) {
+  if event.touch { point(event) } else if event.button == 0 { act(event) }
+}
+
+pub fn lift(event: PointerEvent) {
+  if event.touch { act(event) }
+}
+
+fn act(event: PointerEvent) {
+  if review.report is some(report) {
+    if node_under(event, report) is some(node) { review.select(node) }
+  } else {
+    game.knock(place_of(event))
+  }
+}
+
+pub fn steer(event: KeyEvent) {
+  if review.report is not none or event.ctrl or event.meta or event.alt { return }
+  step = if event.shift { fine_step } else { key_step }
+  match event.key {
+    "ArrowLeft" => game.aim_at(game.aim.plus(Point { x: -step }))
+    "ArrowRight" => game.aim_at(game.aim.plus(Point { x: step }))
+    "ArrowUp" => game.aim_at(game.aim.plus(Point { y: -step }))
+    "ArrowDown" => game.aim_at(game.aim.plus(Point { y: step }))
+    " " | "Enter" => if not event.repeat { game.knock(game.aim) }
+    else => return
+  }
+
+  event.prevent_default()
+}
+
+fn node_under(event: PointerEvent, report: Report) -> Int? {
+  Diagram(report, review.unfolded, scrap_size(event.width)).node_at(spot_under(event))
+}
+
+fn spot_under(event: PointerEvent) -> Spot {
+  Spot { x: event.x, y: event.y } * units_per_pixel(event.width)
+    - Spot { x: half_width, y: half_width }
+}
+
+// A pointer that's held down can go far outside the canvas, and is then just off the floor.
+fn place_of(event: PointerEvent) -> Point {
+  (spot, limit) = (spot_under(event), hall_radius + 1)
+  Point {
+    x: spot.x.round().to_int_clamped(-limit, limit),
+    y: spot.y.round().to_int_clamped(-limit, limit),
+  }
+}

@@ -1,0 +1,130 @@
+// The tree of what triggered what. Its nodes can lie where they burst, stand in rows as a family
+// tree, or be on their way between the two.
+import browser
+import ../family
+import ../look { color_of, ink, straw }
+import ../report { Report }
+import ./pen { Pen, Spot, dot, glow, half_width, hoop, keep_to_floor, spot_of }
+import ./scraps
+
+// `unfolded` goes from 0, on the floor, to 1, in rows.
+pub data Diagram { spots: List<Spot>, size: F64, unfolded: F64 }
+
+// `size` is the size that scraps have in play.
+pub fn Diagram.new(report: Report, unfolded: F64, size: F64) -> Diagram {
+  columns = F64(report.descendants.count(count => count == 0))
+  rows = F64(report.longest_chain())
+  (column_width, row_height) = (min(9200.0 / columns, 1100.0), min(8200.0 / max(rows, 1.0), 1300.0))
+  eased = unfolded * unfolded * (3.0 - 2.0 * unfolded)
+  var spots = List<Spot>()
+  for node, seat in report.seats {
+    seated = Spot {
+      x: (seat.across - 0.5) * columns * column_width,
+      y: (F64(seat.row) - rows / 2.0) * row_height,
+    }
+
+    spots.push(spot_of(report.round.bursts[node].center).blend(seated, eased))
+  }
+
+  seated_size = min(min(column_width, row_height) / 400.0, size * 1.35)
+  Diagram { spots, size: size * 0.85 + (seated_size - size * 0.85) * eased, unfolded: eased }
+}
+
+// The node that's nearest to `spot`, unless it's too far off to have been meant.
+pub fn Diagram.node_at(self, spot: Spot) -> Int? {
+  distances = @spots.map(other => (other.x - spot.x).hypot(other.y - spot.y))
+  nearest = try distances.min()
+  if nearest > 450.0 { none } else { distances.find(nearest) }
+}
+
+pub fn Diagram.paint(self, pen: Pen, report: Report, selected: Int, hovered: Int?, text_size: F64) {
+  lineage = family.lineage(report.tree, selected)
+  @floor_marks(pen, report, selected)
+  for node in 0..report.tree.size { @branch(pen, report, node, lineage.has(node)) }
+  for node in 0..report.tree.size { @emblem(pen, report, node, lineage.has(node)) }
+  hoop(pen, @spots[selected], 270.0 * @size, "#ffffff", 26.0)
+  named = hovered else selected
+  @label(pen, report.name(named), @spots[named], text_size)
+}
+
+// On the floor, this shows the scraps that were left, and how far the selected burst reached.
+fn Diagram.floor_marks(self, pen: Pen, report: Report, selected: Int) {
+  (round, strength) = (report.round, 1.0 - @unfolded)
+  burst = round.bursts[selected]
+  pen.save()
+  keep_to_floor(pen)
+  for heart in burst.shape.hearts {
+    center = spot_of(burst.center.plus(heart))
+    pen.global_alpha = 0.06 * strength
+    dot(pen, center, F64(burst.shape.reach), color_of(round, burst))
+    pen.global_alpha = 0.5 * strength
+    hoop(pen, center, F64(burst.shape.reach), color_of(round, burst), 14.0)
+  }
+
+  pen.global_alpha = 0.25 * strength
+  for number in scraps.drifting_at(round, F64(round.now)) {
+    scrap = round.scraps[number]
+    scraps.paper(pen, scrap, number, spot_of(scrap.drift.at(round.now)), @size)
+  }
+
+  pen.restore()
+}
+
+// A branch has the color of the quirk that was passed along it. It curves as the tree unfolds.
+fn Diagram.branch(self, pen: Pen, report: Report, node: Int, is_lit: Bool) {
+  parent = report.tree[node].parent else return
+  (from, to) = (@spots[parent], @spots[node])
+  middle = from.blend(to, 0.5)
+  leaving = middle.blend(Spot { x: from.x, y: middle.y }, @unfolded)
+  arriving = middle.blend(Spot { x: to.x, y: middle.y }, @unfolded)
+  pen.global_alpha = if is_lit { 1.0 } else { 0.5 }
+  pen.stroke_style = color_of(report.round, report.round.bursts[parent])
+  pen.line_width = (if is_lit { 52.0 } else { 22.0 }) * @size
+  pen.begin_path()
+  pen.move_to(from.x, from.y)
+  pen.bezier_curve_to(leaving.x, leaving.y, arriving.x, arriving.y, to.x, to.y)
+  pen.stroke()
+}
+
+fn Diagram.emblem(self, pen: Pen, report: Report, node: Int, is_lit: Bool) {
+  spot = @spots[node]
+  pen.global_alpha = if is_lit { 0.7 } else { 0.15 }
+  glow(pen, spot, 420.0 * @size, color_of(report.round, report.round.bursts[node]))
+  pen.global_alpha = 1
+  if report.tree[node].scrap is some(number) {
+    scraps.paper(pen, report.round.scraps[number], number, spot, @size)
+  } else {
+    dot(pen, spot, 190.0 * @size, straw)
+    write(pen, "{report.knock_number(node)}", spot, 240.0 * @size, ink)
+  }
+}
+
+// A name goes on a tag below its node, and is kept inside the canvas.
+fn Diagram.label(self, pen: Pen, name: Str, spot: Spot, text_size: F64) {
+  set_font(pen, text_size)
+  width = pen.measure_text(name).width + text_size * 1.2
+  (room_across, room_down) = (half_width - width / 2.0, half_width - text_size)
+  below = spot.y + 290.0 * @size + text_size
+  middle = Spot { x: min(max(spot.x, -room_across), room_across), y: min(below, room_down) }
+  pen.fill_style = "#0c0a1ce6"
+  pen.begin_path()
+  pen.round_rect(
+    middle.x - width / 2.0,
+    middle.y - text_size * 0.85,
+    width,
+    text_size * 1.7,
+    text_size,
+  )
+  pen.fill()
+  write(pen, name, middle, text_size, "#ffffff")
+}
+
+fn set_font(pen: Pen, size: F64) { pen.font = "600 {size.round()}px system-ui, sans-serif" }
+
+fn write(pen: Pen, text: Str, middle: Spot, size: F64, color: Str) {
+  set_font(pen, size)
+  pen.text_align = :center
+  pen.text_baseline = :middle
+  pen.fill_style = color
+  pen.fill_text(text, middle.x, middle.y + size * 0.05)
+}

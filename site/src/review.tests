@@ -1,0 +1,54 @@
+import test_tabs { BrowserTab, css, wait }
+import ./geometry { Point }
+import ./tabs { click_at, color_at, knocks, lose, open_page }
+
+with test_tabs
+
+fn selected_name(tab: BrowserTab) -> List<Text> {
+  tab.texts(css(".story h2, [role=treeitem][aria-selected=true]"))
+}
+
+// This looks at the paper just above the glyph.
+fn paper_at(tab: BrowserTab, x: Int, y: Int) -> (Int, Int, Int) {
+  color = color_at(tab, Point { x: x - 105, y: y - 105 })
+  (color.r, color.g, color.b)
+}
+
+const gold = (255, 200, 87)
+const blue = (111, 207, 255)
+const pink = (255, 133, 189)
+const green = (143, 240, 164)
+
+// The tree of `lose` has eight leaves and three rows, so its columns are 1,100 apart from -3,850,
+// and its rows are at -1,300, 0 and 1,300.
+test "the family tree draws each scrap in its row, and a click picks one" {
+  tab = open_page()
+  lose(tab)
+  expect [-2750, -550, 1100].map(x => paper_at(tab, x, 0)) == [gold, gold, blue]
+  expect [-3850, -2750, -1650, 550, 1650].map(x => paper_at(tab, x, 1300))
+    == [green, pink, gold, pink, blue]
+  click_at(tab, Point { x: 550, y: 1300 })
+  expect selected_name(tab) == ["Sulky Charm", "Sulky Charm"]
+  click_at(tab, Point { x: 3850, y: -1300 })
+  expect selected_name(tab) == ["Knock 3", "Knock 3"]
+  click_at(tab, Point { y: 3500 })
+  expect selected_name(tab) == ["Knock 3", "Knock 3"]
+}
+
+test "on the floor, each scrap is where it burst" {
+  tab = open_page()
+  lose(tab)
+  tab.click("On the floor")
+  wait(2s)
+  expect color_at(tab, Point { x: -2807, y: -1574 }).a == 255
+  click_at(tab, Point { x: -2807, y: -1574 })
+  expect selected_name(tab) == ["Dusty Wish", "Dusty Wish"]
+}
+
+test "a click in the review of a clear hall uses no knock" {
+  tab = open_page()
+  tabs.win(tab)
+  click_at(tab, Point {})
+  tab.press("space")
+  expect knocks(tab) == ["+30", "Unused", "Unused"]
+}

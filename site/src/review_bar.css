@@ -1,0 +1,16 @@
+.bar {
+  flex-wrap: wrap;
+  column-gap: 1.25rem;
+}
+
+.mode {
+  flex: 1 1 14rem;
+  margin: 0;
+  padding: 0;
+}
+
+p {
+  margin: 0;
+  font-size: 0.93rem;
+  text-align: center;
+}
