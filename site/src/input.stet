@@ -52,6 +52,7 @@ pub fn steer(event: KeyEvent) {
 }
 
 fn node_under(event: PointerEvent, report: Report) -> Int? {
+  if review.mode == :replay { return none }
   Diagram(report, review.unfolded, scrap_size(event.width)).node_at(spot_under(event))
 }
 

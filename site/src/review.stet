@@ -1,4 +1,5 @@
 // The state of looking back over a finished round.
+import ./replay { Replay }
 import ./report { Report }
 import ./round { Round }
 
@@ -7,6 +8,7 @@ const unfolding_seconds = 0.9
 pub table Mode | label: Str {
   family       | "Family tree"
   floor        | "On the floor"
+  replay       | "Slow replay"
 }
 
 // This is none while a round is being played.
@@ -18,6 +20,8 @@ pub var mode = Mode.family
 pub var selected = 0
 pub var hovered: Int? = none
 
+pub var replay = Replay(Round([]))
+
 // How far the tree has moved from the floor toward its rows, from 0 to 1.
 pub var unfolded = 0.0
 
@@ -27,18 +31,33 @@ pub fn open(round: Round) {
   @hovered = none
   @mode = :family
   @unfolded = 0.0
+  @replay = Replay(round)
   @report = finished
 }
 
 pub fn close() { @report = none }
 
-pub fn select(node: Int) { @selected = node }
+// A selection doesn't show in the replay, so making one there goes back to the tree.
+pub fn select(node: Int) {
+  @selected = node
+  if @mode == :replay { show(:floor) }
+}
 
 pub fn hover(node: Int?) { @hovered = node }
 
-pub fn show(chosen: Mode) { @mode = chosen }
+pub fn show(chosen: Mode) {
+  @mode = chosen
+  if chosen == :replay { @replay.play() } else { @replay.stop() }
+}
+
+pub fn toggle_replay() {
+  if @replay.is_playing { @replay.stop() } else { @replay.play() }
+}
+
+pub fn seek(step: Int) { @replay.seek(step) }
 
 pub fn pass(seconds: F64) {
+  @replay.pass(seconds)
   is_sudden = Window.matches_media("(prefers-reduced-motion: reduce)")
   step = if is_sudden { 1.0 } else { seconds / unfolding_seconds }
   @unfolded = (@unfolded + (if @mode == :family { step } else { -step })).clamp(0.0, 1.0)

@@ -14,3 +14,14 @@ p {
   font-size: 0.93rem;
   text-align: center;
 }
+
+.player {
+  display: flex;
+  align-items: center;
+  gap: 0.75rem;
+}
+
+.player input {
+  flex: 1;
+  min-width: 0;
+}

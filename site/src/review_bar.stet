@@ -1,4 +1,5 @@
 // The controls under the hall while a round is being reviewed.
+import icons { Icon }
 import widgets/tabs
 import ./review { Mode }
 
@@ -14,7 +15,33 @@ pub view ReviewBar() {
       view label(mode) { {mode.label} }
     </tabs.Tabs>
     <tabs.Panel id="modes" class="mode">
-      <p class="muted">"Pick a scrap to trace it back to the broom."</p>
+      if review.mode == :replay {
+        <Player/>
+      } else {
+        <p class="muted">"Pick a scrap to trace it to the broom."</p>
+      }
     </tabs.Panel>
+  </div>
+}
+
+view Player() {
+  live is_playing = review.replay.is_playing
+
+  <div class="player">
+    <button
+      class="icon"
+      aria-label={if @is_playing { "Pause" } else { "Play" }}
+      on.click={review.toggle_replay()}
+    >
+      <Icon name={if @is_playing { icons.pause } else { icons.play }}/>
+    </button>
+    <input
+      type="range"
+      aria-label="Moment"
+      min="0"
+      max={review.replay.last_step()}
+      value={review.replay.step()}
+      on.input={review.seek(value)}
+    />
   </div>
 }

@@ -88,6 +88,11 @@ fn paint_game(pen: Pen, width: F64) {
 }
 
 fn paint_review(pen: Pen, report: Report, width: F64) {
+  if review.mode == :replay {
+    paint_moment(pen, report.round, review.replay.time(), width)
+    return
+  }
+
   diagram = Diagram(report, review.unfolded, scrap_size(width))
   diagram.paint(pen, report, review.selected, review.hovered, label_pixels * units_per_pixel(width))
 }
@@ -96,4 +101,5 @@ fn paint_moment(pen: Pen, round: Round, time: F64, width: F64) {
   bursts.threads(pen, round, time)
   bursts.paint(pen, round, time)
   scraps.paint(pen, round, time, scrap_size(width))
+  broom.paint_strikes(pen, round, time, scrap_size(width))
 }

@@ -9,20 +9,21 @@ import ./pen { Pen, Spot, dot, hoop, line, scatter, spot_at, spot_of }
 
 const bounce_ticks = 24.0
 
+// The broom fades while it waits, so that it doesn't hide the chain.
 pub fn paint(pen: Pen, round: Round, aim: Point, time: F64, size: F64) {
   if round.can_knock() { reach(pen, round, aim, time, size) }
+  pen.global_alpha = if round.can_knock() { 1.0 } else { 0.25 }
+  broom(pen, spot_of(aim), size, 0.0)
+}
 
-  // The broom fades while it waits, so that it doesn't hide the chain.
-  last_knock = round.bursts.find_last_where(burst => burst.is_knock())
-  since = if last_knock is some(index) {
-    time - F64(round.bursts[index].tick)
-  } else {
-    bounce_ticks
+// For a moment after each knock, the broom is seen pressed against the floor.
+pub fn paint_strikes(pen: Pen, round: Round, time: F64, size: F64) {
+  for burst in round.bursts {
+    squash = 1.0 - (time - F64(burst.tick)) / bounce_ticks
+    if not burst.is_knock() or not (0.0 < squash <= 1.0) { continue }
+    pen.global_alpha = squash.sqrt()
+    broom(pen, spot_of(burst.center), size, squash)
   }
-
-  squash = max(0.0, 1.0 - since / bounce_ticks)
-  pen.global_alpha = if round.can_knock() { 1.0 } else { max(squash, 0.25) }
-  broom(pen, spot_of(aim), size, squash)
 }
 
 fn reach(pen: Pen, round: Round, aim: Point, time: F64, size: F64) {
@@ -41,7 +42,7 @@ fn reach(pen: Pen, round: Round, aim: Point, time: F64, size: F64) {
 }
 
 // The tips of the bristles are at `foot`. They splay as `squash` goes from 0 to 1.
-pub fn broom(pen: Pen, foot: Spot, size: F64, squash: F64) {
+fn broom(pen: Pen, foot: Spot, size: F64, squash: F64) {
   neck = -400.0 + 130.0 * squash
   pen.save()
   pen.translate(foot.x, foot.y)

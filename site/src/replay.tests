@@ -1,0 +1,52 @@
+import test_tabs { BrowserTab, wait }
+import ./geometry { Point }
+import ./helpers { played }
+import ./tabs { color_at, lose, lost_round, open_page }
+
+// Two knocks that miss, far apart. A knock lasts for 48 ticks.
+fn sample() -> Replay { Replay(played(:charms, [(5, 4450, 0), (1000, 0, 4450)])) }
+
+test "the waits are cut out" {
+  var replay = sample()
+  expect replay.time() == 0.0 and replay.last_step() == 73 + 88 - 1
+  replay.seek(72)
+  expect replay.time() == 72.0
+  replay.seek(73)
+  expect replay.time() == 980.0
+}
+
+test "it plays at half speed, stops at the end, and starts again from the top" {
+  var replay = sample()
+  replay.play()
+  replay.pass(1.0)
+  expect replay.time() == 25.0
+  replay.pass(60.0)
+  expect replay.time() == 1067.0 and not replay.is_playing
+  replay.play()
+  expect replay.time() == 0.0 and replay.is_playing
+}
+
+// Dusty Wish is scrap 25, and it bursts at tick 91.
+fn shows_dusty_wish(tab: BrowserTab, tick: Int) -> Bool {
+  color = color_at(tab, lost_round().scraps[25].drift.at(tick).plus(Point { x: -85, y: -85 }))
+  (color.r, color.g, color.b, color.a) == (111, 207, 255, 255)
+}
+
+test "the page's replay plays, and its slider goes back and forth" with test_tabs {
+  tab = open_page()
+  lose(tab)
+  tab.click("Slow replay")
+  wait(2s)
+  expect tab.value("Moment") == "50" and shows_dusty_wish(tab, 50)
+  tab.type("Moment", "150")
+  wait(1s)
+  expect tab.value("Moment") == "150" and not shows_dusty_wish(tab, 150)
+  tab.type("Moment", "10")
+  wait(1s)
+  expect shows_dusty_wish(tab, 10)
+  tab.click("Play")
+  wait(1s)
+  tab.click("Pause")
+  wait(1s)
+  expect tab.value("Moment") == "35"
+}
