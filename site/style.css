@@ -99,3 +99,15 @@ main {
   margin: 0;
   font-size: 0.93rem;
 }
+
+dialog > header {
+  display: flex;
+  align-items: center;
+  justify-content: space-between;
+}
+
+dialog h2 {
+  margin: 0;
+  font-size: 1.5rem;
+  font-weight: 500;
+}

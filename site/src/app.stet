@@ -1,6 +1,7 @@
 import ./controls { Controls }
 import ./explorer { Explorer }
 import ./legend { Legend }
+import ./masthead { Masthead }
 import ./review
 import ./review_bar { ReviewBar }
 import ./score { Score }
@@ -8,7 +9,7 @@ import ./stage { Stage }
 
 view Page() {
   <div class="app" on.keydown={controls.press(event)}>
-    <header><h1>"Sweeping Up the Spells"</h1></header>
+    <Masthead/>
     <main>
       <Score/>
       <div class="middle">

@@ -1,7 +1,9 @@
 // The round that's being played, and its clock.
+import storage
 import ./drift { ticks_a_second }
 import ./geometry { Point }
 import ./hall { Hall }
+import ./progress { Progress, outcome_of }
 import ./review
 import ./round { Round }
 
@@ -10,8 +12,11 @@ const hurry_speed = 4.0
 // The last sparks are given this many ticks to fade before the review opens.
 const closing_ticks = 40
 
-pub var hall = Hall.charms
-pub var round = Round(Hall.charms.scraps())
+live saved = storage.slot("progress", Progress())
+pub live progress = @saved.value
+
+pub var hall = @progress.next_hall() else Hall.charms
+pub var round = Round(@hall.scraps())
 
 // Where the broom is held. It's always on the floor.
 pub var aim = Point {}
@@ -57,14 +62,22 @@ pub fn knock(place: Point) {
 
 pub fn pass(seconds: F64) {
   if @is_paused { return }
+  was_decided = is_decided()
   @spare += seconds * F64(ticks_a_second) * (if @is_hurrying { hurry_speed } else { 1.0 })
   while @spare >= 1.0 {
     @spare -= 1.0
     @round.advance()
   }
 
-  if @round.is_over()
-      and @round.bursts.all(burst => burst.last_tick() + closing_ticks <= @round.now) {
-    review.open(@round)
-  }
+  if is_decided() and not was_decided { save_outcome() }
+  has_faded = @round.bursts.all(burst => burst.last_tick() + closing_ticks <= @round.now)
+  if @round.is_over() and has_faded { review.open(@round) }
+}
+
+// A win counts as soon as the last scrap bursts, even if the player leaves before its ring fades.
+fn is_decided() -> Bool { @round.is_clear() or @round.is_over() }
+
+fn save_outcome() {
+  (played, outcome) = (@hall, outcome_of(@round))
+  @saved.change(it => it.record(played, outcome))
 }

@@ -17,9 +17,9 @@ pub table Hall | title: Str          | pattern: Pattern | mix: Mix            | 
   charms       | "Beginners’ Charms" | :ovals           | mix(16, 4, 6, 4)    | 86
   patience     | "Applied Patience"  | :eddies          | mix(16, 16, 0, 0)   | 82
   copying      | "Copying Class"     | :processions     | mix(11, 4, 15, 0)   | 100
-  grammar      | "Backward Grammar"  | :petals          | mix(16, 6, 0, 18)   | 92
+  botany       | "Unnatural Botany"  | :petals          | mix(16, 6, 0, 18)   | 92
   dueling      | "Dueling Practice"  | :swings          | mix(7, 8, 8, 9)     | 92
-  botany       | "Unnatural Botany"  | :eddies          | mix(10, 11, 12, 11) | 89
+  potions      | "Advanced Stirring" | :eddies          | mix(10, 11, 12, 11) | 89
   astronomy    | "Astronomy Club"    | :orbits          | mix(11, 12, 12, 13) | 93
   detention    | "Detention"         | :ovals           | mix(5, 7, 8, 8)     | 85
   exams        | "Final Exams"       | :medley          | mix(4, 14, 12, 18)  | 98

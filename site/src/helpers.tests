@@ -32,9 +32,9 @@ pub fn winning_knocks(hall: Hall) -> List<(Int, Int, Int)> {
     :charms => [(602, 1410, -680), (1076, 2310, -1170)]
     :patience => [(1081, 110, -190), (2009, -1110, -1180), (2140, -260, 530)]
     :copying => [(1201, -700, 560), (1947, 870, -600)]
-    :grammar => [(961, 1030, -30), (1428, -2840, -1610)]
+    :botany => [(961, 1030, -30), (1428, -2840, -1610)]
     :dueling => [(781, -250, -350), (1540, -50, 1460), (1794, 960, -110)]
-    :botany => [(903, 700, 190), (1762, -10, -730), (2203, 240, 620)]
+    :potions => [(903, 700, 190), (1762, -10, -730), (2203, 240, 620)]
     :astronomy => [(963, -1460, -2750), (2080, 1120, 1700), (2317, -1970, 2460)]
     :detention => [(903, 280, -1550), (1800, -1840, -1820)]
     :exams => [(602, -1520, -1320), (1255, -1320, 1490), (1706, 2580, 770)]

@@ -64,6 +64,33 @@ progress {
 
 [role="status"] {
   min-height: 3lh;
+  margin: 0;
+}
+
+.blurb {
+  margin-top: 0.5rem;
+  font-family: var(--font-heading);
+  font-size: 1.05rem;
+  font-style: italic;
+  line-height: 1.35;
+}
+
+/* Once the round is over, its result is the headline. */
+.score:has(.verdict) [role="status"] {
+  min-height: 0;
+  font-family: var(--font-heading);
+  font-size: 1.35rem;
+  line-height: 1.2;
+  color: #ffe2a8;
+}
+
+.verdict :global(.stars) {
+  font-size: 1.6rem;
+  line-height: 1;
+}
+
+.verdict p {
+  margin: 0;
 }
 
 .verdict {

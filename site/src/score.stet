@@ -1,7 +1,10 @@
 // The panel that says which hall this is, and how the round is going.
 import icons { Icon }
+import ./words
 import ./game
 import ./hall { Hall }
+import ./picker { Stars }
+import ./progress { outcome_of }
 import ./review
 import ./round { Round, most_knocks }
 import ./tally
@@ -15,6 +18,7 @@ pub view Score() {
     <hgroup>
       <p class="eyebrow">"Hall {game.hall.number()} of {Hall.all.size}"</p>
       <h2>{game.hall.title}</h2>
+      <p class="blurb">{words.blurb_of(game.hall)}</p>
     </hgroup>
     <div class="figures">
       <div class="cleared">
@@ -34,6 +38,7 @@ view Verdict(longest_chain: Int) {
   live next = if game.round.is_clear() { game.hall.next() } else { none }
 
   <div class="verdict">
+    if game.round.is_clear() { <Stars count={outcome_of(game.round).stars()}/> }
     <p class="muted">"Longest chain: {longest_chain.with_noun("scrap", "scraps")}"</p>
     <div class="row">
       if @next is some(hall) {

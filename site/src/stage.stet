@@ -2,6 +2,7 @@
 import browser
 import ./game
 import ./input
+import ./masthead
 import ./paint/broom
 import ./paint/bursts
 import ./paint/diagram { Diagram }
@@ -76,8 +77,9 @@ fn animate(canvas: HTMLCanvasElement) {
 
     now = await Window.next_frame()
     seconds = min(now - last_frame, longest_frame) / 1000.0
-    if review.report is none { game.pass(seconds) } else { review.pass(seconds) }
     last_frame = now
+    if masthead.has_dialog { continue }
+    if review.report is none { game.pass(seconds) } else { review.pass(seconds) }
   }
 }
 

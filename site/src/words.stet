@@ -1,5 +1,6 @@
 // Bursts and quirks, put into words.
 import ./drift { ticks_a_second }
+import ./hall { Hall }
 import ./look { look_of }
 import ./shape { Quirk, Shape }
 
@@ -13,6 +14,18 @@ const spells: List<Text> = ["Hex", "Charm", "Jinx", "Rune", "Wish", "Ward", "Cur
 
 pub fn scrap_name(number: Int) -> Text {
   "{adjectives[number % adjectives.size]} {spells[number % spells.size]}"
+}
+
+pub table blurb_of(hall: Hall) -> Str {
+  :charms    => "Classes are over, and the first-years have left their spells lying about again."
+  :patience  => "Slow rings linger, and catch whatever drifts by a moment later."
+  :copying   => "Everyone copied from the one in front. Catch the lines where they cross."
+  :botany    => "These blooms close as well as open. An inside-out ring starts at its rim."
+  :dueling   => "These swing to and fro. They all come back toward the middle."
+  :potions   => "The cauldrons are put away, but the stirring has not stopped."
+  :astronomy => "No scrap ever leaves its orbit. Wait for the planets to line up."
+  :detention => "Few scraps, and none of them on speaking terms."
+  :exams     => "A bit of everything, and hardly a wide one among them."
 }
 
 pub table effect_of(quirk: Quirk) -> Str {

@@ -1,0 +1,63 @@
+.picker {
+  width: min(40rem, 100vw - 1.5rem);
+  max-width: none;
+}
+
+.halls {
+  display: grid;
+  grid-template-columns: repeat(3, minmax(0, 1fr));
+  gap: 0.5rem;
+}
+
+.halls button {
+  display: grid;
+  align-content: start;
+  justify-items: center;
+  gap: 0.2rem;
+  padding: 0.6rem 0.25rem;
+  border-radius: var(--radius);
+  line-height: 1.25;
+  text-align: center;
+}
+
+.halls button:hover,
+.halls [aria-current="true"] {
+  background: var(--secondary);
+}
+
+.plan {
+  width: min(7.5rem, 100%);
+  height: auto;
+  margin-bottom: 0.25rem;
+}
+
+circle {
+  fill: var(--background);
+  stroke: #453d68;
+  stroke-width: 160;
+}
+
+polyline {
+  fill: none;
+  stroke-width: 70;
+  stroke-linecap: round;
+  opacity: 0.8;
+}
+
+small {
+  color: var(--muted-foreground);
+}
+
+.stars {
+  display: inline-flex;
+  gap: 0.15em;
+  color: #5d5590;
+}
+
+.earned {
+  color: #ffc857;
+}
+
+.earned :global(svg) {
+  fill: currentColor;
+}

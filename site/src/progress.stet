@@ -1,0 +1,51 @@
+// The player's best result in each hall.
+import json { Json }
+import ./hall { Hall }
+import ./round { Round, most_knocks }
+
+// How a round ended: the scraps that were left, and the knocks that were used.
+pub data Outcome { left: Int, knocks: Int } where left >= 0 and 1 <= knocks <= most_knocks
+pub Outcome is Json
+
+pub fn outcome_of(round: Round) -> Outcome {
+  Outcome { left: round.scraps.size - round.cleared_count(), knocks: round.knocks_used() }
+}
+
+// A clear hall earns a star, and another for each knock to spare.
+pub fn Outcome.stars(self) -> Int {
+  if @left == 0 { 1 + most_knocks - @knocks } else { 0 }
+}
+
+// Halls are saved by name, so that adding or reordering them loses nothing.
+pub type Progress { bests: Map<Text, Outcome> = Map() }
+pub Progress is Json
+
+pub fn Progress.new() -> Progress { Progress {} }
+
+pub fn Progress.best(self, hall: Hall) -> Outcome? { @bests.get(hall.name) }
+
+pub fn Progress.record(edit self, hall: Hall, outcome: Outcome) {
+  // The best is at least as good as this outcome, and playing never takes a star away.
+  claim @best(hall) is some(best) and best.left <= outcome.left and best.stars() >= outcome.stars()
+  claim every name, before in old @bests {
+    @bests.get(name) is some(after)
+      and after.left <= before.left
+      and after.stars() >= before.stars()
+  }
+
+  // Nor does it give what wasn't earned.
+  claim every name, after in @bests {
+    (old @bests).get(name) == some(after) or (name == hall.name and after == outcome)
+  }
+
+  if @best(hall) is some(best) and (best.left, best.knocks) <= (outcome.left, outcome.knocks) {
+    return
+  }
+
+  @bests[hall.name] = outcome
+}
+
+pub fn Progress.stars(self, hall: Hall) -> Int { @best(hall)?.stars() else 0 }
+
+// The first hall that hasn't been cleared, if there is one.
+pub fn Progress.next_hall(self) -> Hall? { Hall.all.first_where(hall => @stars(hall) == 0) }
