@@ -1,5 +1,6 @@
 // The round that's being played, and its clock.
 import storage
+import ./sound
 import ./drift { ticks_a_second }
 import ./geometry { Point }
 import ./hall { Hall }
@@ -56,19 +57,22 @@ pub fn aim_at(place: Point) {
 pub fn knock(place: Point) {
   aim_at(place)
   if not @round.knock(place) { return }
+  sound.wake()
+  sound.play(@round.bursts[@round.bursts.size - 1..])
   @is_paused = false
   @is_hurrying = false
 }
 
 pub fn pass(seconds: F64) {
   if @is_paused { return }
-  was_decided = is_decided()
+  (was_decided, heard) = (is_decided(), @round.bursts.size)
   @spare += seconds * F64(ticks_a_second) * (if @is_hurrying { hurry_speed } else { 1.0 })
   while @spare >= 1.0 {
     @spare -= 1.0
     @round.advance()
   }
 
+  sound.play(@round.bursts[heard..])
   if is_decided() and not was_decided { save_outcome() }
   has_faded = @round.bursts.all(burst => burst.last_tick() + closing_ticks <= @round.now)
   if @round.is_over() and has_faded { review.open(@round) }

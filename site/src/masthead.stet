@@ -1,5 +1,6 @@
 // The top of the page, and the dialogs that open from it.
 import icons { Icon }
+import ./sound
 import ./picker { Picker }
 
 type Dialog = halls
@@ -11,6 +12,15 @@ pub view Masthead() {
   <header>
     <h1>"Sweeping Up the Spells"</h1>
     <button class="ghost" on.click={@open = :halls}><Icon name={icons.door_open}/>"Halls"</button>
+    <button
+      class="ghost icon"
+      aria-label="Sound"
+      title="Sound"
+      aria-pressed={sound.is_on}
+      on.click={sound.toggle()}
+    >
+      <Icon name={if sound.is_on { icons.volume_2 } else { icons.volume_x }}/>
+    </button>
   </header>
   if @open == :halls { <Picker on.close={@open = none}/> }
 }

@@ -2,6 +2,7 @@
 import ./replay { Replay }
 import ./report { Report }
 import ./round { Round }
+import ./sound
 
 const unfolding_seconds = 0.9
 
@@ -47,6 +48,7 @@ pub fn hover(node: Int?) { @hovered = node }
 
 pub fn show(chosen: Mode) {
   @mode = chosen
+  sound.wake()
   if chosen == :replay { @replay.play() } else { @replay.stop() }
 }
 
@@ -57,8 +59,16 @@ pub fn toggle_replay() {
 pub fn seek(step: Int) { @replay.seek(step) }
 
 pub fn pass(seconds: F64) {
-  @replay.pass(seconds)
+  if @replay.is_playing { pass_in_replay(seconds) }
   is_sudden = Window.matches_media("(prefers-reduced-motion: reduce)")
   step = if is_sudden { 1.0 } else { seconds / unfolding_seconds }
   @unfolded = (@unfolded + (if @mode == :family { step } else { -step })).clamp(0.0, 1.0)
+}
+
+fn pass_in_replay(seconds: F64) {
+  shown = @report else return
+  from = @replay.time()
+  @replay.pass(seconds)
+  to = @replay.time()
+  sound.play(shown.round.bursts.filter(burst => from <= F64(burst.tick) < to))
 }
