@@ -1,9 +1,10 @@
 // The top of the page, and the dialogs that open from it.
 import icons { Icon }
 import ./sound
+import ./help { Help }
 import ./picker { Picker }
 
-type Dialog = halls
+type Dialog = halls | help
 
 var open: Dialog? = none
 pub live has_dialog = @open is not none
@@ -21,6 +22,15 @@ pub view Masthead() {
     >
       <Icon name={if sound.is_on { icons.volume_2 } else { icons.volume_x }}/>
     </button>
+    <button
+      class="ghost icon"
+      aria-label="How to play"
+      title="How to play"
+      on.click={@open = :help}
+    >
+      <Icon name={icons.circle_question_mark}/>
+    </button>
   </header>
   if @open == :halls { <Picker on.close={@open = none}/> }
+  if @open == :help { <Help on.close={@open = none}/> }
 }

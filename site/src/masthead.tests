@@ -1,4 +1,4 @@
-import test_tabs
+import test_tabs { role }
 import ./tabs { open_page, win }
 
 with test_tabs
@@ -11,4 +11,13 @@ test "the sound can be turned off, and stays off" {
   expect tab.attribute("Sound", "aria-pressed") == "false"
   win(tab)
   expect tab.is_visible("Next hall")
+}
+
+test "the help lists the keys, which do nothing while it's open" {
+  tab = open_page()
+  tab.click("How to play")
+  expect tab.has_text(role(:dialog), "Pause, or go on")
+  tab.press("p")
+  tab.press("escape")
+  expect tab.count(role(:dialog)) == 0 and tab.attribute("Pause", "aria-pressed") == "false"
 }
