@@ -111,3 +111,70 @@ dialog h2 {
   font-size: 1.5rem;
   font-weight: 500;
 }
+
+/* On a smaller screen, the panels share a column beside the hall. */
+@media (width < 72rem) {
+  main {
+    --stage: min(max(100dvh - 8rem, 19rem), 100vw - 22rem);
+    grid-template: "middle score" auto "middle side" 1fr / var(--stage) minmax(18rem, 24rem);
+    row-gap: 1rem;
+    padding-bottom: 1rem;
+  }
+
+  .middle {
+    position: sticky;
+    top: 0.5rem;
+    align-self: start;
+  }
+
+  .panel {
+    max-height: 38rem;
+  }
+}
+
+/* On a phone or an upright tablet, everything is in one column. */
+@media (width < 42rem), (width < 72rem) and (orientation: portrait) {
+  .app > header {
+    height: 3rem;
+    padding-inline: 1rem 0.5rem;
+  }
+
+  h1 {
+    font-size: min(1.5rem, 4.7vw);
+  }
+
+  main {
+    display: flex;
+    flex-direction: column;
+    gap: 0.5rem;
+    max-width: 46rem;
+    margin-inline: auto;
+    padding-inline: 1rem;
+  }
+
+  /* The status and the verdict change their height, so they go below the hall, and can't move it. */
+  main > .score {
+    display: contents;
+  }
+
+  .middle {
+    position: static;
+    align-self: stretch;
+    order: 1;
+  }
+
+  .stage {
+    margin-inline: -0.75rem;
+  }
+
+  .score > [role="status"],
+  .verdict {
+    order: 2;
+  }
+
+  main > .panel {
+    align-self: stretch;
+    order: 3;
+    margin-top: 0.5rem;
+  }
+}

@@ -8,12 +8,33 @@ import ./report { Report }
 import ./review
 import ./words
 
+// This matches the layout in style.css in which the page doesn't scroll.
+fn fits_window() -> Bool { Window.matches_media("(width >= 72rem)") }
+
 pub view Explorer(report: Report) {
+  var is_in_sight = fits_window()
+  var picked_here: Int? = none
+
+  task watch_window {
+    loop {
+      await Window.wait_for(["resize"])
+      @is_in_sight = fits_window()
+    }
+  }
+
+  fn pick(node: Int) {
+    @picked_here = node
+    review.select(node)
+  }
+
+  // The list scrolls the page to its selected row. On a small screen that would carry the player
+  // away from the canvas, so there it shows only a selection that was made in the list itself.
+  live shows_selection = @is_in_sight or @picked_here == review.selected
   live tree = tree_view.tree(
     outline_of(report),
-    selected: "{review.selected}",
+    selected: if @shows_selection { "{review.selected}" } else { none },
     selects_branches: true,
-    on.select: review.select(node_of(value)),
+    on.select: pick(node_of(value)),
   )
 
   <section class="panel explorer" style.--levels={max(report.longest_chain(), 1)}>

@@ -1,21 +1,31 @@
 // The dialog that gives the rules and the keys.
-import ./controls
 import icons { Icon }
 import widgets/dialog
 import widgets/shortcuts
+import ./controls
 
 pub view Help(on.close) {
   <dialog.Dialog aria-label="How to play" on.close={on.close()}>
     <header>
       <h2>"How to play"</h2>
-      <button class="ghost icon" aria-label="Close" on.click={on.close()}><Icon name={icons.x}/></button>
+      <button class="ghost icon" aria-label="Close" on.click={on.close()}>
+        <Icon name={icons.x}/>
+      </button>
     </header>
     <ul>
       <li>"Clear the hall in three knocks. Each knock that you don’t need earns an extra star."</li>
-      <li>"Click the floor to knock. On a touch screen, slide to aim and lift to knock. With a keyboard, use the arrows and Space."</li>
-      <li>"Take your time. The dots show where each scrap is going, and a white circle marks those that a knock would reach."</li>
-      <li>"A scrap bursts once. Its burst is shaped by the quirks that it caught, in order, from the first ring to touch it. Its own quirk only changes the bursts that follow."</li>
-      <li>"If two rings arrive together, the older one wins. Doubling stops at eight rings, and two inside-outs cancel."</li>
+      <li>
+        "Click the floor to knock. On a touch screen, slide to aim and lift to knock. With a keyboard, use the arrows and Space."
+      </li>
+      <li>
+        "Take your time. The dots show where each scrap is going, and a white circle marks those that a knock would reach."
+      </li>
+      <li>
+        "A scrap bursts once. Its burst is shaped by the quirks that it caught, in order, from the first ring to touch it. Its own quirk only changes the bursts that follow."
+      </li>
+      <li>
+        "If two rings arrive together, the older one wins. Doubling stops at eight rings, and two inside-outs cancel."
+      </li>
     </ul>
     <shortcuts.Sheet commands={controls.commands}/>
   </dialog.Dialog>

@@ -25,3 +25,14 @@ p {
   flex: 1;
   min-width: 0;
 }
+
+/* Here the hall is centered in the window, and a second row of controls would move it. */
+@media (width >= 72rem) {
+  .bar {
+    flex-wrap: nowrap;
+  }
+
+  .bar :global([role="tablist"]) {
+    flex: none;
+  }
+}

@@ -63,7 +63,7 @@ progress {
 }
 
 [role="status"] {
-  min-height: 3lh;
+  min-height: 4lh;
   margin: 0;
 }
 
@@ -96,4 +96,25 @@ progress {
 .verdict {
   display: grid;
   gap: 0.75rem;
+}
+
+@media (width < 72rem) {
+  .figures {
+    grid-template-columns: 1fr 1fr;
+    align-items: end;
+  }
+
+  h2,
+  .cleared strong {
+    font-size: 1.5rem;
+  }
+
+  [role="status"] {
+    min-height: 3lh;
+  }
+
+  .blurb {
+    margin-top: 0.15rem;
+    font-size: 1rem;
+  }
 }

@@ -65,7 +65,7 @@ view Knock(haul: Int?) {
 
 fn advice(round: Round) -> Text {
   haul = tally.hauls(round).last()
-    else return "Wait for the scraps to crowd together, then click or tap among them to knock the broom."
+    else return "Clear the hall in three knocks of the broom. Wait for the scraps to crowd together, then click or tap among them."
 
   if not round.is_quiet() { return "The broom waits until the last burst has faded." }
   knocks = round.knocks_used()

@@ -42,3 +42,9 @@ canvas {
   border-radius: 50%;
   pointer-events: none;
 }
+
+@media (pointer: coarse) {
+  .stage::after {
+    display: none;
+  }
+}
