@@ -1,3 +1,4 @@
+import widgets/toasts
 import ./controls { Controls }
 import ./explorer { Explorer }
 import ./legend { Legend }
@@ -18,5 +19,6 @@ view Page() {
       </div>
       if review.report is some(report) { <Explorer report={report}/> } else { <Legend/> }
     </main>
+    <toasts.ToastList/>
   </div>
 }

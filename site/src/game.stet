@@ -22,6 +22,9 @@ pub var round = Round(@hall.scraps())
 // Where the broom is held. It's always on the floor.
 pub var aim = Point {}
 
+// Whether the round came from a link, and wasn't played here.
+pub var is_shared = false
+
 pub var is_paused = false
 var is_hurrying = false
 
@@ -35,9 +38,19 @@ pub fn start(chosen: Hall) {
   @hall = chosen
   @round = Round(chosen.scraps())
   @spare = 0.0
+  @is_shared = false
   @is_paused = false
   @is_hurrying = false
   Window.focus("hall")
+}
+
+// Opens someone else's finished round at its replay. It earns no stars.
+pub fn watch(swept: Hall, take finished: Round) {
+  review.open(finished)
+  review.show(:replay)
+  @hall = swept
+  @round = finished
+  @is_shared = true
 }
 
 pub fn toggle_pause() { @is_paused = not @is_paused }

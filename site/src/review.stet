@@ -48,7 +48,6 @@ pub fn hover(node: Int?) { @hovered = node }
 
 pub fn show(chosen: Mode) {
   @mode = chosen
-  sound.wake()
   if chosen == :replay { @replay.play() } else { @replay.stop() }
 }
 

@@ -1,6 +1,7 @@
 // The controls under the hall while a round is being reviewed.
 import icons { Icon }
 import widgets/tabs
+import ./sound
 import ./review { Mode }
 
 pub view ReviewBar() {
@@ -10,7 +11,10 @@ pub view ReviewBar() {
       aria-label="Ways to look back"
       items={Mode.all}
       selected={review.mode}
-      on.select={review.show(value)}
+      on.select={
+        sound.wake()
+        review.show(value)
+      }
     >
       view label(mode) { {mode.label} }
     </tabs.Tabs>
@@ -31,7 +35,10 @@ view Player() {
     <button
       class="icon"
       aria-label={if @is_playing { "Pause" } else { "Play" }}
-      on.click={review.toggle_replay()}
+      on.click={
+        sound.wake()
+        review.toggle_replay()
+      }
     >
       <Icon name={if @is_playing { icons.pause } else { icons.play }}/>
     </button>

@@ -101,6 +101,14 @@ pub fn Round.knock(edit self, place: Point) -> Bool {
   true
 }
 
+// Goes straight to a later tick, since nothing happens in a quiet hall. Returns false if a chain is
+// running, or if `tick` has passed.
+pub fn Round.skip_to(edit self, tick: Int) -> Bool {
+  if tick < @now or not @is_quiet() { return false }
+  @now = tick
+  true
+}
+
 // Moves on by one tick, and sets off each scrap that's touched in it.
 pub fn Round.advance(edit self) {
   claim @now == old @now + 1 and @scraps == old @scraps

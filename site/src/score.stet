@@ -7,6 +7,7 @@ import ./picker { Stars }
 import ./progress { outcome_of }
 import ./review
 import ./round { Round, most_knocks }
+import ./sharing { ShareButton }
 import ./tally
 
 pub view Score() {
@@ -16,7 +17,13 @@ pub view Score() {
 
   <section class="score">
     <hgroup>
-      <p class="eyebrow">"Hall {game.hall.number()} of {Hall.all.size}"</p>
+      <p class="eyebrow">
+        if game.is_shared {
+          "A shared sweep of hall {game.hall.number()}"
+        } else {
+          "Hall {game.hall.number()} of {Hall.all.size}"
+        }
+      </p>
       <h2>{game.hall.title}</h2>
       <p class="blurb">{words.blurb_of(game.hall)}</p>
     </hgroup>
@@ -35,7 +42,7 @@ pub view Score() {
 }
 
 view Verdict(longest_chain: Int) {
-  live next = if game.round.is_clear() { game.hall.next() } else { none }
+  live next = if game.round.is_clear() and not game.is_shared { game.hall.next() } else { none }
 
   <div class="verdict">
     if game.round.is_clear() { <Stars count={outcome_of(game.round).stars()}/> }
@@ -46,7 +53,10 @@ view Verdict(longest_chain: Int) {
           "Next hall"<Icon name={icons.arrow_right}/>
         </button>
       }
-      <button class.primary={@next is none} on.click={game.start(game.hall)}>"Try again"</button>
+      <button class.primary={@next is none} on.click={game.start(game.hall)}>
+        if game.is_shared { "Try it yourself" } else { "Try again" }
+      </button>
+      <ShareButton/>
     </div>
   </div>
 }

@@ -19,7 +19,7 @@ pub fn toggle() {
   wake()
 }
 
-// A browser allows sound only once this has been called for a click or a key press.
+// A browser allows sound only if this is first called for a click or a key press.
 pub fn wake() {
   if @is_on and @audio is none and window.supports("AudioContext") { @audio = AudioContext() }
 }

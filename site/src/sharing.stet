@@ -1,0 +1,35 @@
+// Copying a link to a finished round, and opening one.
+import browser
+import icons { Icon }
+import router
+import widgets/toasts
+import ./game
+import ./link
+
+task open_link {
+  text = router.query("sweep") else return
+  if link.read(text) is some(sweep) {
+    game.watch(sweep.hall, sweep.round)
+  } else {
+    toasts.show("That link is damaged, so here is a hall to sweep instead.", kind: :warning)
+  }
+
+  // A reload should go back to the player's own game.
+  router.replace("?")
+}
+
+action copy_link() {
+  skip if running
+
+  text = link.write(game.hall, game.round)
+  if await Clipboard.write("{window.location.origin}{window.location.pathname}?sweep={text}") {
+    toasts.show("Link copied. It replays this sweep for whoever opens it.", kind: :success)
+  } else {
+    router.replace("?sweep={text}")
+    toasts.show("The link couldn’t be copied, so it’s in the address bar.", kind: :warning)
+  }
+}
+
+pub view ShareButton() {
+  <button class="ghost" on.click={copy_link()}><Icon name={icons.link}/>"Copy link"</button>
+}

@@ -1,0 +1,30 @@
+import test_tabs { css, open_tab, role }
+import ./tabs { knocks, lose, open_page, status }
+
+with test_tabs
+
+test "a copied link shows a friend the same score and tree" {
+  tab = open_page()
+  lose(tab)
+  tab.click("Copy link")
+  (_, query) = (tab.copied() else "").cut('?')
+  friend = open_tab("/?{query else ""}", browser: "friend")
+  expect knocks(friend) == ["+8", "+0", "+0"]
+  expect friend.texts(role(:treeitem)) == tab.texts(role(:treeitem))
+  expect friend.texts(css("[role=tab][aria-selected=true]")) == ["Slow replay"]
+}
+
+test "watching a win earns no stars, and the hall can then be tried" {
+  tab = open_page(address: "/?sweep=charms_0.2000.3000")
+  expect status(tab) == "Swept clean in 1 knock!" and tab.is_visible("A shared sweep of hall 1")
+  tab.click("Try it yourself")
+  expect knocks(tab) == ["Unused", "Unused", "Unused"] and tab.is_visible("Hall 1 of 9")
+  tab.click("Halls")
+  expect tab.texts(css(".halls small")) == List.filled(9, Text("Not swept yet"))
+}
+
+test "a damaged link is explained, and the game starts as usual" {
+  tab = open_page(address: "/?sweep=charms_0.20")
+  expect tab.has_text(css(".toast"), "That link is damaged")
+  expect knocks(tab) == ["Unused", "Unused", "Unused"]
+}
