@@ -89,3 +89,9 @@ test "the page fits a phone, a tablet and a laptop, and the hall stays put" {
   expect not tab.overflows_horizontally(css("html"))
   expect tab.bounding_box(css("#hall")) == before
 }
+
+test "nothing that a person might do at random breaks the page" {
+  set_time_limit(120s)
+  tab = open_page(address: each("/", "/?sweep=charms_0.2000.3000"))
+  tab.run_random_steps(40)
+}

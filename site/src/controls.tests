@@ -1,7 +1,7 @@
 import test_tabs { BrowserTab, wait }
 import ./geometry { Point }
 import ./hall { Hall }
-import ./tabs { click_at, color_at, knocks, open_page }
+import ./tabs { click_at, color_at, knocks, open_page, status }
 
 with test_tabs
 
@@ -14,6 +14,7 @@ test "Pause holds the scraps still, and a knock sets them going" {
   tab.click("Pause")
   wait(3s)
   expect shows_tick(tab, 0) and tab.attribute("Pause", "aria-pressed") == "true"
+  expect status(tab) == "Paused. Knock whenever you like, or press Pause to go on."
   click_at(tab, Point { x: -1000, y: -2000 })
   wait(5s)
   expect knocks(tab)[0] == "+8" and tab.attribute("Pause", "aria-pressed") == "false"

@@ -35,7 +35,7 @@ test "picking a row tells that scrap's story" {
   expect story(tab) == [
     "Sulky Charm",
     "Set off by Bashful Hex. It set off nothing. Its own quirk is “doubled”.",
-    "1 ring, opening in 2.0 s, at 1.0× plain size",
+    "1 ring, opening in 2.0s, at 1.0× plain size",
   ]
 
   expect tab.name_of(css(".caught")) == "Slower"

@@ -6,14 +6,14 @@ with test_tabs
 test "quirks that are tried together are combined in the order they were picked" {
   tab = open_page()
   expect tab.texts(css("figcaption"))
-    == ["A plain burst 1 ring, opening in 1.0 s, at 1.0× plain size"]
+    == ["A plain burst 1 ring, opening in 1.0s, at 1.0× plain size"]
   tab.click("Try wider")
   tab.click("Try doubled")
   expect tab.texts(css("figcaption"))
-    == ["Wider, then doubled 2 rings, opening in 1.0 s, at 1.7× plain size"]
+    == ["Wider, then doubled 2 rings, opening in 1.0s, at 1.7× plain size"]
   tab.click("Back to plain")
   for name in ["doubled", "wider", "slower", "inside out"] { tab.click("Try {name}") }
-  expect tab.texts(css("figcaption small")) == ["2 rings, closing in 2.0 s, at 1.6× plain size"]
+  expect tab.texts(css("figcaption small")) == ["2 rings, closing in 2.0s, at 1.6× plain size"]
 }
 
 test "up to six can be tried at once" {

@@ -36,7 +36,9 @@ pub view Score() {
         for knock in 0..most_knocks { <Knock haul={@hauls.get(knock)}/> }
       </ol>
     </div>
-    <p role="status">{advice(game.round)}</p>
+    <p role="status">
+      if game.is_paused { {pause_notice(game.round)} } else { {advice(game.round)} }
+    </p>
     if review.report is some(report) { <Verdict longest_chain={report.longest_chain()}/> }
   </section>
 }
@@ -71,6 +73,14 @@ view Knock(haul: Int?) {
       <span class="sr-only">"Unused"</span>
     }
   </li>
+}
+
+fn pause_notice(round: Round) -> Str {
+  if round.can_knock() {
+    "Paused. Knock whenever you like, or press Pause to go on."
+  } else {
+    "Paused. Press Pause to go on."
+  }
 }
 
 fn advice(round: Round) -> Text {

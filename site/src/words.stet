@@ -47,5 +47,5 @@ pub fn measurements(shape: Shape) -> Text {
   direction = if shape.is_inside_out { "closing" } else { "opening" }
   seconds = F64(shape.lifetime()) / F64(ticks_a_second)
   width = shape.extent() / Shape {}.extent()
-  "{rings}, {direction} in {seconds.to_fixed(1)} s, at {width.to_fixed(1)}× plain size"
+  "{rings}, {direction} in {seconds.to_fixed(1)}s, at {width.to_fixed(1)}× plain size"
 }

@@ -1,0 +1,4 @@
+[aria-pressed="true"] {
+  background: var(--primary);
+  color: var(--primary-foreground);
+}
