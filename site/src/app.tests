@@ -95,3 +95,17 @@ test "nothing that a person might do at random breaks the page" {
   tab = open_page(address: each("/", "/?sweep=charms_0.2000.3000"))
   tab.run_random_steps(40)
 }
+
+test "the scraps that a knock would reach are circled" {
+  tab = open_page()
+  tab.click("Pause")
+  point_at(tab, Point { x: -1000, y: -2000 })
+  wait(200ms)
+  circled = [2, 4, 21, 25].filter(number => {
+    color = color_at(tab, Hall.charms.scraps()[number].drift.at(0).plus(Point { y: 255 }))
+    color.b > 220 and color.a > 200
+  })
+
+  // The knock of `lose` is here, and it sets off scraps 2, 4 and 21 itself.
+  expect circled == [2, 4, 21]
+}

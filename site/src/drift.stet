@@ -18,7 +18,8 @@ pub fn Drift.at(self, tick: Int) -> Point {
   @center.plus(@sweep.tip_at(tick)).plus(@curl.tip_at(tick))
 }
 
-fn Arm.tip_at(self, tick: Int) -> Point { polar(@length, @angle + @speed * tick) }
+// Every arm is back where it began after `full_turn` ticks, so no tick is too large.
+fn Arm.tip_at(self, tick: Int) -> Point { polar(@length, @angle + @speed * (tick % full_turn)) }
 
 // The same path, shrunk toward the middle of the hall.
 pub fn Drift.scaled(self, percent: Int) -> Drift {

@@ -52,6 +52,8 @@ test "a clear hall's tree has every scrap once, and the next hall follows" {
   expect status(tab) == "Swept clean in 1 knock!"
   names = tab.texts(role(:treeitem)).map(row => Text(row.cut_text(" +").0))
   expect names[1..].sorted() == List.filled_by(30, number => words.scrap_name(number)).sorted()
+  expect tab.name_of(css(".caught"))
+    == "Wider, then wider, then wider, then wider, then doubled, then wider, then doubled, then slower"
   tab.click("Next hall")
   expect tab.is_visible(Hall.patience.title) and knocks(tab) == ["Unused", "Unused", "Unused"]
   expect tab.count(role(:treeitem)) == 0

@@ -30,8 +30,8 @@ pub fn read(text: Str) -> Sweep? {
 }
 
 // The small types keep out numbers that would overflow. An i32 holds over a year of ticks.
-fn read_knock(text: Str) -> (Int, Point)? {
+fn read_knock(text: Str) -> (i32, Point)? {
   [tick, x, y] = text.split('.').list() else return none
   place = Point { x: try i16.of(try x.to_int()), y: try i16.of(try y.to_int()) }
-  (Int(try i32.of(try tick.to_int())), place)
+  (try i32.of(try tick.to_int()), place)
 }

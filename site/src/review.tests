@@ -52,3 +52,17 @@ test "a click in the review of a clear hall uses no knock" {
   tab.press("space")
   expect knocks(tab) == ["+30", "Unused", "Unused"]
 }
+
+test "a branch joins each scrap to its parent, in the color of the quirk that was passed on" {
+  tab = open_page()
+  lose(tab)
+  click_at(tab, Point { x: 550, y: 1300 })
+  wait(200ms)
+
+  // This is halfway from Bashful Hex, which is slower, to Sulky Charm, which is doubled.
+  halfway = color_at(tab, Point { x: 825, y: 650 })
+  expect (halfway.r, halfway.g, halfway.b) == blue
+
+  // Wonky Jinx is above this, and set off nothing.
+  expect color_at(tab, Point { x: -550, y: 650 }).a == 0
+}

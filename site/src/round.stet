@@ -39,6 +39,7 @@ pub type Round {
       }
     }
   }
+  // The list's order settles ties, and depends only on the ticks and the scraps' numbers.
   claim every later in 1..@bursts.size { is_listed_before(@bursts[later - 1], @bursts[later]) }
 
 spec fn follows_its_parent(bursts: [Burst], index: Int, scraps: [Scrap]) -> Bool {
@@ -89,7 +90,10 @@ pub fn Round.can_knock(self) -> Bool { @is_quiet() and not @is_over() }
 
 // Returns false, and uses no knock, if the broom has to wait or `place` is off the floor.
 pub fn Round.knock(edit self, place: Point) -> Bool {
-  claim result == (old @can_knock() and place.is_on_floor())
+  spec has_faded = every burst in old @bursts { burst.last_tick() <= old @now }
+  spec has_work = any found in old @burst_of { found is none }
+  claim result == (has_faded and has_work and old @knocks_used() < 3 and place.is_on_floor())
+  claim @now == old @now and @scraps == old @scraps and @burst_of == old @burst_of
   claim if result {
     @bursts == old @bursts + [Burst { tick: @now, center: place }]
   }
@@ -103,7 +107,9 @@ pub fn Round.knock(edit self, place: Point) -> Bool {
 
 // Goes straight to a later tick, since nothing happens in a quiet hall. Returns false if a chain is
 // running, or if `tick` has passed.
-pub fn Round.skip_to(edit self, tick: Int) -> Bool {
+pub fn Round.skip_to(edit self, tick: i32) -> Bool {
+  claim identical(self, Round { ..old self, now: if result { Int(tick) } else { old @now } })
+
   if tick < @now or not @is_quiet() { return false }
   @now = tick
   true
