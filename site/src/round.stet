@@ -128,6 +128,23 @@ pub fn Round.advance(edit self) {
   for scrap in 0..@scraps.size {
     invariant @bursts.count(burst => burst.is_knock()) == old @knocks_used()
 
+    // The bursts that are added here can't touch anything yet, so only the old ones are rivals.
+    invariant every index in old @bursts.size..@bursts.size {
+      @bursts[index].tick == tick and @bursts[index].trigger is some(added) and added.scrap < scrap
+    }
+
+    invariant every later in 1..@bursts.size {
+      is_listed_before(@bursts[later - 1], @bursts[later])
+    }
+
+    invariant every done in 0..scrap {
+      every rival in 0..old @bursts.size {
+        if @bursts[rival].touches(@scraps[done].drift.at(tick), tick) {
+          is_taken_by(@bursts, @burst_of[done], tick, rival)
+        }
+      }
+    }
+
     if @burst_of[scrap] is not none { continue }
     center = @scraps[scrap].drift.at(tick)
 
