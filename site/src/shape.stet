@@ -34,11 +34,7 @@ pub fn combine(quirks: [Quirk]) -> Shape {
   claim result == in_order(quirks)
 
   var shape = Shape {}
-  for done, quirk in quirks {
-    invariant shape == in_order(quirks[..done])
-
-    shape = shape.changed_by(quirk)
-  }
+  for quirk in quirks { shape = shape.changed_by(quirk) }
 
   shape
 }
