@@ -145,6 +145,10 @@ pub fn Round.advance(edit self) {
       }
     }
 
+    // What was settled in earlier ticks stays as it was.
+    invariant every index in 0..old @bursts.size { @bursts[index] == (old @bursts)[index] }
+    invariant every number, found in old @burst_of { found is none or @burst_of[number] == found }
+
     if @burst_of[scrap] is not none { continue }
     center = @scraps[scrap].drift.at(tick)
 
