@@ -109,3 +109,26 @@ test "the scraps that a knock would reach are circled" {
   // The knock of `lose` is here, and it sets off scraps 2, 4 and 21 itself.
   expect circled == [2, 4, 21]
 }
+
+test "a scrap's ring starts after its fuse, and a thread leads back to its parent" {
+  tab = open_page()
+  click_at(tab, Point { x: -1000, y: -2000 })
+  wait(2800ms)
+
+  // Scrap 25 was touched here at tick 91. Its ring is slow, so by tick 140 its radius is 734.
+  center = Point { x: -2807, y: -1574 }
+  expect color_at(tab, center.plus(Point { x: -734 })).a > 150
+  expect color_at(tab, center.plus(Point { x: -810 })).a == 0
+  wait(2s)
+
+  // This is halfway to its parent, which is blue.
+  thread = color_at(tab, Point { x: -2326, y: -1505 })
+  expect thread.a > 20 and thread.b > thread.r
+}
+
+test "dots lead the way that each scrap is going" {
+  tab = open_page()
+  tab.click("Pause")
+  wait(200ms)
+  for scrap in Hall.charms.scraps() { expect color_at(tab, scrap.drift.at(90)).a > 20 }
+}

@@ -1,4 +1,4 @@
-import test_tabs { css }
+import test_tabs { css, wait }
 import ./tabs { open_page }
 
 with test_tabs
@@ -22,4 +22,15 @@ test "up to six can be tried at once" {
   expect tab.is_disabled("Try slower")
   tab.click("Back to plain")
   expect tab.is_enabled("Try slower") and tab.is_disabled("Back to plain")
+}
+
+test "the picture shows the burst that's being tried" {
+  tab = open_page()
+  wait(1s)
+
+  // The picture is 120 pixels across, and only a doubled burst gets this far from its middle.
+  expect tab.color_at(css("figure canvas"), 106.0, 60.0).a == 0
+  tab.click("Try doubled")
+  wait(1s)
+  expect tab.color_at(css("figure canvas"), 106.0, 60.0).a > 0
 }
