@@ -1,8 +1,8 @@
 // The buttons under the hall, and the keys that do the same.
 import icons { Icon }
 import widgets/shortcuts { Command }
-import ./review
 import ./game
+import ./review
 
 pub type Action = pause | hurry | start_over
 

@@ -1,12 +1,12 @@
 // The round that's being played, and its clock.
 import storage
-import ./sound
 import ./drift { ticks_a_second }
 import ./geometry { Point }
 import ./hall { Hall }
 import ./progress { Progress, outcome_of }
 import ./review
 import ./round { Round }
+import ./sound
 
 const hurry_speed = 4.0
 

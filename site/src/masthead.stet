@@ -1,8 +1,8 @@
 // The top of the page, and the dialogs that open from it.
 import icons { Icon }
-import ./sound
 import ./help { Help }
 import ./picker { Picker }
+import ./sound
 
 type Dialog = halls | help
 

@@ -1,8 +1,8 @@
 // The controls under the hall while a round is being reviewed.
 import icons { Icon }
 import widgets/tabs
-import ./sound
 import ./review { Mode }
+import ./sound
 
 pub view ReviewBar() {
   <div class="bar">

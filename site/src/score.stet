@@ -1,6 +1,5 @@
 // The panel that says which hall this is, and how the round is going.
 import icons { Icon }
-import ./words
 import ./game
 import ./hall { Hall }
 import ./picker { Stars }
@@ -9,6 +8,7 @@ import ./review
 import ./round { Round, most_knocks }
 import ./sharing { ShareButton }
 import ./tally
+import ./words
 
 pub view Score() {
   live cleared = game.round.cleared_count()

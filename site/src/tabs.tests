@@ -1,8 +1,8 @@
 // Helpers for the tests that open the page.
 import test_tabs { BrowserTab, TestColor, css, open_blank_tab, wait }
+import ./geometry { Point }
 import ./helpers { played }
 import ./round { Round }
-import ./geometry { Point }
 
 // Each frame is ten ticks, so `wait(1s)` moves the hall on by exactly 50.
 pub fn open_page(address: Str = "/") -> BrowserTab {
