@@ -58,8 +58,7 @@ These hold for any scraps and any knocks, in every call that returns.
 
 - The geometry that those proofs take as given: where a scrap is, whether a ring touches it, when a
   burst has faded, what counts as the floor, and what each quirk does to a shape.
-- Each hall can be cleared in three knocks, and its scraps stay on the floor. Nothing shows that each
-  can be cleared in one.
+- Each hall can be cleared in one knock, for three stars, and its scraps stay on the floor.
 - A link gives back the same bursts, and a damaged one is refused. A link holds only the knocks, so
   a change to the rules or the halls would spoil old ones.
 - The counts and stars, the tree's layout, and all that the page does: the pointer, touch and keys,

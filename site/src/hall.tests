@@ -1,7 +1,14 @@
-import ./helpers { played, winning_knocks }
+import ./helpers { perfect_knock, played, winning_knocks }
+import ./progress { outcome_of }
 
 test "every hall can be cleared in three knocks" {
   for hall in Hall.all { expect played(hall, winning_knocks(hall)).is_clear() }
+}
+
+test "every hall can be cleared in one knock, for three stars" {
+  hall = each(Hall.all)
+  round = played(hall, [perfect_knock(hall)])
+  expect round.is_clear() and round.is_over() and outcome_of(round).stars() == 3
 }
 
 test "every scrap stays on the floor, where the broom can reach it" (tick: u32) {

@@ -40,3 +40,16 @@ pub fn winning_knocks(hall: Hall) -> List<(Int, Int, Int)> {
     :exams => [(602, -1520, -1320), (1255, -1320, 1490), (1706, 2580, 770)]
   }
 }
+
+// Each of these clears its hall alone, and so earns three stars.
+pub table perfect_knock(hall: Hall) -> (Int, Int, Int) {
+  :charms    => (687, -640, 2800)
+  :patience  => (690, -1020, -400)
+  :copying   => (972, -2390, -1670)
+  :botany    => (856, -2910, 2310)
+  :dueling   => (320, -1680, 2780)
+  :potions   => (154, -1420, -950)
+  :astronomy => (530, -2520, 210)
+  :detention => (682, 1530, -2290)
+  :exams     => (219, -2890, 540)
+}

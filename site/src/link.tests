@@ -8,6 +8,25 @@ test "a link gives back the very same bursts" {
   }
 }
 
+// People may hold links like these, so they're written out here just as they were shared.
+test "a link to a sweep in one knock still clears its hall" {
+  (hall, text) = each(
+    (Hall.charms, "charms_687.-640.2800"),
+    (Hall.patience, "patience_690.-1020.-400"),
+    (Hall.copying, "copying_972.-2390.-1670"),
+    (Hall.botany, "botany_856.-2910.2310"),
+    (Hall.dueling, "dueling_320.-1680.2780"),
+    (Hall.potions, "potions_154.-1420.-950"),
+    (Hall.astronomy, "astronomy_530.-2520.210"),
+    (Hall.detention, "detention_682.1530.-2290"),
+    (Hall.exams, "exams_219.-2890.540"),
+  )
+
+  sweep = read(text) else panic("the link couldn't be read")
+  expect sweep.hall == hall and sweep.round.is_clear() and sweep.round.knocks_used() == 1
+  expect write(hall, sweep.round) == text
+}
+
 test "a link is refused if it's damaged, or its knocks break the rules" {
   expect read("charms_0.2000.3000") is not none
   text = each(
