@@ -1,7 +1,7 @@
 // Scraps, and the bursts that they go off in.
 import ./drift { Drift }
 import ./geometry { Point }
-import ./shape { Quirk, Shape }
+import ./shape { Quirk, Shape, plain }
 
 // A scrap that's touched stops and flares for this long before its ring starts, so that the eye can
 // follow a chain from link to link.
@@ -20,7 +20,7 @@ pub data Burst {
   tick: Int,
   center: Point,
   inherited: List<Quirk> = [],
-  shape: Shape = Shape {},
+  shape: Shape = plain,
 }
 
 pub fn Burst.is_knock(self) -> Bool { @trigger is none }

@@ -6,7 +6,7 @@ import ./geometry { Point }
 import ./look { look_of, straw }
 import ./paint/bursts
 import ./paint/pen { Pen, Spot, begin, dot, fit, half_width, hoop, spot_of }
-import ./shape { Quirk, Shape, combine }
+import ./shape { Quirk, combine, plain }
 import ./words
 
 const ticks_between_plays = 30
@@ -53,7 +53,7 @@ fn paint(pen: Pen, burst: Burst, age: F64) {
   for heart in burst.shape.hearts { dot(pen, spot_of(heart), reach, "#b9a8ff") }
   pen.global_alpha = 0.4
   pen.set_line_dash([60.0, 81.4])
-  hoop(pen, Spot {}, F64(Shape {}.reach), straw, 20.0)
+  hoop(pen, Spot {}, F64(plain.reach), straw, 20.0)
   pen.set_line_dash(List<F64>())
   bursts.rings(pen, burst, age, straw, weight: 8.0 / zoom)
 }

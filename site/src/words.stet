@@ -2,7 +2,7 @@
 import ./drift { ticks_a_second }
 import ./hall { Hall }
 import ./look { look_of }
-import ./shape { Quirk, Shape }
+import ./shape { Quirk, Shape, plain }
 
 // The lengths of these two lists have no common factor, so 77 scraps go by before a name repeats.
 const adjectives: List<Text> = [
@@ -46,6 +46,6 @@ pub fn measurements(shape: Shape) -> Text {
   rings = shape.hearts.size.with_noun("ring", "rings")
   direction = if shape.is_inside_out { "closing" } else { "opening" }
   seconds = F64(shape.lifetime()) / F64(ticks_a_second)
-  width = shape.extent() / Shape {}.extent()
+  width = shape.extent() / plain.extent()
   "{rings}, {direction} in {seconds.to_fixed(1)}s, at {width.to_fixed(1)}× plain size"
 }

@@ -3,7 +3,7 @@ import browser
 import ../geometry { Point }
 import ../look { straw }
 import ../round { Round }
-import ../shape { Shape }
+import ../shape { plain }
 import ../tally
 import ./pen { Pen, Spot, dot, hoop, line, scatter, spot_at, spot_of }
 
@@ -27,7 +27,7 @@ pub fn paint_strikes(pen: Pen, round: Round, time: F64, size: F64) {
 }
 
 fn reach(pen: Pen, round: Round, aim: Point, time: F64, size: F64) {
-  radius = F64(Shape {}.reach)
+  radius = F64(plain.reach)
   pen.global_alpha = 0.05
   dot(pen, spot_of(aim), radius, straw)
   pen.global_alpha = 0.7
