@@ -1,14 +1,12 @@
 // The round that's being played, and its clock.
 import storage
-import ./drift { ticks_a_second }
 import ./geometry { Point }
 import ./hall { Hall }
+import ./pace { Pace }
 import ./progress { Progress, outcome_of }
 import ./review
 import ./round { Round }
 import ./sound
-
-const hurry_speed = 4.0
 
 // The last sparks are given this many ticks to fade before the review opens.
 const closing_ticks = 40
@@ -25,22 +23,16 @@ pub var aim = Point {}
 // Whether the round came from a link, and wasn't played here.
 pub var is_shared = false
 
-pub var is_paused = false
-var is_hurrying = false
-
-// The part of a tick that has passed since the round's last whole one.
-var spare = 0.0
-
-pub live is_hurried = @is_hurrying and not @is_paused
+var pace = Pace()
+pub live is_paused = @pace.is_paused
+pub live is_hurried = @pace.is_hurried()
 
 pub fn start(chosen: Hall) {
   review.close()
   @hall = chosen
   @round = Round(chosen.scraps())
-  @spare = 0.0
+  @pace = Pace()
   @is_shared = false
-  @is_paused = false
-  @is_hurrying = false
   Window.focus("hall")
 }
 
@@ -53,14 +45,11 @@ pub fn watch(swept: Hall, take finished: Round) {
   @is_shared = true
 }
 
-pub fn toggle_pause() { @is_paused = not @is_paused }
+pub fn toggle_pause() { @pace.toggle_pause() }
 
-pub fn toggle_hurry() {
-  @is_hurrying = not @is_hurried
-  @is_paused = false
-}
+pub fn toggle_hurry() { @pace.toggle_hurry() }
 
-pub fn time() -> F64 { F64(@round.now) + @spare }
+pub fn time() -> F64 { F64(@round.now) + @pace.part_of_tick() }
 
 pub fn aim_at(place: Point) {
   if place.is_on_floor() { @aim = place }
@@ -72,19 +61,13 @@ pub fn knock(place: Point) {
   if not @round.knock(place) { return }
   sound.wake()
   sound.play(@round.bursts[@round.bursts.size - 1..])
-  @is_paused = false
-  @is_hurrying = false
+  @pace.resume()
 }
 
-pub fn pass(seconds: F64) {
+pub fn pass(frame: Duration) {
   if @is_paused { return }
   (was_decided, heard) = (is_decided(), @round.bursts.size)
-  @spare += seconds * F64(ticks_a_second) * (if @is_hurrying { hurry_speed } else { 1.0 })
-  while @spare >= 1.0 {
-    @spare -= 1.0
-    @round.advance()
-  }
-
+  @pace.run(edit @round, frame)
   sound.play(@round.bursts[heard..])
   if is_decided() and not was_decided { save_outcome() }
   has_faded = @round.bursts.all(burst => burst.last_tick() + closing_ticks <= @round.now)

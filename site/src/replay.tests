@@ -26,6 +26,14 @@ test "it plays at half speed, stops at the end, and starts again from the top" {
   expect replay.time() == 0.0 and replay.is_playing
 }
 
+test "it plays at half speed at any frame rate" {
+  var replay = sample()
+  rate = each(4, 7, 30, 60, 144)
+  replay.play()
+  for _ in 0..2 * rate { replay.pass(1.0 / F64(rate)) }
+  expect (replay.time() - 50.0).abs() < 0.000001
+}
+
 // Dusty Wish is scrap 25, and it bursts at tick 91.
 fn shows_dusty_wish(tab: BrowserTab, tick: Int) -> Bool {
   color = color_at(tab, lost_round().scraps[25].drift.at(tick).plus(Point { x: -85, y: -85 }))

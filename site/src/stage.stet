@@ -13,8 +13,8 @@ import ./report { Report }
 import ./review
 import ./round { Round }
 
-// A hidden tab gets no frames, so a longer gap than this, in milliseconds, counts as a short one.
-const longest_frame = 250.0
+// A hidden tab gets no frames, so a longer gap than this counts as a short one.
+const longest_frame = 250ms
 const label_pixels = 13.0
 
 pub view Stage() {
@@ -64,7 +64,7 @@ fn keep_floor_painted(canvas: HTMLCanvasElement) {
 
 fn animate(canvas: HTMLCanvasElement) {
   pen = canvas.get_context("2d") else return
-  var last_frame = await Window.next_frame()
+  var last_frame = time_of(await Window.next_frame())
   loop {
     _ = fit(canvas)
     begin(pen)
@@ -75,12 +75,18 @@ fn animate(canvas: HTMLCanvasElement) {
       paint_game(pen, width)
     }
 
-    now = await Window.next_frame()
-    seconds = min(now - last_frame, longest_frame) / 1000.0
+    now = time_of(await Window.next_frame())
+    frame = (now - last_frame).clamp(0s, longest_frame)
     last_frame = now
     if masthead.has_dialog { continue }
-    if review.report is none { game.pass(seconds) } else { review.pass(seconds) }
+    if review.report is none { game.pass(frame) } else { review.pass(frame.float_seconds()) }
   }
+}
+
+// Each frame's time is rounded, and not the gap between two, so that the roundings don't add up.
+fn time_of(milliseconds: F64) -> Duration {
+  micros = (milliseconds * 1000.0).round().to_int() else panic("a frame's time is always finite")
+  micros * 1us
 }
 
 // In each of these, `width` is the canvas's width on the screen.

@@ -4,10 +4,10 @@ import ./geometry { Point }
 import ./helpers { played }
 import ./round { Round }
 
-// Each frame is ten ticks, so `wait(1s)` moves the hall on by exactly 50.
-pub fn open_page(address: Str = "/") -> BrowserTab {
+// At five frames a second, each is ten ticks, so `wait(1s)` moves the hall on by exactly 50.
+pub fn open_page(address: Str = "/", frame_rate: Int = 5) -> BrowserTab {
   tab = open_blank_tab()
-  tab.set_frame_rate(5)
+  tab.set_frame_rate(frame_rate)
   tab.visit(address)
   tab
 }
@@ -37,6 +37,12 @@ pub fn color_at(tab: BrowserTab, place: Point) -> TestColor {
 pub fn status(tab: BrowserTab) -> Text { tab.texts(css(".score [role=status]")).join("") }
 
 pub fn knocks(tab: BrowserTab) -> List<Text> { tab.texts(css(".knocks li")) }
+
+// The link to the round that's being reviewed, which has the very tick of each knock.
+pub fn copied_sweep(tab: BrowserTab) -> Text {
+  tab.click("Copy link")
+  (tab.copied() else "").cut('=').1 else ""
+}
 
 // Plays the first hall to its review. One knock clears 8 scraps, and the other two miss.
 pub fn lose(tab: BrowserTab) {
