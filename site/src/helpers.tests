@@ -20,6 +20,7 @@ pub fn played(hall: Hall, knocks: [(Int, Int, Int)]) -> Round {
   var round = Round(hall.scraps())
   for (tick, x, y) in knocks {
     while round.now < tick { round.advance() }
+    expect round.now == tick
     knock_and_settle(edit round, x, y: y)
   }
 

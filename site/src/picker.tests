@@ -1,19 +1,14 @@
-import test_tabs { BrowserTab, becomes_true, css, wait }
+import test_tabs { becomes_true, css, wait }
 import ./geometry { Point }
-import ./tabs { click_at, knocks, lose, open_page, win }
+import ./tabs { choose, click_at, knocks, lose, open_page, win }
 
 with test_tabs
-
-fn choose(tab: BrowserTab, title: Str) {
-  tab.click("Halls")
-  tab.click(css(".halls button", showing: title))
-}
 
 test "any hall can be chosen, even in the middle of a chain" {
   tab = open_page()
   click_at(tab, Point { x: 2000, y: 3000 })
   wait(1s)
-  choose(tab, "Final Exams")
+  choose(tab, :exams)
   expect tab.texts(css(".score .eyebrow, .score h2, .cleared"))
     == ["Hall 9 of 9", "Final Exams", "0 of 48 cleared"]
   tab.press("space")

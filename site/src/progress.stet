@@ -8,11 +8,21 @@ pub data Outcome { left: Int, knocks: Int } where left >= 0 and 1 <= knocks <= m
 pub Outcome is Json
 
 pub fn outcome_of(round: Round) -> Outcome {
+  claim result.left == round.burst_of.count(found => found is none)
+  claim result.knocks == round.bursts.count(burst => burst.trigger is none)
+
   Outcome { left: round.scraps.size - round.cleared_count(), knocks: round.knocks_used() }
 }
 
 // A clear hall earns a star, and another for each knock to spare.
 pub fn Outcome.stars(self) -> Int {
+  claim result == match (@left, @knocks) {
+    (0, 1) => 3
+    (0, 2) => 2
+    (0, 3) => 1
+    else => 0
+  }
+
   if @left == 0 { 1 + most_knocks - @knocks } else { 0 }
 }
 
@@ -37,6 +47,9 @@ pub fn Progress.record(edit self, hall: Hall, outcome: Outcome) {
   claim every name, after in @bests {
     (old @bests).get(name) == some(after) or (name == hall.name and after == outcome)
   }
+
+  // What the other halls show stays as it was.
+  claim every other: Hall { other == hall or @best(other) == (old self).best(other) }
 
   if @best(hall) is some(best) and (best.left, best.knocks) <= (outcome.left, outcome.knocks) {
     return

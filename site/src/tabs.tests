@@ -1,6 +1,7 @@
 // Helpers for the tests that open the page.
 import test_tabs { BrowserTab, TestColor, css, open_blank_tab, wait }
 import ./geometry { Point }
+import ./hall { Hall }
 import ./helpers { played }
 import ./round { Round }
 
@@ -42,6 +43,32 @@ pub fn knocks(tab: BrowserTab) -> List<Text> { tab.texts(css(".knocks li")) }
 pub fn copied_sweep(tab: BrowserTab) -> Text {
   tab.click("Copy link")
   (tab.copied() else "").cut('=').1 else ""
+}
+
+pub fn choose(tab: BrowserTab, hall: Hall) {
+  tab.click("Halls")
+  tab.click(css(".halls button", showing: hall.title))
+}
+
+// Plays a hall that has just started to its review, with each knock at its very tick.
+pub fn play(tab: BrowserTab, hall: Hall, planned: [(Int, Int, Int)]) {
+  var now = 0
+  for (tick, x, y) in planned {
+    pass_ticks(tab, tick - now)
+    click_at(tab, Point { x, y })
+    now = tick
+  }
+
+  pass_ticks(tab, (played(hall, planned).now - now).ceil_div(40) * 40 + 40)
+}
+
+// A frame is 40 ticks in a hurry. The odd ticks are passed at one to a frame.
+fn pass_ticks(tab: BrowserTab, ticks: Int) {
+  tab.set_frame_rate(50)
+  wait(20ms * (ticks % 40))
+  tab.set_frame_rate(5)
+  tab.press("h")
+  wait(200ms * (ticks / 40))
 }
 
 // Plays the first hall to its review. One knock clears 8 scraps, and the other two miss.

@@ -1,0 +1,94 @@
+// Results are played on the page, and read back from the dialog of halls after a reload.
+import test_tabs { BrowserTab, css, wait }
+import ./geometry { Point }
+import ./hall { Hall }
+import ./helpers { perfect_knock, played, winning_knocks }
+import ./tabs { choose, click_at, open_page, play }
+
+with test_tabs
+
+// What the dialog says of each hall.
+fn bests(tab: BrowserTab) -> List<Text> {
+  tab.click("Halls")
+  shown = Hall.all.map(hall => {
+    card = ".halls button:nth-child({hall.number()})"
+    expect tab.texts(css("{card} strong")) == [hall.title]
+    tab.texts(css("{card} small")).first() else tab.name_of(css("{card} .stars"))
+  })
+
+  tab.click("Close")
+  shown
+}
+
+fn only_in(swept: Hall, best: Str) -> List<Text> {
+  Hall.all.map(hall => Text(if hall == swept { best } else { "Not swept yet" }))
+}
+
+test "a loss and then a win are each saved under the hall that was played, and no other" {
+  set_time_limit(5m)
+  hall = each(Hall.all)
+  tab = open_page()
+  choose(tab, hall)
+  losing = [(0, 4450, 0), (80, 4450, 0), (160, 4450, 0)]
+  left = played(hall, losing).burst_of.count(found => found is none)
+  play(tab, hall, losing)
+  expect bests(tab) == only_in(hall, "Best: {left} left")
+  tab.click("Try again")
+  play(tab, hall, [perfect_knock(hall)])
+  tab.reload()
+  expect bests(tab) == only_in(hall, "3 of 3 stars")
+}
+
+test "going from each hall to the next keeps the stars of all nine" {
+  set_time_limit(5m)
+  tab = open_page()
+  for hall in Hall.all {
+    play(tab, hall, winning_knocks(hall))
+    if hall != :exams { tab.click("Next hall") }
+  }
+
+  tab.reload()
+  expect bests(tab) == [2, 1, 2, 2, 1, 1, 1, 2, 1].map(stars => "{stars} of 3 stars")
+}
+
+test "a hall that's tried after watching its link is saved under that hall" {
+  set_time_limit(120s)
+  tab = open_page(address: "/?sweep=potions_154.-1420.-950")
+  wait(1s)
+  tab.click("Try it yourself")
+  expect tab.stored(:local, "progress") is none
+  play(tab, :potions, [perfect_knock(:potions)])
+  expect bests(tab) == only_in(:potions, "3 of 3 stars")
+}
+
+test "a chain that's left before it's decided saves nothing, in either hall" {
+  tab = open_page()
+  click_at(tab, Point { x: 2000, y: 3000 })
+  wait(1s)
+  choose(tab, :exams)
+  wait(10s)
+  expect bests(tab) == List.filled(9, Text("Not swept yet"))
+}
+
+test "two tabs that play at once keep each other's results" {
+  set_time_limit(120s)
+  (first, second) = (open_page(), open_page())
+  choose(second, :patience)
+  click_at(first, Point { x: 2000, y: 3000 })
+  play(second, :patience, [(0, 4450, 0), (50, 4450, 0), (100, 4450, 0)])
+  wait(10s)
+  for tab in [first, second] {
+    expect bests(tab)[..3] == ["3 of 3 stars", "Best: 32 left", "Not swept yet"]
+  }
+}
+
+// The names of the halls are the keys, so renaming one would lose its stars.
+test "results that were saved by an earlier visit are still read" {
+  tab = open_page()
+  names =
+    "charms patience copying botany dueling potions astronomy detention exams".split(' ').list()
+  entries = List.filled_by(9, i => "\"{names[i]}\":\{\"left\":{i + 1},\"knocks\":3}")
+  tab.store(:local, "progress", "\{\"bests\":\{{entries.join(",")}}}")
+  tab.reload()
+  expect bests(tab) == List.filled_by(9, i => "Best: {i + 1} left")
+}
