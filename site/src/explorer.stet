@@ -1,7 +1,7 @@
 // The panel that lists the tree, and tells the story of the node that's selected.
 import icons { Icon }
 import extra/tree_view
-import extra/viewers/trees
+import ./listing { node_of, outline_of }
 import ./look { look_of }
 import ./preview { Badge, Preview }
 import ./report { Report }
@@ -48,22 +48,6 @@ pub view Explorer(report: Report) {
       }
     </tree_view.Rows>
   </section>
-}
-
-fn node_of(id: Str) -> Int { id.to_int() else panic("a row's id is its node's number") }
-
-fn outline_of(report: Report) -> trees.Tree {
-  trees.from_records(
-    List.filled_by(report.tree.size, node => node),
-    node => item_of(report, node),
-    node => report.tree[node].parent.map(parent => "{parent}"),
-  )
-}
-
-fn item_of(report: Report, node: Int) -> trees.Item {
-  count = report.descendants[node]
-  detail = if count > 0 { "+{count}" } else { "" }
-  trees.Item { id: "{node}", label: report.name(node), detail, starts_open: true }
 }
 
 view Emblem(report: Report, node: Int) {

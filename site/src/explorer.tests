@@ -1,6 +1,9 @@
 import test_tabs { BrowserTab, css, role }
 import ./hall { Hall }
-import ./tabs { knocks, lose, open_page, status, win }
+import ./helpers { played, winning_knocks }
+import ./kin { kin_of, large_sweeps }
+import ./link
+import ./tabs { choose, knocks, lose, open_page, play, status, win }
 
 with test_tabs
 
@@ -26,6 +29,39 @@ test "after three knocks, the tree lists each cleared scrap under what set it of
   ]
 
   expect tab.texts(css("[aria-level='2']")) == ["Giddy Wish +3", "Wonky Jinx", "Bashful Hex +2"]
+}
+
+// The order of the rows and their levels together say which row is under which.
+test "in large rounds too, the list has each cleared scrap once, under what set it off" {
+  set_time_limit(120s)
+  tab = open_page()
+  for (hall, round) in large_sweeps() {
+    tab.visit("/?sweep={link.write(hall, round)}")
+    model = kin_of(round)
+    expect model.size == round.cleared_count() + round.knocks_used()
+    expect tab.texts(role(:treeitem)) == model.map(kin => kin.row_text())
+    for depth in Set.of(model.map(kin => kin.depth)) {
+      expect tab.texts(css("[aria-level='{depth + 1}']"))
+        == model.filter(kin => kin.depth == depth).map(kin => kin.row_text())
+    }
+  }
+}
+
+test "on a phone, every row of the largest tree can be picked, and tells its own story" {
+  set_time_limit(120s)
+  tab = open_page()
+  tab.resize(390, 800)
+  choose(tab, :exams)
+  play(tab, :exams, winning_knocks(:exams))
+  round = played(:exams, winning_knocks(:exams))
+  model = kin_of(round)
+  for kin in model {
+    tab.click(css("[role=treeitem]", text: kin.row_text()))
+    parent = model.first_where(other => some(other.node) == kin.parent)
+    cause = parent.map(it => "Set off by {it.name}.") else "The broom struck the floor."
+    told = story(tab)
+    expect told[0] == kin.name and told[1].starts_with(cause)
+  }
 }
 
 test "picking a row tells that scrap's story" {

@@ -10,7 +10,7 @@ pub type Report {
   pub readonly seats: List<Seat>,
   pub readonly descendants: List<Int>,
 }
-  // The page shows nothing but this tree, so the claims of `tree_of` are about what's shown.
+  // The list and the diagram are both made from this tree.
   claim @tree == family.tree_of(@round)
 
 pub fn Report.new(take round: Round) -> Report {
