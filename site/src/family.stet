@@ -33,8 +33,16 @@ pub fn tree_of(round: Round) -> List<Node> {
 
 // The nodes from a knock down to `index`, including both.
 pub fn lineage(tree: [Node], index: Int) -> List<Int> {
+  claim result.size > 0 and tree[result[0]].parent is none and result.last() == some(index)
+  claim every step in 1..result.size { tree[result[step]].parent == some(result[step - 1]) }
+
   var line: List<Int> = [index], current = index
   while tree[current].parent is some(parent) {
+    invariant line.first() == some(index) and line.last() == some(current)
+    invariant every step in 1..line.size {
+      0 <= line[step - 1] < tree.size and tree[line[step - 1]].parent == some(line[step])
+    }
+
     line.push(parent)
     current = parent
   }
@@ -57,6 +65,12 @@ pub data Seat { across: F64, row: Int }
 
 // Each leaf has a column to itself, and a parent is centered over its leaves' columns.
 pub fn seats(tree: [Node]) -> List<Seat> {
+  // Every node has a seat, in the row just below its parent's.
+  claim result.size == tree.size
+  claim every index, node in tree {
+    result[index].row == if node.parent is some(parent) { result[parent].row + 1 } else { 0 }
+  }
+
   var widths = List.filled(tree.size, 0), columns = 0
   for index, node in reverse tree {
     widths[index] = max(widths[index], 1)

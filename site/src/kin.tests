@@ -1,5 +1,6 @@
 // A slow, plain model of a round's tree, and the rounds that the tree is tried on. It reads only
 // the bursts, and shares no code with family.stet or report.stet.
+import ./geometry { Point }
 import ./hall { Hall }
 import ./helpers { knock_and_settle, perfect_knock, played, winning_knocks }
 import ./round { Round }
@@ -58,4 +59,20 @@ pub fn swept(hall: Hall, swings: (Swing, Swing, Swing)) -> Round {
   }
 
   round
+}
+
+// Where the family tree should put things. It's centered, and fills up to 9,200 by 8,200 units.
+pub data Grid { columns: F64, last_row: F64, width: F64, height: F64 }
+
+pub fn grid_of(model: [Kin]) -> Grid {
+  columns = F64(model.count(kin => kin.descendants == 0))
+  last_row = F64(model.map(kin => kin.depth).max() else 0)
+  (width, height) = (min(9200.0 / columns, 1100.0), min(8200.0 / max(last_row, 1.0), 1300.0))
+  Grid { columns, last_row, width, height }
+}
+
+pub fn Grid.place_of(self, kin: Kin) -> Point {
+  x = (F64(kin.first_column) + (F64(kin.columns) - @columns) / 2.0) * @width
+  y = (F64(kin.depth) - @last_row / 2.0) * @height
+  Point { x: x.round().to_int_clamped(-9999, 9999), y: y.round().to_int_clamped(-9999, 9999) }
 }

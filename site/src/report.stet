@@ -12,6 +12,10 @@ pub type Report {
 }
   // The list and the diagram are both made from this tree.
   claim @tree == family.tree_of(@round)
+  claim @seats.size == @tree.size
+  claim every index, node in @tree {
+    @seats[index].row == if node.parent is some(parent) { @seats[parent].row + 1 } else { 0 }
+  }
 
 pub fn Report.new(take round: Round) -> Report {
   tree = family.tree_of(round)

@@ -12,6 +12,8 @@ pub data Diagram { spots: List<Spot>, size: F64, unfolded: F64 }
 
 // `size` is the size that scraps have in play.
 pub fn Diagram.new(report: Report, unfolded: F64, size: F64) -> Diagram {
+  claim result.spots.size == report.tree.size
+
   columns = F64(report.descendants.count(count => count == 0))
   rows = F64(report.longest_chain())
   (column_width, row_height) = (min(9200.0 / columns, 1100.0), min(8200.0 / max(rows, 1.0), 1300.0))
@@ -38,6 +40,12 @@ pub fn Diagram.node_at(self, spot: Spot) -> Int? {
 }
 
 pub fn Diagram.paint(self, pen: Pen, report: Report, selected: Int, hovered: Int?, text_size: F64) {
+  // Each node is drawn exactly once, and so is the branch that leads to it.
+  claim before Diagram.emblem(node: drawn) { drawn == Diagram.emblem.calls.size }
+  claim before Diagram.branch(node: drawn) { drawn == Diagram.branch.calls.size }
+  claim Diagram.emblem.calls.size == report.tree.size
+  claim Diagram.branch.calls.size == report.tree.size
+
   lineage = family.lineage(report.tree, selected)
   @floor_marks(pen, report, selected)
   for node in 0..report.tree.size { @branch(pen, report, node, lineage.has(node)) }
@@ -70,16 +78,27 @@ fn Diagram.floor_marks(self, pen: Pen, report: Report, selected: Int) {
   pen.restore()
 }
 
-// A branch has the color of the quirk that was passed along it. It curves as the tree unfolds.
+// A branch has the color of the quirk that was passed along it.
 fn Diagram.branch(self, pen: Pen, report: Report, node: Int, is_lit: Bool) {
+  // A scrap has one branch, which comes from the burst that set it off. A knock has none.
+  spec trigger = report.round.bursts[node].trigger
+  claim Diagram.curve.calls.size == if trigger is none { 0 } else { 1 }
+  claim before Diagram.curve(from: start, to: end) {
+    trigger is some(it) and identical(start, @spots[it.parent]) and identical(end, @spots[node])
+  }
+
   parent = report.tree[node].parent else return
-  (from, to) = (@spots[parent], @spots[node])
-  middle = from.blend(to, 0.5)
-  leaving = middle.blend(Spot { x: from.x, y: middle.y }, @unfolded)
-  arriving = middle.blend(Spot { x: to.x, y: middle.y }, @unfolded)
   pen.global_alpha = if is_lit { 1.0 } else { 0.5 }
   pen.stroke_style = color_of(report.round, report.round.bursts[parent])
   pen.line_width = (if is_lit { 52.0 } else { 22.0 }) * @size
+  @curve(pen, @spots[parent], @spots[node])
+}
+
+// It's straight on the floor, and bends as the tree unfolds.
+fn Diagram.curve(self, pen: Pen, from: Spot, to: Spot) {
+  middle = from.blend(to, 0.5)
+  leaving = middle.blend(Spot { x: from.x, y: middle.y }, @unfolded)
+  arriving = middle.blend(Spot { x: to.x, y: middle.y }, @unfolded)
   pen.begin_path()
   pen.move_to(from.x, from.y)
   pen.bezier_curve_to(leaving.x, leaving.y, arriving.x, arriving.y, to.x, to.y)
@@ -87,6 +106,15 @@ fn Diagram.branch(self, pen: Pen, report: Report, node: Int, is_lit: Bool) {
 }
 
 fn Diagram.emblem(self, pen: Pen, report: Report, node: Int, is_lit: Bool) {
+  // A scrap's node is drawn as that scrap, once, at the node's own spot.
+  spec trigger = report.round.bursts[node].trigger
+  claim scraps.paper.calls.size == if trigger is none { 0 } else { 1 }
+  claim before scraps.paper(scrap: drawn, spot: place) {
+    trigger is some(it)
+      and drawn == report.round.scraps[it.scrap]
+      and identical(place, @spots[node])
+  }
+
   spot = @spots[node]
   pen.global_alpha = if is_lit { 0.7 } else { 0.15 }
   glow(pen, spot, 420.0 * @size, color_of(report.round, report.round.bursts[node]))
