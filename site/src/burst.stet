@@ -34,8 +34,21 @@ pub fn Burst.ring_tick(self) -> Int {
   if @is_knock() { @tick } else { @tick + fuse_ticks }
 }
 
-pub fn Burst.last_tick(self) -> Int { @ring_tick() + @shape.lifetime() }
+pub fn Burst.last_tick(self) -> Int {
+  claim age_at(self, result) == @shape.ticks_at_heart + @shape.ticks_traveling + @shape.ticks_at_rim
+
+  @ring_tick() + @shape.lifetime()
+}
+
+// The ticks since its ring started. The round's claims share `last_tick` and `touches` with its
+// code, so those two are held to this.
+spec fn age_at(burst: Burst, tick: Int) -> Int {
+  tick - burst.tick - (if burst.trigger is none { 0 } else { 8 })
+}
 
 pub fn Burst.touches(self, place: Point, tick: Int) -> Bool {
+  spec age = age_at(self, tick)
+  claim result == (1 <= age <= @shape.lifetime() and @shape.touches(@center, place, age))
+
   @ring_tick() < tick <= @last_tick() and @shape.touches(@center, place, tick - @ring_tick())
 }

@@ -19,7 +19,11 @@ pub fn Point.is_within(self, distance: Int, other: Point) -> Bool {
   distance >= 0 and across * across + down * down <= distance * distance
 }
 
-pub fn Point.is_on_floor(self) -> Bool { @is_within(hall_radius, Point {}) }
+pub fn Point.is_on_floor(self) -> Bool {
+  claim result == (@x * @x + @y * @y <= 4500 * 4500)
+
+  @is_within(hall_radius, Point {})
+}
 
 // The point that lies `length` from the origin, toward `angle`.
 pub fn polar(length: Int, angle: Int) -> Point {

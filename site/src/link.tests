@@ -1,4 +1,5 @@
 import ./helpers { played, winning_knocks }
+import ./kin { Swing, swept }
 
 test "a link gives back the very same bursts" {
   for hall in Hall.all {
@@ -6,6 +7,11 @@ test "a link gives back the very same bursts" {
     sweep = read(write(hall, round)) else panic("the link couldn't be read")
     expect sweep.hall == hall and sweep.round.bursts == round.bursts
   }
+}
+
+test "so does the link to any round, won or lost" (hall: Hall, swings: (Swing, Swing, Swing)) {
+  round = swept(hall, swings)
+  expect read(write(hall, round)) == Sweep { hall, round }
 }
 
 // People may hold links like these, so they're written out here just as they were shared.

@@ -1,6 +1,8 @@
 import test_tabs { BrowserTab, wait }
 import ./geometry { Point }
+import ./hall { Hall }
 import ./helpers { played }
+import ./kin { Swing, swept }
 import ./tabs { color_at, lose, lost_round, open_page }
 
 // Two knocks that miss, far apart. A knock lasts for 48 ticks.
@@ -13,6 +15,19 @@ test "the waits are cut out" {
   expect replay.time() == 72.0
   replay.seek(73)
   expect replay.time() == 980.0
+}
+
+test "no moment of any chain is cut out or shown twice" (
+  hall: Hall,
+  swings: (Swing, Swing, Swing),
+) {
+  round = swept(hall, swings)
+  ticks = Replay(round).ticks
+  shown = Set.of(ticks)
+  expect ticks == ticks.sorted() and shown.size == ticks.size
+  for burst in round.bursts {
+    for tick in burst.tick..=burst.last_tick() { expect shown.has(tick) }
+  }
 }
 
 test "it plays at half speed, stops at the end, and starts again from the top" {

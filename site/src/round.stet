@@ -83,6 +83,10 @@ pub fn Round.is_clear(self) -> Bool { @burst_of.all(found => found is not none) 
 pub fn Round.is_quiet(self) -> Bool { @bursts.all(burst => burst.last_tick() <= @now) }
 
 pub fn Round.is_over(self) -> Bool {
+  spec has_faded = every burst in @bursts { burst.last_tick() <= @now }
+  spec has_work = any found in @burst_of { found is none }
+  claim result == (has_faded and (not has_work or @bursts.count(burst => burst.is_knock()) == 3))
+
   @is_quiet() and (@is_clear() or @knocks_used() >= most_knocks)
 }
 

@@ -1,5 +1,6 @@
 import test_tabs { css, open_tab, role }
-import ./tabs { knocks, lose, open_page, status }
+import ./helpers { winning_knocks }
+import ./tabs { choose, copied_sweep, knocks, lose, open_page, play, status }
 
 with test_tabs
 
@@ -12,6 +13,16 @@ test "a copied link shows a friend the same score and tree" {
   expect knocks(friend) == ["+8", "+0", "+0"]
   expect friend.texts(role(:treeitem)) == tab.texts(role(:treeitem))
   expect friend.texts(css("[role=tab][aria-selected=true]")) == ["Slow replay"]
+}
+
+test "a later hall that's started over is still that hall, and so is its link" {
+  tab = open_page()
+  choose(tab, :copying)
+  tab.press("space")
+  tab.press("r")
+  play(tab, :copying, winning_knocks(:copying))
+  expect copied_sweep(tab) == "copying_1201.-700.560_1947.870.-600"
+  expect status(tab) == "Swept clean in 2 knocks!"
 }
 
 test "watching a win earns no stars, and the hall can then be tried" {

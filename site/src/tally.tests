@@ -1,11 +1,17 @@
 import ./hall { Hall }
 import ./helpers { knock_and_settle, still }
+import ./kin { Swing, kin_of, swept }
 
 test "each knock is credited with its own chain" {
   var round = Round([still(:wider, 900), still(:wider, 1800), still(:wider, -3000)])
   expect hauls(round).is_empty()
   for x in [0, 0, -3000] { knock_and_settle(edit round, x) }
   expect hauls(round) == [2, 0, 1]
+}
+
+test "in any round, the hauls agree with the tree" (hall: Hall, swings: (Swing, Swing, Swing)) {
+  round = swept(hall, swings)
+  expect hauls(round) == kin_of(round).filter(kin => kin.depth == 0).map(kin => kin.descendants)
 }
 
 test "the scraps marked as in reach all burst, and the broom touches no other" (
