@@ -130,6 +130,7 @@ pub fn Round.advance(edit self) {
 
   tick = @now + 1
   for scrap in 0..@scraps.size {
+    // Only scraps' bursts are added, and never a knock.
     invariant @bursts.count(burst => burst.is_knock()) == old @knocks_used()
 
     // The bursts that are added here can't touch anything yet, so only the old ones are rivals.
