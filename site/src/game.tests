@@ -4,7 +4,7 @@ import ./tabs { click_at, copied_sweep, knocks, open_page, status }
 
 with test_tabs
 
-// At none of these rates is a frame a whole number of ticks.
+// At none of these rates does a frame last a whole number of ticks.
 test "the pace and the chains are the same at any frame rate, through Pause and Hurry" {
   set_time_limit(120s)
   tab = open_page(frame_rate: each(4, 7, 30, 60, 144))

@@ -6,6 +6,19 @@ import ./round { Round }
 const micros_a_tick = 1_000_000 / ticks_a_second
 const hurry_speed = 4
 
+// A hidden tab gets no frames, so a longer gap than this counts as a short one.
+const longest_frame = 250ms
+
+// The browser gives each frame's time in milliseconds. It's those that are rounded, and not the gap
+// between them, so that the roundings don't add up.
+pub fn frame_between(earlier: F64, later: F64) -> Duration {
+  ((micros_of(later) - micros_of(earlier)) * 1us).clamp(0s, longest_frame)
+}
+
+fn micros_of(milliseconds: F64) -> Int {
+  (milliseconds * 1000.0).round().to_int() else panic("a frame's time is always finite")
+}
+
 pub type Pace {
   pub readonly is_paused: Bool = false,
   is_hurrying: Bool = false,

@@ -2,6 +2,22 @@ import ./geometry { Point }
 import ./hall { Hall }
 import ./helpers { perfect_knock, played }
 
+expect frame_between(1000.0, 61_000.0) == 250ms and frame_between(1000.0, 999.9) == 0s
+
+// A page test can't show this, since its frames fall on whole milliseconds.
+test "a minute is 3,000 ticks at each frame rate from 4 to 360" {
+  for rate in 4..=360 {
+    var pace = Pace(), round = Round([]), last_frame = 1234.5
+    for count in 1..=60 * rate {
+      now = 1234.5 + F64(count) * 1000.0 / F64(rate)
+      pace.run(edit round, frame_between(last_frame, now))
+      last_frame = now
+    }
+
+    expect round.now == 3000 and pace.part_of_tick() == 0.0
+  }
+}
+
 type Step = frame(micros: u16) | pause | hurry | knock
 
 test "the hall's time is the sum of its frames, each at the speed of its moment" (

@@ -3,6 +3,7 @@ import browser
 import ./game
 import ./input
 import ./masthead
+import ./pace
 import ./paint/broom
 import ./paint/bursts
 import ./paint/diagram { Diagram }
@@ -13,8 +14,6 @@ import ./report { Report }
 import ./review
 import ./round { Round }
 
-// A hidden tab gets no frames, so a longer gap than this counts as a short one.
-const longest_frame = 250ms
 const label_pixels = 13.0
 
 pub view Stage() {
@@ -64,7 +63,7 @@ fn keep_floor_painted(canvas: HTMLCanvasElement) {
 
 fn animate(canvas: HTMLCanvasElement) {
   pen = canvas.get_context("2d") else return
-  var last_frame = time_of(await Window.next_frame())
+  var last_frame = await Window.next_frame()
   loop {
     _ = fit(canvas)
     begin(pen)
@@ -75,18 +74,12 @@ fn animate(canvas: HTMLCanvasElement) {
       paint_game(pen, width)
     }
 
-    now = time_of(await Window.next_frame())
-    frame = (now - last_frame).clamp(0s, longest_frame)
+    now = await Window.next_frame()
+    frame = pace.frame_between(last_frame, now)
     last_frame = now
     if masthead.has_dialog { continue }
     if review.report is none { game.pass(frame) } else { review.pass(frame.float_seconds()) }
   }
-}
-
-// Each frame's time is rounded, and not the gap between two, so that the roundings don't add up.
-fn time_of(milliseconds: F64) -> Duration {
-  micros = (milliseconds * 1000.0).round().to_int() else panic("a frame's time is always finite")
-  micros * 1us
 }
 
 // In each of these, `width` is the canvas's width on the screen.
