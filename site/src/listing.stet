@@ -6,8 +6,11 @@ import ./words
 // `parent` is the id of another row's item.
 data Row { item: trees.Item, parent: Text? }
 
-// The proof stops here, since `from_records` makes no claim about what it keeps.
 pub fn outline_of(report: Report) -> trees.Tree {
+  // Every row is handed over. The proof stops there, and what `from_records` keeps is only tested.
+  claim before trees.from_records<Row>(records: given) { given == rows_of(report) }
+  claim trees.from_records.calls.size == 1
+
   trees.from_records(rows_of(report), row => row.item, row => row.parent)
 }
 

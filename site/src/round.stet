@@ -112,6 +112,8 @@ pub fn Round.knock(edit self, place: Point) -> Bool {
 // Goes straight to a later tick, since nothing happens in a quiet hall. Returns false if a chain is
 // running, or if `tick` has passed.
 pub fn Round.skip_to(edit self, tick: i32) -> Bool {
+  spec has_faded = every burst in old @bursts { burst.last_tick() <= old @now }
+  claim result == (has_faded and tick >= old @now)
   claim identical(self, Round { ..old self, now: if result { Int(tick) } else { old @now } })
 
   if tick < @now or not @is_quiet() { return false }
