@@ -30,7 +30,11 @@ These are choices that the brief left open.
   same tick, the one whose scrap comes first in the hall's list wins.
 - The broom waits until a chain has ended. A knock that touches nothing still counts.
 - A clear hall earns a star, and one more for each knock to spare. The best result in each hall is
-  kept in the browser. Watching a shared link earns nothing.
+  kept in the browser. A win is saved when the last scrap bursts, and a loss when the third chain
+  has faded. Watching a shared link earns nothing.
+- The hall runs at 50 ticks a second, or 200 in a hurry. It stands still when it's paused, hidden or
+  behind a dialog. A frame counts for at most a quarter of a second, so it slows down on a screen
+  that draws fewer than four a second.
 
 | Quirk | What it does to the burst so far | Why the order matters |
 |-|-|-|
@@ -39,30 +43,82 @@ These are choices that the brief left open.
 | Slower | It travels for longer, and lingers where it ends | Before an inside-out it waits at the rim, and after one it waits at the heart |
 | Inside out | It plays in reverse, so two of these cancel | |
 
+The last column is for a burst that opens outward and has fewer than eight rings. One that's already
+inside out waits at the other end, and with eight rings a doubling makes no difference.
+
 ## What's proved
 
 These hold for any scraps and any knocks, in every call that returns.
 
+**The chain**
 - Each scrap bursts at most once, and only when an earlier burst touches it. No touch is missed.
 - It inherits from the first burst to touch it, and ties are settled as above.
 - It inherits just what its parent inherited, followed by its parent's quirk. Its burst's shape is
   those quirks applied in that order.
+- A burst touches things only while its ring lasts, and a scrap's ring starts eight ticks late.
+- A round has at most three knocks. A knock is accepted just when every burst has faded, a scrap and
+  a knock are left, and the place is on the floor. One that's refused changes nothing. The round is
+  over just when every burst has faded, and no scrap or no knock is left.
+- Time passing never changes a past burst, uses a knock, or starts a chain in a quiet hall.
+
+Where a scrap is, and whether a ring of a given shape touches it, are only tested.
+
+**The quirks**
+- Each quirk does what the table says to any burst so far, and nothing else, and the order matters
+  as the table says. Wider adds 200 to the reach. Slower adds 24 ticks of travel and 30 of
+  lingering. Doubled moves the halves three fifths of the reach each way, and leaves four fifths.
+- A ring is at its heart until it sets out, at its rim once it has arrived, and never beyond it.
+
+A plain burst's size and time, and a ring's speed along the way, are only tested.
+
+**The tree**
 - The tree has every cleared scrap exactly once, and no other. Each hangs from the burst that set it
   off, and following parents always leads to a knock.
-- A round has at most three knocks. A knock is accepted just when every burst has faded, a scrap and
-  a knock are left, and the place is on the floor. One that's refused changes nothing.
-- Time passing never changes a past burst, uses a knock, or starts a chain in a quiet hall.
-- Recording a result never makes a hall's best worse, or stores one that wasn't played.
+- The list's outline is built from one row for each burst, with its scrap's name and its parent's row.
+- The canvas is told to draw each cleared scrap once in the tree, with one branch from its parent's
+  spot to its own. Each has a seat in the row below its parent's. The claims about drawing rest on
+  Stet's experimental model of a page.
+
+What extra/tree_view makes of the rows, the spots' coordinates, the pixels, and the page's handing
+the finished round to both are only tested.
+
+**The clock**
+- A frame moves the hall's time on by just its length: four times that in a hurry, and not at all in
+  a pause. No part of a tick is lost, even when the speed changes.
+- The round goes through every tick in turn, and a frame does nothing else to it. So however the
+  time is cut into frames, knocks at the same ticks give the same chains.
+
+Measuring a frame, and the page's handing it to the clock, are only tested.
+
+**Results**
+- An outcome has the round's own counts of scraps left and knocks used, and earns stars as above.
+- Recording it leaves that hall's best at least as good as it, and as the best before. It changes no
+  other hall, and stores nothing else.
+
+That the page records each result, under the hall that was played, is only tested.
 
 ## What's only tested
 
-- The geometry that those proofs take as given: where a scrap is, whether a ring touches it, when a
-  burst has faded, what counts as the floor, and what each quirk does to a shape.
-- Each hall can be cleared in one knock, for three stars, and its scraps stay on the floor.
-- A link gives back the same bursts, and a damaged one is refused. A link holds only the knocks, so
-  a change to the rules or the halls would spoil old ones.
-- The counts and stars, the tree's layout, and all that the page does: the pointer, touch and keys,
-  the figures, the list, sample pixels of the drawings, saving, and six sizes of screen.
+- **Geometry.** The shapes and their touching are compared with a plain model. That covers the shape
+  of every recipe of up to six quirks, generated ones, and some as long as a hall allows. Paths are
+  tried by examples, and each hall's scraps stay on the floor at generated times.
+- **The tree on the page.** The list's rows and the canvas's scraps and branches are read back in 19
+  large rounds: each hall won in one knock and in two or three, and one loss. The outline and the
+  layout are also compared with a plain model in generated rounds. Every node of the largest tree is
+  picked, in the list and on the canvas.
+- **Saving.** Each hall is lost and won on the page, and read back. So are all nine in a row, two tabs
+  at once, an earlier visit's results, and storage that's damaged or full.
+- **The pace.** The page is played at 4, 7, 30, 60 and 144 frames a second, with Pause and Hurry, and
+  gives the same knocks and score. A page test's frames fall on whole milliseconds, so finer ones are
+  tried without the page, at each rate from 4 to 360.
+- **Three stars.** Each hall can be cleared in one knock. link.tests has a link for each.
+- **Links.** A link gives back the same bursts, and a damaged one is refused. A link holds only the
+  knocks, so a change to the rules or the halls would spoil old ones.
+- **The rest of the page:** the pointer, touch and keys, the figures, the replay, sample pixels of the
+  other drawings, and six sizes of screen.
+
+The limits on an outcome's counts and on a path's arms are checked at run time, and so is that a
+frame's length isn't negative.
 
 The sound is run by the tests, but nobody has listened to it.
 
@@ -72,12 +128,13 @@ It's all in site/src.
 
 | Files | What they hold |
 |-|-|
-| geometry, drift, shape, burst, round, family, progress | The rules and their claims. They use whole numbers for all that decides a chain |
+| geometry, drift, shape, burst, round, family, pace, progress | The rules and their claims. They use whole numbers for all that decides a chain |
 | hall, pattern | The nine halls |
-| tally, report, replay, link, words, look | What's worked out from a round, to show or share |
+| tally, report, listing, replay, link, words, look | What's worked out from a round, to show or share |
 | game, review, input, sound | The page's state, and what changes it |
 | paint/ | The canvas. A round can be drawn at any time, so play and replay share their drawing |
 | app, and the rest | The views |
+| helpers.tests, tabs.tests, kin.tests | What the tests share: known rounds, steps on the page, and the plain model of a tree |
 
 The page uses Stet's look, icons, dialog, tabs, toasts, shortcuts and tree_view. It leaves out
 extra/zoomable, since the tree is fitted to the canvas and a drag there aims the broom, and
