@@ -1,4 +1,4 @@
-import test_tabs { css }
+import test_tabs { BrowserTab, css, wait }
 import ./tabs { knocks, open_page }
 
 with test_tabs
@@ -11,4 +11,68 @@ test "a double click on a hall's card starts it with all three knocks" {
   tab.double_click(css(".halls button", showing: "Dueling Practice"))
   expect tab.texts(css(".score h2")) == ["Dueling Practice"]
   expect knocks(tab) == unused
+}
+
+type Pointer = mouse | finger
+
+// Presses a point of the window, whatever is there.
+fn press_at(tab: BrowserTab, pointer: Pointer, x: F64, y: F64) {
+  top = if tab.count(css("dialog")) > 0 { css("dialog") } else { css("html") }
+  box = tab.bounding_box(top)
+  match pointer {
+    :mouse => {
+      tab.point_at(top, x - box.x, y - box.y)
+      tab.pointer_down()
+      tab.pointer_up()
+    }
+    :finger => {
+      tab.finger_down(top, x - box.x, y - box.y)
+      tab.finger_up()
+    }
+  }
+}
+
+// The second press is a little late, and a little off, as a person's is.
+fn press_twice(tab: BrowserTab, pointer: Pointer, x: F64, y: F64) {
+  press_at(tab, pointer, x, y)
+  wait(400ms)
+  press_at(tab, pointer, x + 4.0, y - 3.0)
+}
+
+test "no double press anywhere on a dialog, or on the shade round it, uses a knock" {
+  set_time_limit(120s)
+  (pointer, width, height) = each((Pointer.mouse, 1920, 1080), (Pointer.finger, 390, 664))
+  opener = each("Halls", "How to play")
+  tab = open_page()
+  tab.resize(width, height)
+  hall = tab.bounding_box(css("#hall"))
+  for across in [0.1, 0.3, 0.5, 0.7, 0.9] {
+    for down in [0.3, 0.5, 0.7] {
+      tab.click(opener)
+      press_twice(tab, pointer, hall.x + hall.width * across, hall.y + hall.height * down)
+      expect knocks(tab) == unused
+      tab.press("escape")
+    }
+  }
+}
+
+test "nor does one on a button that scrolls the hall to where it was" {
+  pointer = each(Pointer.all)
+  tab = open_page(address: "/?sweep=charms_0.2000.3000")
+  tab.resize(390, 664)
+  tab.scroll_by(css("h1"), 0.0, tab.bounding_box("Try it yourself").y - 200.0)
+  button = tab.bounding_box("Try it yourself")
+  press_twice(tab, pointer, button.x + button.width / 2.0, button.y + button.height / 2.0)
+  expect tab.bounding_box(css("#hall")).overlaps(button)
+  expect knocks(tab) == unused and tab.is_visible("Hall 1 of 9")
+}
+
+test "a press of its own still knocks, whether it's later in the same place or at once elsewhere" {
+  (pointer, (delay, distance)) = (each(Pointer.all), each((600ms, 0.0), (0s, 60.0)))
+  tab = open_page()
+  tab.click("Halls")
+  press_at(tab, pointer, 640.0, 400.0)
+  wait(delay)
+  press_at(tab, pointer, 640.0 + distance, 400.0)
+  expect knocks(tab).count(knock => knock != "Unused") == 1
 }
