@@ -1,5 +1,6 @@
 // What the pointer and the keys do on the canvas. In play they work the broom, and in a review they
 // pick from the tree.
+import browser
 import ./game
 import ./geometry { Point, hall_radius }
 import ./paint/diagram { Diagram }
@@ -11,6 +12,36 @@ import ./review
 const key_step = 250
 const fine_step = 50
 
+// The two halves of a double click or a double tap are within these of each other.
+const double_press_ms = 500.0
+const double_press_pixels = 30.0
+
+// Where in the window, and when, the page was last pressed outside the canvas.
+data Press { x: F64, y: F64, time: F64 }
+
+var outside: Press? = none
+
+// The finger that will act when it's lifted.
+var finger: Int? = none
+
+// This listens on the document, since a press in a dialog doesn't reach the views round it.
+pub fn watch_outside(canvas: HTMLCanvasElement) {
+  document.on_pointerdown(
+    event => if event.target != canvas {
+      @outside = Press { x: event.client_x, y: event.client_y, time: window.performance.now() }
+    },
+    capture: true,
+  )
+}
+
+// The first half of a double click may close a dialog or scroll the page, and so leave the floor
+// under the second.
+fn is_second_half(event: PointerEvent) -> Bool {
+  first = @outside else return false
+  event.time_stamp - first.time <= double_press_ms
+    and (event.client_x - first.x).hypot(event.client_y - first.y) <= double_press_pixels
+}
+
 pub fn point(event: PointerEvent) {
   if review.report is some(report) {
     review.hover(node_under(event, report))
@@ -21,11 +52,19 @@ pub fn point(event: PointerEvent) {
 
 // A finger can't hover, so it aims while it's down, and acts when it's lifted.
 pub fn press(event: PointerEvent) {
-  if event.touch { point(event) } else if event.button == 0 { act(event) }
+  if is_second_half(event) { return }
+  if event.touch {
+    @finger = event.id
+    point(event)
+  } else if event.button == 0 {
+    act(event)
+  }
 }
 
 pub fn lift(event: PointerEvent) {
-  if event.touch { act(event) }
+  if @finger != event.id { return }
+  @finger = none
+  act(event)
 }
 
 fn act(event: PointerEvent) {

@@ -39,7 +39,10 @@ pub view Stage() {
       }
       tabindex="0"
       autofocus
-      on.mount={await animate(element)}
+      on.mount={
+        input.watch_outside(element)
+        await animate(element)
+      }
       on.keydown={input.steer(event)}
       on.pointermove={input.point(event)}
       on.pointerdown={input.press(event)}
