@@ -76,3 +76,14 @@ test "a press of its own still knocks, whether it's later in the same place or a
   press_at(tab, pointer, 640.0 + distance, 400.0)
   expect knocks(tab).count(knock => knock != "Unused") == 1
 }
+
+test "a pinch on the hall uses no knock" {
+  tab = open_page()
+  tab.finger_down(css("#hall"), 300.0, 330.0)
+  tab.finger_down(css("#hall"), 360.0, 330.0, finger: 2)
+  tab.finger_move(css("#hall"), 200.0, 330.0)
+  tab.finger_move(css("#hall"), 460.0, 330.0, finger: 2)
+  tab.finger_up(finger: 2)
+  tab.finger_up()
+  expect knocks(tab) == unused
+}
