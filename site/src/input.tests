@@ -5,6 +5,8 @@ with test_tabs
 
 const unused: List<Text> = ["Unused", "Unused", "Unused"]
 
+fn knocks_used(tab: BrowserTab) -> Int { knocks(tab).count(knock => knock != "Unused") }
+
 test "a double click on a hall's card starts it with all three knocks" {
   tab = open_page()
   tab.click("Halls")
@@ -74,7 +76,7 @@ test "a press of its own still knocks, whether it's later in the same place or a
   press_at(tab, pointer, 640.0, 400.0)
   wait(delay)
   press_at(tab, pointer, 640.0 + distance, 400.0)
-  expect knocks(tab).count(knock => knock != "Unused") == 1
+  expect knocks_used(tab) == 1
 }
 
 test "a pinch on the hall uses no knock" {
@@ -86,4 +88,51 @@ test "a pinch on the hall uses no knock" {
   tab.finger_up(finger: 2)
   tab.finger_up()
   expect knocks(tab) == unused
+}
+
+// Each order in which up to three fingers can come down and be lifted, with no gap in which the
+// screen is free. A finger's number comes first for its press, and then for its lift.
+fn touches(so_far: [Int]) -> List<List<Int>> {
+  down = [1, 2, 3].filter(finger => so_far.count(step => step == finger) == 1)
+  if down.is_empty() { return [copy so_far] }
+  next = [1, 2, 3].filter(finger => not so_far.has(finger))
+  (down + next[..min(next.size, 1)]).flat_map(finger => touches(so_far + [finger]))
+}
+
+expect touches([1]).size == 13
+
+test "a touch knocks just when its finger was alone, and the next tap always does" {
+  set_time_limit(120s)
+  tab = open_page()
+  for steps in touches([1]) {
+    for i, finger in steps {
+      if steps[..i].has(finger) {
+        tab.finger_up(finger: finger)
+      } else {
+        tab.finger_down(css("#hall"), 150.0 * F64(finger), 330.0, finger: finger)
+      }
+    }
+
+    expect knocks_used(tab) == if steps == [1, 1] { 1 } else { 0 }
+    tab.press("r")
+    tab.tap(css("#hall"))
+    expect knocks_used(tab) == 1
+    tab.press("r")
+  }
+}
+
+test "fingers that were interrupted, or lifted behind a dialog, don't hold up the next tap" {
+  tab = open_page()
+  for finger in 1..=each(1, 2) {
+    tab.finger_down(css("#hall"), 150.0 * F64(finger), 330.0, finger: finger)
+  }
+
+  tab.cancel_touch()
+  tab.finger_down(css("#hall"), 150.0, 330.0)
+  tab.press_in("Halls", "enter")
+  tab.finger_up()
+  tab.press("escape")
+  tab.press("r")
+  tab.tap(css("#hall"))
+  expect knocks_used(tab) == 1
 }
