@@ -31,6 +31,7 @@ These are choices that the brief left open.
 - The broom waits until a chain has ended. A knock that touches nothing still counts.
 - A double click or tap that begins on a button or a dialog never knocks, even if its second half
   lands on the floor. That's any press within half a second and 30 pixels of the first.
+- A finger knocks only if no other touched the hall while it was down, so a pinch costs nothing.
 - A clear hall earns a star, and one more for each knock to spare. The best result in each hall is
   kept in the browser. A win is saved when the last scrap bursts, and a loss when the third chain
   has faded. Watching a shared link earns nothing.

@@ -21,8 +21,10 @@ data Press { x: F64, y: F64, time: F64 }
 
 var outside: Press? = none
 
-// The finger that will act when it's lifted.
-var finger: Int? = none
+// The fingers that are on the canvas, and the one that will act when it's lifted. That one has been
+// alone all along, so a pinch or a stray palm does nothing.
+var fingers = List<Int>()
+var lone_finger: Int? = none
 
 // This listens on the document, since a press in a dialog doesn't reach the views round it.
 pub fn watch_outside(canvas: HTMLCanvasElement) {
@@ -52,19 +54,30 @@ pub fn point(event: PointerEvent) {
 
 // A finger can't hover, so it aims while it's down, and acts when it's lifted.
 pub fn press(event: PointerEvent) {
-  if is_second_half(event) { return }
   if event.touch {
-    @finger = event.id
+    if is_first_finger(event) { @fingers.clear() }
+    @lone_finger = if @fingers.is_empty() and not is_second_half(event) { event.id } else { none }
+    @fingers.push(event.id)
     point(event)
-  } else if event.button == 0 {
+  } else if event.button == 0 and not is_second_half(event) {
     act(event)
   }
 }
 
+// The browser knows when the screen was free. Without this, one lift that went unreported would
+// stop every later tap.
+fn is_first_finger(event: PointerEvent) -> Bool {
+  browser.event_of(event.handle)?.as<browser.PointerEvent>()?.is_primary else false
+}
+
 pub fn lift(event: PointerEvent) {
-  if @finger != event.id { return }
-  @finger = none
-  act(event)
+  if @lone_finger == event.id { act(event) }
+  forget(event)
+}
+
+pub fn forget(event: PointerEvent) {
+  @fingers.retain(finger => finger != event.id)
+  @lone_finger = none
 }
 
 fn act(event: PointerEvent) {

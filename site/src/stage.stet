@@ -47,6 +47,7 @@ pub view Stage() {
       on.pointermove={input.point(event)}
       on.pointerdown={input.press(event)}
       on.pointerup={input.lift(event)}
+      on.pointercancel={input.forget(event)}
       on.pointerleave={review.hover(none)}
     ></canvas>
   </div>
