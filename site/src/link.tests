@@ -53,6 +53,11 @@ test "a link is refused if it's damaged, or its knocks break the rules" {
   expect read(text) is none
 }
 
+test "a win's link that has lost its last digit isn't shown as a loss" {
+  text = write(:astronomy, played(:astronomy, winning_knocks(:astronomy)))
+  expect read(text[..text.size - 1]).map(sweep => sweep.round.is_clear()) is none
+}
+
 expect read("exams_0.4450.0_1000.4450.0_2147483647.0.0") is not none
 
 test "any knocks can be read without a panic" (hall: Hall, knocks: List<(i32, i16, i16)>) {
