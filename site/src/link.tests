@@ -58,6 +58,35 @@ test "a win's link that has lost its last digit isn't shown as a loss" {
   expect read(text[..text.size - 1]).map(sweep => sweep.round.is_clear()) is none
 }
 
+type Slip = cut | drop | change(digit: u8) | add(digit: u8)
+
+fn damaged(text: Str, slip: Slip, at: Int) -> Text {
+  match slip {
+    :cut => text[..at]
+    :drop => text[..at] + text[at + 1..]
+    :change(digit) => "{text[..at]}{digit % 10}{text[at + 1..]}"
+    :add(digit) => "{text[..at + 1]}{digit % 10}{text[at + 1..]}"
+  }
+}
+
+test "a slip anywhere in a link never shows another round" (
+  hall: Hall,
+  swings: (Swing, Swing, Swing),
+  slip: Slip,
+  from_end: u8,
+) {
+  round = swept(hall, swings)
+  text = write(hall, round)
+  shown = read(damaged(text, slip, text.size - 1 - Int(from_end) % text.size))
+  expect shown is none or shown == Sweep { hall, round }
+}
+
+test "a link is refused wherever it's cut" {
+  hall = each(Hall.all)
+  text = write(hall, played(hall, winning_knocks(hall)))
+  for size in 0..text.size { expect read(text[..size]).map(_ => size) is none }
+}
+
 expect read("exams_0.4450.0_1000.4450.0_2147483647.0.0") is not none
 
 test "any knocks can be read without a panic" (hall: Hall, knocks: List<(i32, i16, i16)>) {
