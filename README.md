@@ -115,8 +115,9 @@ That the page records each result, under the hall that was played, is only teste
   gives the same knocks and score. A page test's frames fall on whole milliseconds, so finer ones are
   tried without the page, at each rate from 4 to 360.
 - **Three stars.** Each hall can be cleared in one knock. link.tests has a link for each.
-- **Links.** A link gives back the same bursts, and a damaged one is refused. A link holds only the
-  knocks, so a change to the rules or the halls would spoil old ones.
+- **Links.** A link gives back the same bursts. It has a checksum of them, so it's refused if it's
+  damaged, or if a change to the rules or the hall would make it play out differently. Older links
+  have no checksum. They still open, and may then show another round.
 - **The rest of the page:** the pointer, touch and keys, the figures, the replay, sample pixels of the
   other drawings, and six sizes of screen.
 

@@ -20,7 +20,7 @@ test "the pace and the chains are the same at any frame rate, through Pause and 
   click_at(tab, Point { x: -1000, y: -2000 })
   tab.press("h")
   wait(2s)
-  expect copied_sweep(tab) == "charms_50.4450.0_250.4450.0_300.-1000.-2000"
+  expect copied_sweep(tab) == "charms-0e6136d0_50.4450.0_250.4450.0_300.-1000.-2000"
   expect knocks(tab) == ["+0", "+0", "+29"]
 }
 
@@ -51,5 +51,5 @@ test "Start over ends a pause or a hurry, and keeps no part of a tick" {
   }
 
   wait(3s)
-  expect copied_sweep(tab) == "charms_12.4450.0_62.4450.0_112.4450.0"
+  expect copied_sweep(tab) == "charms-4ef545ab_12.4450.0_62.4450.0_112.4450.0"
 }

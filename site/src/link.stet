@@ -1,5 +1,7 @@
 // A finished round, written so that it can go in a link. The same knocks always give the same
-// chains, so a link holds only the hall and the knocks, as in "charms_0.2000.3000_410.-50.900".
+// chains, so a link holds only the hall, a checksum and the knocks, as in
+// "charms-1a2b3c4d_0.2000.3000_410.-50.900".
+import crc
 import ./geometry { Point }
 import ./hall { Hall }
 import ./round { Round }
@@ -7,7 +9,8 @@ import ./round { Round }
 pub data Sweep { hall: Hall, round: Round }
 
 pub fn write(hall: Hall, round: Round) -> Text {
-  var text = Text(hall.name)
+  // The checksum comes before the knocks, so a link that's cut short can't lose it.
+  var text = "{hall.name}-{checksum(round)}"
   for burst in round.bursts {
     if burst.is_knock() { text.add("_{burst.tick}.{burst.center.x}.{burst.center.y}") }
   }
@@ -15,9 +18,22 @@ pub fn write(hall: Hall, round: Round) -> Text {
   text
 }
 
-// The knocks are played again under the rules. This is none unless they make a whole round.
+// It covers what the knocks set off too, so it also shows if the rules or the hall have changed.
+fn checksum(round: Round) -> Text {
+  var sum: u32 = 0
+  for burst in round.bursts {
+    cause = burst.trigger.map(trigger => "{trigger.scrap}.{trigger.parent}") else "knock"
+    sum = crc.crc32(sum, "{burst.tick}.{burst.center.x}.{burst.center.y}.{cause}_")
+  }
+
+  sum.hex(8)
+}
+
+// The knocks are played again under the rules. This is none unless they make a whole round, which
+// matches the checksum. Older links have no checksum, and are taken on trust.
 pub fn read(text: Str) -> Sweep? {
-  (name, knocks) = text.cut('_')
+  (heading, knocks) = text.cut('_')
+  (name, expected) = heading.cut('-')
   hall = try Hall.from_name(name)
   var round = Round(hall.scraps())
   for knock in (try knocks).split('_') {
@@ -26,6 +42,7 @@ pub fn read(text: Str) -> Sweep? {
     while not round.is_quiet() { round.advance() }
   }
 
+  if expected is some(sum) and sum != checksum(round) { return none }
   if round.is_over() { Sweep { hall, round } } else { none }
 }
 

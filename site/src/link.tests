@@ -1,4 +1,4 @@
-import ./helpers { played, winning_knocks }
+import ./helpers { knock_and_settle, played, winning_knocks }
 import ./kin { Swing, swept }
 
 test "a link gives back the very same bursts" {
@@ -14,23 +14,24 @@ test "so does the link to any round, won or lost" (hall: Hall, swings: (Swing, S
   expect read(write(hall, round)) == Sweep { hall, round }
 }
 
-// People may hold links like these, so they're written out here just as they were shared.
+// People may hold links like these, so they're written out here just as they were shared, both
+// without a checksum and with one.
 test "a link to a sweep in one knock still clears its hall" {
-  (hall, text) = each(
-    (Hall.charms, "charms_687.-640.2800"),
-    (Hall.patience, "patience_690.-1020.-400"),
-    (Hall.copying, "copying_972.-2390.-1670"),
-    (Hall.botany, "botany_856.-2910.2310"),
-    (Hall.dueling, "dueling_320.-1680.2780"),
-    (Hall.potions, "potions_154.-1420.-950"),
-    (Hall.astronomy, "astronomy_530.-2520.210"),
-    (Hall.detention, "detention_682.1530.-2290"),
-    (Hall.exams, "exams_219.-2890.540"),
+  (hall, older, text) = each(
+    (Hall.charms, "charms_687.-640.2800", "charms-629cc6e7_687.-640.2800"),
+    (Hall.patience, "patience_690.-1020.-400", "patience-914b0c4d_690.-1020.-400"),
+    (Hall.copying, "copying_972.-2390.-1670", "copying-8655ec3a_972.-2390.-1670"),
+    (Hall.botany, "botany_856.-2910.2310", "botany-0bd3892d_856.-2910.2310"),
+    (Hall.dueling, "dueling_320.-1680.2780", "dueling-eb811c0a_320.-1680.2780"),
+    (Hall.potions, "potions_154.-1420.-950", "potions-dd186006_154.-1420.-950"),
+    (Hall.astronomy, "astronomy_530.-2520.210", "astronomy-d60193c2_530.-2520.210"),
+    (Hall.detention, "detention_682.1530.-2290", "detention-7ab5e3b5_682.1530.-2290"),
+    (Hall.exams, "exams_219.-2890.540", "exams-67b68808_219.-2890.540"),
   )
 
   sweep = read(text) else panic("the link couldn't be read")
   expect sweep.hall == hall and sweep.round.is_clear() and sweep.round.knocks_used() == 1
-  expect write(hall, sweep.round) == text
+  expect write(hall, sweep.round) == text and read(older) == sweep
 }
 
 test "a link is refused if it's damaged, or its knocks break the rules" {
@@ -85,6 +86,13 @@ test "a link is refused wherever it's cut" {
   hall = each(Hall.all)
   text = write(hall, played(hall, winning_knocks(hall)))
   for size in 0..text.size { expect read(text[..size]).map(_ => size) is none }
+}
+
+test "a link is refused if its hall has changed since, even though its knock still wins" {
+  var earlier = Round(Hall.charms.scraps().reversed())
+  knock_and_settle(edit earlier, 2000, y: 3000)
+  expect earlier.is_clear() and read("charms_0.2000.3000") is not none
+  expect read(write(:charms, earlier)) is none
 }
 
 expect read("exams_0.4450.0_1000.4450.0_2147483647.0.0") is not none

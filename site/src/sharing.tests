@@ -21,7 +21,7 @@ test "a later hall that's started over is still that hall, and so is its link" {
   tab.press("space")
   tab.press("r")
   play(tab, :copying, winning_knocks(:copying))
-  expect copied_sweep(tab) == "copying_1201.-700.560_1947.870.-600"
+  expect copied_sweep(tab) == "copying-42e96e7b_1201.-700.560_1947.870.-600"
   expect status(tab) == "Swept clean in 2 knocks!"
 }
 
