@@ -113,9 +113,9 @@ dialog h2 {
 }
 
 /* On a smaller screen, the panels share a column beside the hall. */
-@media (width < 72rem) {
+@media (width < 72rem), (height < 32rem) {
   main {
-    --stage: min(max(100dvh - 8rem, 19rem), 100vw - 22rem);
+    --stage: min(max(100dvh - 8rem, 19rem), 100dvh - 1rem, 100vw - 22rem);
     grid-template: "middle score" auto "middle side" 1fr / var(--stage) minmax(18rem, 24rem);
     row-gap: 1rem;
     padding-bottom: 1rem;
@@ -132,8 +132,15 @@ dialog h2 {
   }
 }
 
+/* A hall this small is narrower than its row of controls. */
+@media (height < 20rem) {
+  .bar {
+    flex-wrap: wrap;
+  }
+}
+
 /* On a phone or an upright tablet, everything is in one column. */
-@media (width < 42rem), (width < 72rem) and (orientation: portrait) {
+@media (width < 40rem), (width < 72rem) and (orientation: portrait) {
   .app > header {
     height: 3rem;
     padding-inline: 1rem 0.5rem;
@@ -163,8 +170,9 @@ dialog h2 {
     order: 1;
   }
 
+  /* The hall is nearly as wide as the window, unless that would make it taller than the window. */
   .stage {
-    margin-inline: -0.75rem;
+    margin-inline: max(-0.75rem, (100% - (100dvh - 1rem)) / 2);
   }
 
   .score > [role="status"],

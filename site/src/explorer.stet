@@ -9,7 +9,7 @@ import ./review
 import ./words
 
 // This matches the layout in style.css in which the page doesn't scroll.
-fn fits_window() -> Bool { Window.matches_media("(width >= 72rem)") }
+fn fits_window() -> Bool { Window.matches_media("(width >= 72rem) and (height >= 32rem)") }
 
 pub view Explorer(report: Report) {
   var is_in_sight = fits_window()

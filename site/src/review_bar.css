@@ -27,7 +27,7 @@ p {
 }
 
 /* Here the hall is centered in the window, and a second row of controls would move it. */
-@media (width >= 72rem) {
+@media (width >= 72rem) and (height >= 32rem) {
   .bar {
     flex-wrap: nowrap;
   }

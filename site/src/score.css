@@ -98,7 +98,7 @@ progress {
   gap: 0.75rem;
 }
 
-@media (width < 72rem) {
+@media (width < 72rem), (height < 32rem) {
   .figures {
     grid-template-columns: 1fr 1fr;
     align-items: end;
