@@ -6,7 +6,10 @@ import ./masthead { Masthead }
 import ./review
 import ./review_bar { ReviewBar }
 import ./score { Score }
+import ./sharing { BrowserCopier, Copier }
 import ./stage { Stage }
+
+with Copier = BrowserCopier {}
 
 view Page() {
   <div class="app" on.keydown={controls.press(event)}>

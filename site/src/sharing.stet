@@ -6,6 +6,19 @@ import widgets/toasts
 import ./game
 import ./link
 
+// The clipboard is behind a port, so that a test can have it refuse.
+pub port Copier {
+  write(text: Str) within 1m -> copied | refused
+}
+
+pub data BrowserCopier {}
+
+pub BrowserCopier is Copier {
+  fn write(self, text: Str) -> Copier.write {
+    if await Clipboard.write(text) { :copied } else { :refused }
+  }
+}
+
 task open_link {
   text = router.query("sweep") else return
   if link.read(text) is some(sweep) {
@@ -22,7 +35,8 @@ action copy_link() {
   skip if running
 
   text = link.write(game.hall, game.round)
-  if await Clipboard.write("{window.location.origin}{window.location.pathname}?sweep={text}") {
+  address = "{window.location.origin}{window.location.pathname}?sweep={text}"
+  if await Copier.write(address) is :copied {
     toasts.show("Link copied. It replays this sweep for whoever opens it.", kind: :success)
   } else {
     router.replace("?sweep={text}")

@@ -1,6 +1,6 @@
 import test_tabs { css, open_tab, role }
 import ./helpers { winning_knocks }
-import ./tabs { choose, copied_sweep, knocks, lose, open_page, play, status }
+import ./tabs { choose, copied_sweep, knocks, lose, open_page, play, status, win }
 
 with test_tabs
 
@@ -38,4 +38,20 @@ test "a damaged link is explained, and the game starts as usual" {
   tab = open_page(address: "/?sweep=charms_0.20")
   expect tab.has_text(css(".toast"), "That link is damaged")
   expect knocks(tab) == ["Unused", "Unused", "Unused"]
+}
+
+data LockedCopier {}
+
+LockedCopier is Copier {
+  fn write(self, _text: Str) -> Copier.write { :refused }
+}
+
+test "after a link that couldn't be copied, a reload in the next hall stays there"
+    with Copier = LockedCopier {} {
+  tab = open_page()
+  win(tab)
+  tab.click("Copy link")
+  tab.click("Next hall")
+  tab.reload()
+  expect tab.texts(css(".score .eyebrow")) == ["Hall 2 of 9"]
 }
