@@ -55,3 +55,21 @@ test "after a link that couldn't be copied, a reload in the next hall stays ther
   tab.reload()
   expect tab.texts(css(".score .eyebrow")) == ["Hall 2 of 9"]
 }
+
+type Restart = try_again | next_hall | pick_same | pick_other
+
+test "the address has a round's link only while that round is shown" with Copier = LockedCopier {} {
+  tab = open_page()
+  win(tab)
+  tab.click("Copy link")
+  expect tab.has_text(css(".toast"), "it’s in the address bar")
+  expect tab.address() == "/?sweep=charms-d6978237_0.2000.3000"
+  match each(Restart.all) {
+    :try_again => tab.click("Try again")
+    :next_hall => tab.click("Next hall")
+    :pick_same => choose(tab, :charms)
+    :pick_other => choose(tab, :exams)
+  }
+
+  expect tab.address() == "/"
+}
