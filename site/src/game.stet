@@ -1,4 +1,5 @@
 // The round that's being played, and its clock.
+import router
 import storage
 import ./geometry { Point }
 import ./hall { Hall }
@@ -34,6 +35,9 @@ pub fn start(chosen: Hall) {
   @pace = Pace()
   @is_shared = false
   Window.focus("hall")
+
+  // A link that couldn't be copied is left in the address, and a reload would go back to its round.
+  if router.query("sweep") is not none { router.replace("?") }
 }
 
 // Opens someone else's finished round at its replay. It earns no stars.
