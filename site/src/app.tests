@@ -1,4 +1,4 @@
-import test_tabs { css, wait }
+import test_tabs { css, role, wait }
 import ./geometry { Point }
 import ./hall { Hall }
 import ./helpers { played }
@@ -131,4 +131,21 @@ test "dots lead the way that each scrap is going" {
   tab.click("Pause")
   wait(200ms)
   for scrap in Hall.charms.scraps() { expect color_at(tab, scrap.drift.at(90)).a > 20 }
+}
+
+test "each hint that a mouse can bring up, Tab brings up too" {
+  tab = open_page(address: "/?sweep=charms_0.2000.3000")
+  var hints = Set<Text>()
+  for _ in 0..16 {
+    tab.press("tab")
+    wait(400ms)
+    for hint in tab.texts(role(:tooltip)) { hints.add(hint) }
+  }
+
+  recipe =
+    "Wider, then wider, then wider, then wider, then doubled, then wider, then doubled, then slower"
+  expect hints == Set.of([Text("Sound"), "How to play", recipe])
+
+  // Only a mouse can bring up a `title`.
+  expect tab.count(css("[title]")) == 0
 }
