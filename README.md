@@ -140,6 +140,5 @@ It's all in site/src.
 | app, and the rest | The views |
 | helpers.tests, tabs.tests, kin.tests | What the tests share: known rounds, steps on the page, and the plain model of a tree |
 
-The page uses Stet's look, icons, dialog, tabs, toasts, shortcuts and tree_view. It leaves out
-extra/zoomable, since the tree is fitted to the canvas and a drag there aims the broom, and
-tooltips, since only two buttons and a row of badges need a hint, and `title` gives it.
+The page uses Stet's look, icons, dialog, tabs, toasts, tooltips, shortcuts and tree_view. It leaves
+out extra/zoomable, since the tree is fitted to the canvas and a drag there aims the broom.

@@ -1,4 +1,5 @@
 import widgets/toasts
+import widgets/tooltips
 import ./controls { Controls }
 import ./explorer { Explorer }
 import ./legend { Legend }
@@ -23,5 +24,6 @@ view Page() {
       if review.report is some(report) { <Explorer report={report}/> } else { <Legend/> }
     </main>
     <toasts.ToastList/>
+    <tooltips.Tooltips/>
   </div>
 }

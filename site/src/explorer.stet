@@ -76,7 +76,8 @@ view Story(report: Report, node: Int) {
           class="caught"
           role="img"
           aria-label={words.recipe(@inherited)}
-          title={words.recipe(@inherited)}
+          tabindex="0"
+          data-tip={words.recipe(@inherited)}
         >
           for i, quirk in @inherited key i { <Badge quirk={quirk}/> }
         </span>

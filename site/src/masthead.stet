@@ -16,7 +16,7 @@ pub view Masthead() {
     <button
       class="ghost icon"
       aria-label="Sound"
-      title="Sound"
+      data-tip="Sound"
       aria-pressed={sound.is_on}
       on.click={sound.toggle()}
     >
@@ -25,7 +25,7 @@ pub view Masthead() {
     <button
       class="ghost icon"
       aria-label="How to play"
-      title="How to play"
+      data-tip="How to play"
       on.click={@open = :help}
     >
       <Icon name={icons.circle_question_mark}/>
