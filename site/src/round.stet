@@ -69,6 +69,8 @@ spec fn is_listed_before(first: Burst, second: Burst) -> Bool {
 }
 
 pub fn Round.new(take scraps: List<Scrap>) -> Round {
+  claim result.scraps == scraps and result.bursts.is_empty() and result.now == 0
+
   burst_of = List<Int?>.filled(scraps.size, none)
   Round { scraps, bursts: [], burst_of, now: 0 }
 }
