@@ -7,7 +7,7 @@ triggered what. There are nine halls.
 
 - **Click** the floor to knock. On a touch screen, slide to aim and lift. With a keyboard, use the
   arrows (Shift for small steps) and Space.
-- **P** pauses, **H** hurries the wait, and **R** starts over.
+- **P** pauses, **H** hurries the wait, and **R** starts over, until the round ends.
 - Afterward, see the round as a family tree, on the floor, or in a slow replay. **Copy link** gives
   an address that replays it for a friend.
 
@@ -17,6 +17,20 @@ It's written in Stet, whose pages are experimental. It has been tried only in Ch
     stet prove --thorough
     stet test --thorough --scripts
     stet release        # writes the site to site/dist
+
+## Questions for the owner
+
+1. **Should a round be kept?** Only each hall's best result is. A reload, **R** or another hall ends
+   a round without asking, and its tree is gone unless its link was copied. A reload also closes a
+   shared replay. The page could keep the link to each hall's best or latest round.
+2. **Should a fourth doubling do something?** The brief says that each quirk changes the next burst,
+   but doubling stops at eight rings. In the tests' 19 large rounds, 67 of 707 bursts had caught one
+   that did nothing. A higher limit would change those chains, and their links.
+3. **Should one damaged result cost the others?** If any of the saved results can't be read, all nine
+   halls show as not swept, with no notice. The old text is kept under `progress.unread`. The page
+   never writes such text itself. It could keep the results that it can read, or say what happened.
+4. **Should links without a checksum still open?** They do, since people may hold them. But one that's
+   cut short may show another round, with no warning. If none was ever shared, they can be refused.
 
 ## The rules
 
@@ -54,6 +68,7 @@ inside out waits at the other end, and with eight rings a doubling makes no diff
 These hold for any scraps and any knocks, in every call that returns.
 
 **The chain**
+- A round starts with all the scraps that it's given, and none has burst.
 - Each scrap bursts at most once, and only when an earlier burst touches it. No touch is missed.
 - It inherits from the first burst to touch it, and ties are settled as above.
 - It inherits just what its parent inherited, followed by its parent's quirk. Its burst's shape is
@@ -71,6 +86,7 @@ Where a scrap is, and whether a ring of a given shape touches it, are only teste
   as the table says. Wider adds 200 to the reach. Slower adds 24 ticks of travel and 30 of
   lingering. Doubled moves the halves three fifths of the reach each way, and leaves four fifths.
 - A ring is at its heart until it sets out, at its rim once it has arrived, and never beyond it.
+  One that's inside out does the same in reverse.
 
 A plain burst's size and time, and a ring's speed along the way, are only tested.
 
@@ -118,8 +134,11 @@ That the page records each result, under the hall that was played, is only teste
 - **Links.** A link gives back the same bursts. It has a checksum of them, so it's refused if it's
   damaged, or if a change to the rules or the hall would make it play out differently. Older links
   have no checksum. They still open, and may then show another round.
-- **The rest of the page:** the pointer, touch and keys, the figures, the replay, sample pixels of the
-  other drawings, and six sizes of screen.
+- **Which presses knock.** Double clicks and taps are tried across both dialogs, and so is each order
+  in which up to three fingers can overlap.
+- **The layout.** In 108 sizes of window, the whole hall can be seen and nothing overlaps.
+- **The rest of the page:** the keys, the hints, the figures, the replay, and sample pixels of the
+  other drawings.
 
 The limits on an outcome's counts and on a path's arms are checked at run time, and so is that a
 frame's length isn't negative.
