@@ -3,7 +3,7 @@ import test_tabs { BrowserTab, css, wait }
 import ./geometry { Point }
 import ./hall { Hall }
 import ./helpers { perfect_knock, played, winning_knocks }
-import ./tabs { choose, click_at, open_page, play }
+import ./tabs { choose, click_at, open_page, play, win }
 
 with test_tabs
 
@@ -91,4 +91,56 @@ test "results that were saved by an earlier visit are still read" {
   tab.store(:local, "progress", "\{\"bests\":\{{entries.join(",")}}}")
   tab.reload()
   expect bests(tab) == List.filled_by(9, i => "Best: {i + 1} left")
+}
+
+const notice: List<Text> = ["Some saved results couldn’t be read."]
+
+fn notices(tab: BrowserTab) -> List<Text> { tab.texts(css(".toast")) }
+
+fn reopen_with(tab: BrowserTab, saved: Str?) {
+  tab.store(:local, "progress", saved)
+  tab.reload()
+}
+
+// The first halls have these stars, and the rest haven't been swept.
+fn starred(stars: [Int]) -> List<Text> {
+  stars.map(count => "{count} of 3 stars") + List.filled(9 - stars.size, Text("Not swept yet"))
+}
+
+test "one damaged result costs only its own hall, before and after the next save" {
+  set_time_limit(120s)
+  damaged = each(`{"left":0,"knocks":4}`, `"oops"`, `null`, `{"left":0}`)
+  good = `"charms":{"left":0,"knocks":1},"patience":{"left":0,"knocks":2}`
+  saved = "\{\"bests\":\{{good},\"copying\":{damaged}}}"
+  tab = open_page()
+  reopen_with(tab, saved)
+  expect bests(tab) == starred([3, 2])
+  expect tab.texts(css(".score h2")) == ["Copying Class"] and notices(tab) == notice
+  play(tab, :copying, [perfect_knock(:copying)])
+  expect notices(tab) == []
+  tab.reload()
+  expect bests(tab) == starred([3, 2, 3]) and notices(tab) == []
+  expect tab.stored(:local, "progress.unread") == saved
+}
+
+test "saved text that can't be made out is reported and kept aside, and a win is saved as usual" {
+  set_time_limit(120s)
+  saved = each(`{"bests":{"cha`, `{"bests":7}`, `{"bets":{"charms":{"left":0,"knocks":1}}}`)
+  tab = open_page()
+  reopen_with(tab, saved)
+  expect notices(tab) == notice and bests(tab) == starred([])
+  win(tab)
+  tab.reload()
+  expect notices(tab) == [] and bests(tab) == starred([3])
+  expect tab.stored(:local, "progress.unread") == saved
+}
+
+test "with nothing saved, or only good results, there's no notice, and nothing is kept aside" {
+  set_time_limit(120s)
+  choices: List<Text?> = [none, `{"bests":{}}`, `{"bests":{"exams":{"left":0,"knocks":1}}}`]
+  tab = open_page()
+  reopen_with(tab, each(choices))
+  expect notices(tab) == []
+  win(tab)
+  expect tab.stored_keys(:local) == ["progress"]
 }
