@@ -144,3 +144,59 @@ test "with nothing saved, or only good results, there's no notice, and nothing i
   win(tab)
   expect tab.stored_keys(:local) == ["progress"]
 }
+
+// What may stand where a hall's result should be.
+const damages: List<Text> = [
+  `null`,
+  `7`,
+  `"oops"`,
+  `[0,1]`,
+  `{}`,
+  `{"knocks":1}`,
+  `{"left":-1,"knocks":1}`,
+  `{"left":0,"knocks":0}`,
+  `{"left":"0","knocks":1}`,
+  `{"left":0.5,"knocks":1}`,
+  `{"left":1e999,"knocks":1}`,
+  `{"left":99999999999999999999,"knocks":1}`,
+  `"\ud800"`,
+  `{"left":0,"left":1,"knocks":1}`,
+  `{"exams":{"left":0,"knocks":1}}`,
+  "[".repeat(500) + "]".repeat(500),
+]
+
+type Entry = absent | won(knocks: u8) | lost(left: u8) | damaged(kind: u8)
+
+// What's saved for a hall, and what the dialog should say of it.
+fn Entry.saved_and_shown(self) -> (Text?, Text) {
+  match self {
+    :absent => (none, "Not swept yet")
+    :won(knocks) => ("\{\"left\":0,\"knocks\":{1 + knocks % 3}}", "{3 - knocks % 3} of 3 stars")
+    :lost(left) => ("\{\"left\":{1 + left % 20},\"knocks\":3}", "Best: {1 + left % 20} left")
+    :damaged(kind) => (damages[Int(kind) % damages.size], "Not swept yet")
+  }
+}
+
+test "whatever is saved for the other halls, each shows its own result, and a save keeps it" (
+  entries: [Entry; 9],
+) {
+  set_time_limit(5m)
+  var members = List<Text>(), shown = List<Text>()
+  for i, entry in entries {
+    (value, best) = entry.saved_and_shown()
+    if value is some(text) { members.push("\"{Hall.all[i].name}\":{text}") }
+    shown.push(best)
+  }
+
+  saved = "\{\"bests\":\{{members.join(",")}}}"
+  is_damaged = entries.any(entry => entry is :damaged(_))
+  tab = open_page()
+  reopen_with(tab, saved)
+  expect bests(tab) == shown and notices(tab) == if is_damaged { notice } else { [] }
+  choose(tab, :charms)
+  play(tab, :charms, [(0, 2000, 3000)])
+  shown[0] = "3 of 3 stars"
+  tab.reload()
+  expect bests(tab) == shown and notices(tab) == []
+  expect tab.stored(:local, "progress.unread") == if is_damaged { some(saved) } else { none }
+}
