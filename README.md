@@ -26,10 +26,7 @@ It's written in Stet, whose pages are experimental. It has been tried only in Ch
 2. **Should a fourth doubling do something?** The brief says that each quirk changes the next burst,
    but doubling stops at eight rings. In the tests' 19 large rounds, 67 of 707 bursts had caught one
    that did nothing. A higher limit would change those chains, and their links.
-3. **Should one damaged result cost the others?** If any of the saved results can't be read, all nine
-   halls show as not swept, with no notice. The old text is kept under `progress.unread`. The page
-   never writes such text itself. It could keep the results that it can read, or say what happened.
-4. **Should links without a checksum still open?** They do, since people may hold them. But one that's
+3. **Should links without a checksum still open?** They do, since people may hold them. But one that's
    cut short may show another round, with no warning. If none was ever shared, they can be refused.
 
 ## The rules
@@ -49,6 +46,9 @@ These are choices that the brief left open.
 - A clear hall earns a star, and one more for each knock to spare. The best result in each hall is
   kept in the browser. A win is saved when the last scrap bursts, and a loss when the third chain
   has faded. Watching a shared link earns nothing.
+- A saved result that's damaged costs only its own hall, which counts as not swept. If the saved text
+  can't be made out as JSON, as when it's cut short, no hall is swept. Either way the page says so
+  once as it opens, and the next save keeps the old text aside under `progress.unread`.
 - The hall runs at 50 ticks a second, or 200 in a hurry. It stands still when it's paused, hidden or
   behind a dialog. A frame counts for at most a quarter of a second, so it slows down on a screen
   that draws fewer than four a second.
@@ -126,7 +126,8 @@ That the page records each result, under the hall that was played, is only teste
   layout are also compared with a plain model in generated rounds. Every node of the largest tree is
   picked, in the list and on the canvas.
 - **Saving.** Each hall is lost and won on the page, and read back. So are all nine in a row, two tabs
-  at once, an earlier visit's results, and storage that's damaged or full.
+  at once, an earlier visit's results, and storage that's full. Generated mixes of good and damaged
+  results are read back before and after a save.
 - **The pace.** The page is played at 4, 7, 30, 60 and 144 frames a second, with Pause and Hurry, and
   gives the same knocks and score. A page test's frames fall on whole milliseconds, so finer ones are
   tried without the page, at each rate from 4 to 360.

@@ -1,10 +1,11 @@
 // The round that's being played, and its clock.
 import router
 import storage
+import widgets/toasts
 import ./geometry { Point }
 import ./hall { Hall }
 import ./pace { Pace }
-import ./progress { Progress, outcome_of }
+import ./progress { Progress, outcome_of, read_whole, salvage }
 import ./review
 import ./round { Round }
 import ./sound
@@ -12,8 +13,15 @@ import ./sound
 // The last sparks are given this many ticks to fade before the review opens.
 const closing_ticks = 40
 
-live saved = storage.slot("progress", Progress())
-pub live progress = @saved.value
+// These read the same text. Only the first is saved to, since a slot keeps the old text aside just
+// when it couldn't read it.
+live saved = storage.slot("progress", Progress(), from_text: read_whole)
+live salvaged = storage.slot("progress", Progress(), from_text: salvage)
+pub live progress = @saved.found else @salvaged.value
+
+task report_damage {
+  if @saved.is_unreadable { toasts.show("Some saved results couldn’t be read.", kind: :warning) }
+}
 
 pub var hall = @progress.next_hall() else Hall.charms
 pub var round = Round(@hall.scraps())
@@ -82,6 +90,11 @@ pub fn pass(frame: Duration) {
 fn is_decided() -> Bool { @round.is_clear() or @round.is_over() }
 
 fn save_outcome() {
-  (played, outcome) = (@hall, outcome_of(@round))
-  @saved.change(it => it.record(played, outcome))
+  @salvaged.read_again()
+  (played, outcome, readable) = (@hall, outcome_of(@round), @salvaged.value)
+  @saved.change(it => {
+    // In place of damaged text, the slot gives its default.
+    if it == Progress() { it = readable }
+    it.record(played, outcome)
+  })
 }

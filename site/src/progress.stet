@@ -32,6 +32,30 @@ pub Progress is Json
 
 pub fn Progress.new() -> Progress { Progress {} }
 
+// This is none if any of the saved text is damaged.
+pub fn read_whole(text: Str) -> Progress? {
+  progress = try json.try_decode<Progress>(text)
+
+  // Damage to the name "bests" would otherwise pass for having no results.
+  if progress.bests.is_empty() { _ = json.decode_strict<Progress>(text) catch _ { return none } }
+  progress
+}
+
+// Each result that can be read by itself. This is none if the text can't be made out at all.
+pub fn salvage(text: Str) -> Progress? {
+  // These faults should cost only the result that has them.
+  options = json.Options { allow_duplicates: true, keep_deeper_raw: true }
+  saved = json.parse_with(text, options) catch _ { return none }
+  entries = saved.at("bests").entries() catch _ { return none }
+  var progress = Progress()
+  for entry in entries {
+    outcome = entry.value.decode<Outcome>() catch _ { continue }
+    progress.bests[entry.name] = outcome
+  }
+
+  progress
+}
+
 pub fn Progress.best(self, hall: Hall) -> Outcome? { @bests.get(hall.name) }
 
 pub fn Progress.record(edit self, hall: Hall, outcome: Outcome) {

@@ -1,8 +1,10 @@
 // Results are played on the page, and read back from the dialog of halls after a reload.
+import random
 import test_tabs { BrowserTab, css, wait }
 import ./geometry { Point }
 import ./hall { Hall }
 import ./helpers { perfect_knock, played, winning_knocks }
+import ./progress { read_whole, salvage }
 import ./tabs { choose, click_at, open_page, play, win }
 
 with test_tabs
@@ -93,7 +95,8 @@ test "results that were saved by an earlier visit are still read" {
   expect bests(tab) == List.filled_by(9, i => "Best: {i + 1} left")
 }
 
-const notice: List<Text> = ["Some saved results couldn’t be read."]
+// A toast ends with the button that dismisses it.
+const notice: List<Text> = ["Some saved results couldn’t be read. ×"]
 
 fn notices(tab: BrowserTab) -> List<Text> { tab.texts(css(".toast")) }
 
@@ -177,26 +180,72 @@ fn Entry.saved_and_shown(self) -> (Text?, Text) {
   }
 }
 
-test "whatever is saved for the other halls, each shows its own result, and a save keeps it" (
+fn saved_text(entries: [Entry]) -> Text {
+  members = Hall.all.filter_map(hall => {
+    entries[Int(hall)].saved_and_shown().0.map(value => "\"{hall.name}\":{value}")
+  })
+
+  "\{\"bests\":\{{members.join(",")}}}"
+}
+
+test "whatever is saved for the other halls, each one's result is read as if they were absent" (
   entries: [Entry; 9],
 ) {
-  set_time_limit(5m)
-  var members = List<Text>(), shown = List<Text>()
-  for i, entry in entries {
-    (value, best) = entry.saved_and_shown()
-    if value is some(text) { members.push("\"{Hall.all[i].name}\":{text}") }
-    shown.push(best)
-  }
+  good = entries.map(entry => if entry is :damaged(_) { Entry.absent } else { entry })
+  expected = read_whole(saved_text(good)) else panic("good results can be read")
+  expect salvage(saved_text(entries)) == expected
+  expect (read_whole(saved_text(entries)) is none) == entries.any(entry => entry is :damaged(_))
+}
 
-  saved = "\{\"bests\":\{{members.join(",")}}}"
-  is_damaged = entries.any(entry => entry is :damaged(_))
+// A run of the page is slow, so each has four kinds of damage, in halls that are drawn at random.
+test "on the page too, each hall shows its own result among damaged ones, and a save keeps it" {
+  set_time_limit(120s)
+  run = each(0..damages.size.ceil_div(4))
+  var entries: List<Entry> = [:absent, :won(0), :won(1), :won(2), :lost(7)], rng = random.new(run)
+  for kind in 4 * run..4 * run + 4 { entries.push(:damaged(u8(kind))) }
+  rng.shuffle(edit entries)
+  saved = saved_text(entries)
+  var shown = entries.map(entry => entry.saved_and_shown().1)
   tab = open_page()
   reopen_with(tab, saved)
-  expect bests(tab) == shown and notices(tab) == if is_damaged { notice } else { [] }
+  expect bests(tab) == shown and notices(tab) == notice
   choose(tab, :charms)
   play(tab, :charms, [(0, 2000, 3000)])
   shown[0] = "3 of 3 stars"
   tab.reload()
   expect bests(tab) == shown and notices(tab) == []
-  expect tab.stored(:local, "progress.unread") == if is_damaged { some(saved) } else { none }
+  expect tab.stored(:local, "progress.unread") == saved
+}
+
+const partly_damaged = `{"bests":{"patience":{"left":0,"knocks":2},"copying":null}}`
+
+test "damage that comes while the page is open loses no result, even if the page didn't hear of it" {
+  tab = open_page()
+  tab.store(:local, "progress", partly_damaged, is_heard: each(true, false))
+  win(tab)
+  expect bests(tab) == starred([3, 2])
+  expect tab.stored(:local, "progress.unread") == partly_damaged
+}
+
+test "two tabs that opened on damaged results keep the readable ones, and each other's" {
+  set_time_limit(120s)
+  first = open_page()
+  reopen_with(first, partly_damaged)
+  second = open_page()
+  choose(second, :copying)
+  click_at(first, Point { x: 2000, y: 3000 })
+  play(second, :copying, [perfect_knock(:copying)])
+  wait(5s)
+  for tab in [first, second] { expect bests(tab) == starred([3, 2, 3]) }
+}
+
+test "when storage is full too, the readable results still show beside the new ones" {
+  set_time_limit(120s)
+  tab = open_page()
+  reopen_with(tab, partly_damaged)
+  tab.set_storage_full(true)
+  win(tab)
+  choose(tab, :copying)
+  play(tab, :copying, [perfect_knock(:copying)])
+  expect bests(tab) == starred([3, 2, 3]) and tab.stored(:local, "progress") == partly_damaged
 }
