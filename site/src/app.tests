@@ -92,7 +92,7 @@ test "the page fits a phone, a tablet and a laptop, and the hall stays put" {
 
 test "nothing that a person might do at random breaks the page" {
   set_time_limit(120s)
-  tab = open_page(address: each("/", "/?sweep=charms_0.2000.3000"))
+  tab = open_page(address: each("/", "/?sweep=charms-d6978237_0.2000.3000"))
   tab.run_random_steps(40)
 }
 
@@ -134,7 +134,7 @@ test "dots lead the way that each scrap is going" {
 }
 
 test "each hint that a mouse can bring up, Tab brings up too" {
-  tab = open_page(address: "/?sweep=charms_0.2000.3000")
+  tab = open_page(address: "/?sweep=charms-d6978237_0.2000.3000")
   var hints = Set<Text>()
   for _ in 0..16 {
     tab.press("tab")

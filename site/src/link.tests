@@ -34,8 +34,23 @@ test "a link to a sweep in one knock still clears its hall" {
   expect write(hall, sweep.round) == text and read(older) == sweep
 }
 
+// Adds the checksum of whichever knocks can be played, so that it's not the checksum that has the
+// link refused.
+fn signed(text: Str) -> Text {
+  (name, knocks) = text.cut('_')
+  var round = Round((Hall.from_name(name) else Hall.charms).scraps())
+  for knock in (knocks else "").split('_') {
+    (tick, place) = read_knock(knock) else continue
+    _ = round.skip_to(tick)
+    _ = round.knock(place)
+    while not round.is_quiet() { round.advance() }
+  }
+
+  "{name}-{checksum(round)}{text[name.size..]}"
+}
+
 test "a link is refused if it's damaged, or its knocks break the rules" {
-  expect read("charms_0.2000.3000") is not none
+  expect read(signed("charms_0.2000.3000")) is not none
   text = each(
     "",
     "charms",
@@ -51,7 +66,7 @@ test "a link is refused if it's damaged, or its knocks break the rules" {
     "charms_0.4450.0_100.4450.0_200.4450.0_300.4450.0",
   )
 
-  expect read(text) is none
+  expect read(text) is none and read(signed(text)) is none
 }
 
 test "a win's link that has lost its last digit isn't shown as a loss" {
@@ -91,12 +106,12 @@ test "a link is refused wherever it's cut" {
 test "a link is refused if its hall has changed since, even though its knock still wins" {
   var earlier = Round(Hall.charms.scraps().reversed())
   knock_and_settle(edit earlier, 2000, y: 3000)
-  expect earlier.is_clear() and read("charms_0.2000.3000") is not none
+  expect earlier.is_clear() and read("charms-d6978237_0.2000.3000") is not none
   expect read(write(:charms, earlier)) is none
 }
 
-expect read("exams_0.4450.0_1000.4450.0_2147483647.0.0") is not none
+expect read(signed("exams_0.4450.0_1000.4450.0_2147483647.0.0")) is not none
 
 test "any knocks can be read without a panic" (hall: Hall, knocks: List<(i32, i16, i16)>) {
-  _ = read("{hall.name}_" + knocks.map(((tick, x, y)) => "{tick}.{x}.{y}").join("_"))
+  _ = read(signed("{hall.name}_" + knocks.map(((tick, x, y)) => "{tick}.{x}.{y}").join("_")))
 }

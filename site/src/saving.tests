@@ -55,7 +55,7 @@ test "going from each hall to the next keeps the stars of all nine" {
 
 test "a hall that's tried after watching its link is saved under that hall" {
   set_time_limit(120s)
-  tab = open_page(address: "/?sweep=potions_154.-1420.-950")
+  tab = open_page(address: "/?sweep=potions-dd186006_154.-1420.-950")
   wait(1s)
   tab.click("Try it yourself")
   expect tab.stored(:local, "progress") is none

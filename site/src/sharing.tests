@@ -26,7 +26,7 @@ test "a later hall that's started over is still that hall, and so is its link" {
 }
 
 test "watching a win earns no stars, and the hall can then be tried" {
-  tab = open_page(address: "/?sweep=charms_0.2000.3000")
+  tab = open_page(address: "/?sweep=charms-d6978237_0.2000.3000")
   expect status(tab) == "Swept clean in 1 knock!" and tab.is_visible("A shared sweep of hall 1")
   tab.click("Try it yourself")
   expect knocks(tab) == ["Unused", "Unused", "Unused"] and tab.is_visible("Hall 1 of 9")
@@ -35,7 +35,7 @@ test "watching a win earns no stars, and the hall can then be tried" {
 }
 
 test "a damaged link is explained, and the game starts as usual" {
-  tab = open_page(address: "/?sweep=charms_0.20")
+  tab = open_page(address: "/?sweep=charms-d6978237_0.20")
   expect tab.has_text(css(".toast"), "That link is damaged")
   expect knocks(tab) == ["Unused", "Unused", "Unused"]
 }

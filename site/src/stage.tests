@@ -16,7 +16,7 @@ const heights = [280, 320, 375, 480, 511, 512, 664, 800, 1180]
 
 test "in any window, the hall can be seen whole, and no part of the page covers another" {
   set_time_limit(120s)
-  tab = open_page(address: each("/", "/?sweep=exams_219.-2890.540"))
+  tab = open_page(address: each("/", "/?sweep=exams-67b68808_219.-2890.540"))
   if tab.count(css(".verdict")) > 0 { tab.click("Family tree") }
   var faults = List<Text>()
   for width in widths {
