@@ -40,6 +40,22 @@ test "a damaged link is explained, and the game starts as usual" {
   expect knocks(tab) == ["Unused", "Unused", "Unused"]
 }
 
+test "a link without a checksum is refused, whether or not it has lost its last digit" {
+  tab = open_page(
+    address: "/?sweep=astronomy_963.-1460.-2750_2080.1120.1700_2317.-1970.246" + each("", "0")
+  )
+
+  expect tab.texts(css(".toast")) == ["That link is damaged, so here is a hall to sweep instead. ×"]
+  expect knocks(tab) == ["Unused", "Unused", "Unused"] and tab.is_visible("Hall 1 of 9")
+}
+
+test "the same link opens with its checksum" {
+  tab = open_page(
+    address: "/?sweep=astronomy-2b3690ac_963.-1460.-2750_2080.1120.1700_2317.-1970.2460"
+  )
+  expect status(tab) == "Swept clean in 3 knocks!" and knocks(tab) == ["+46", "+1", "+1"]
+}
+
 data LockedCopier {}
 
 LockedCopier is Copier {
