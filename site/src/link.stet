@@ -32,6 +32,11 @@ fn checksum(round: Round) -> Text {
 // The knocks are played again under the rules. This is none unless they make a whole round, which
 // matches the checksum. Older links have no checksum, and are taken on trust.
 pub fn read(text: Str) -> Sweep? {
+  // Whatever a link shows is a finished round, whose hall and checksum the link itself gives.
+  claim if result is some(sweep) {
+    sweep.round.is_over() and text.starts_with("{sweep.hall.name}-{checksum(sweep.round)}_")
+  }
+
   (heading, knocks) = text.cut('_')
   (name, expected) = heading.cut('-')
   hall = try Hall.from_name(name)
