@@ -26,8 +26,6 @@ It's written in Stet, whose pages are experimental. It has been tried only in Ch
 2. **Should a fourth doubling do something?** The brief says that each quirk changes the next burst,
    but doubling stops at eight rings. In the tests' 19 large rounds, 67 of 707 bursts had caught one
    that did nothing. A higher limit would change those chains, and their links.
-3. **Should links without a checksum still open?** They do, since people may hold them. But one that's
-   cut short may show another round, with no warning. If none was ever shared, they can be refused.
 
 ## The rules
 
@@ -116,6 +114,12 @@ Measuring a frame, and the page's handing it to the clock, are only tested.
 
 That the page records each result, under the hall that was played, is only tested.
 
+**Links**
+- A link only ever opens as a finished round, whose hall and checksum the link itself gives. So one
+  without a checksum is refused.
+
+That a good link does open, and that another round has another checksum, are only tested.
+
 ## What's only tested
 
 - **Geometry.** The shapes and their touching are compared with a plain model. That covers the shape
@@ -133,8 +137,7 @@ That the page records each result, under the hall that was played, is only teste
   tried without the page, at each rate from 4 to 360.
 - **Three stars.** Each hall can be cleared in one knock. link.tests has a link for each.
 - **Links.** A link gives back the same bursts. It has a checksum of them, so it's refused if it's
-  damaged, or if a change to the rules or the hall would make it play out differently. Older links
-  have no checksum. They still open, and may then show another round.
+  damaged, or if a change to the rules or the hall would make it play out differently.
 - **Which presses knock.** Double clicks and taps are tried across both dialogs, and so is each order
   in which up to three fingers can overlap.
 - **The layout.** In 108 sizes of window, the whole hall can be seen and nothing overlaps.

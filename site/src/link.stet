@@ -30,7 +30,7 @@ fn checksum(round: Round) -> Text {
 }
 
 // The knocks are played again under the rules. This is none unless they make a whole round, which
-// matches the checksum. Older links have no checksum, and are taken on trust.
+// matches the checksum.
 pub fn read(text: Str) -> Sweep? {
   // Whatever a link shows is a finished round, whose hall and checksum the link itself gives.
   claim if result is some(sweep) {
@@ -38,7 +38,7 @@ pub fn read(text: Str) -> Sweep? {
   }
 
   (heading, knocks) = text.cut('_')
-  (name, expected) = heading.cut('-')
+  (name, some(expected)) = heading.cut('-') else return none
   hall = try Hall.from_name(name)
   var round = Round(hall.scraps())
   for knock in (try knocks).split('_') {
@@ -47,7 +47,7 @@ pub fn read(text: Str) -> Sweep? {
     while not round.is_quiet() { round.advance() }
   }
 
-  if expected is some(sum) and sum != checksum(round) { return none }
+  if expected != checksum(round) { return none }
   if round.is_over() { Sweep { hall, round } } else { none }
 }
 

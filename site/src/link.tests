@@ -14,8 +14,8 @@ test "so does the link to any round, won or lost" (hall: Hall, swings: (Swing, S
   expect read(write(hall, round)) == Sweep { hall, round }
 }
 
-// People may hold links like these, so they're written out here just as they were shared, both
-// without a checksum and with one.
+// People may hold links like these, so they're written out here just as they were shared. The older
+// form has no checksum, and is refused.
 test "a link to a sweep in one knock still clears its hall" {
   (hall, older, text) = each(
     (Hall.charms, "charms_687.-640.2800", "charms-629cc6e7_687.-640.2800"),
@@ -31,7 +31,7 @@ test "a link to a sweep in one knock still clears its hall" {
 
   sweep = read(text) else panic("the link couldn't be read")
   expect sweep.hall == hall and sweep.round.is_clear() and sweep.round.knocks_used() == 1
-  expect write(hall, sweep.round) == text and read(older) == sweep
+  expect write(hall, sweep.round) == text and read(older) is none
 }
 
 // Adds the checksum of whichever knocks can be played, so that it's not the checksum that has the
