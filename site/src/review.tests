@@ -66,3 +66,16 @@ test "a branch joins each scrap to its parent, in the color of the quirk that wa
   // Wonky Jinx is above this, and set off nothing.
   expect color_at(tab, Point { x: -550, y: 650 }).a == 0
 }
+
+test "picking the selected scrap again on the canvas reopens its branch in the list" {
+  tab = open_page(address: "/?sweep=charms-d015c8f9_0.-1000.-2000_250.4450.0_300.4450.0")
+  tab.click("Family tree")
+  wait(1400ms)
+
+  // The first goes from Inky Wish up to Giddy Wish, and the second closes its branch.
+  for _ in 0..2 { tab.press_in(css("[role=tree]"), "left") }
+  expect tab.texts(css("[aria-expanded=false]")) == ["Giddy Wish +3"]
+  expect selected_name(tab) == ["Inky Wish"]
+  click_at(tab, Point { x: -3850, y: 1300 })
+  expect selected_name(tab) == ["Inky Wish", "Inky Wish"]
+}
