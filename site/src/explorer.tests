@@ -1,9 +1,9 @@
-import test_tabs { BrowserTab, css, role }
+import test_tabs { BrowserTab, css, role, wait }
 import ./hall { Hall }
 import ./helpers { played, winning_knocks }
-import ./kin { kin_of, large_sweeps }
+import ./kin { grid_of, kin_of, large_sweeps }
 import ./link
-import ./tabs { choose, knocks, lose, open_page, play, status, win }
+import ./tabs { choose, click_at, knocks, lose, open_page, play, status, win }
 
 with test_tabs
 
@@ -108,4 +108,43 @@ test "typing a name in the list doesn't set off the game's keys" {
   lose(tab)
   for key in ["d", "r"] { tab.press_in(css("[role=tree]"), key) }
   expect status(tab) == "Out of knocks, with 22 scraps left."
+}
+
+type Move = pick_in_list | pick_another | close_branch | scroll_list
+
+test "after any two moves, a pick on the canvas shows in the list, or on a phone stays in sight" {
+  set_time_limit(120s)
+  (width, is_list_in_sight) = each((390, false), (1280, true))
+  round = played(:exams, winning_knocks(:exams))
+  model = kin_of(round)
+  picked = model.max_by(kin => kin.depth) else panic("the tree has nodes")
+  (tree, row) = (css("[role=tree]"), css("[role=treeitem][aria-selected=true]"))
+  tab = open_page(address: "/?sweep={link.write(:exams, round)}")
+  tab.resize(width, 700)
+  tab.click("Family tree")
+  wait(1400ms)
+  for moves in Move.all.flat_map(first => Move.all.map(second => [first, second])) {
+    for move in moves {
+      match move {
+        :pick_in_list => {
+          for key in ["home", "right"] { tab.press_in(tree, key) }
+          tab.click(css("[role=treeitem]", text: picked.row_text()))
+          expect tab.texts(row) == [picked.row_text()]
+        }
+        :pick_another => click_at(tab, grid_of(model).place_of(model[0]))
+        :close_branch => for key in ["home", "left"] { tab.press_in(tree, key) }
+        :scroll_list => tab.press_in(tree, "home")
+      }
+    }
+
+    tab.hover(css("#hall"))
+    hall = tab.bounding_box(css("#hall"))
+    click_at(tab, grid_of(model).place_of(picked))
+    wait(200ms)
+    expect story(tab)[0] == picked.name and tab.bounding_box(css("#hall")) == hall
+    expect tab.texts(row) == if is_list_in_sight { [picked.row_text()] } else { [] }
+    if is_list_in_sight {
+      expect tab.bounding_box(row).overlaps(tab.bounding_box(css(".outline")))
+    }
+  }
 }
