@@ -47,6 +47,8 @@ These are choices that the brief left open.
 - A saved result that's damaged costs only its own hall, which counts as not swept. If the saved text
   can't be made out as JSON, as when it's cut short, no hall is swept. Either way the page says so
   once as it opens, and the next save keeps the old text aside under `progress.unread`.
+- Picking a scrap on the canvas opens its branch in the list and scrolls to it, even if it was already
+  selected. On a small screen the list is left alone, so that the canvas stays in sight.
 - The hall runs at 50 ticks a second, or 200 in a hurry. It stands still when it's paused, hidden or
   behind a dialog. A frame counts for at most a quarter of a second, so it slows down on a screen
   that draws fewer than four a second.
@@ -128,7 +130,7 @@ That a good link does open, and that another round has another checksum, are onl
 - **The tree on the page.** The list's rows and the canvas's scraps and branches are read back in 19
   large rounds: each hall won in one knock and in two or three, and one loss. The outline and the
   layout are also compared with a plain model in generated rounds. Every node of the largest tree is
-  picked, in the list and on the canvas.
+  picked, in the list and on the canvas. One is picked after any two moves, such as closing its branch.
 - **Saving.** Each hall is lost and won on the page, and read back. So are all nine in a row, two tabs
   at once, an earlier visit's results, and storage that's full. Generated mixes of good and damaged
   results are read back before and after a save.

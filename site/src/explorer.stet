@@ -1,6 +1,7 @@
 // The panel that lists the tree, and tells the story of the node that's selected.
 import icons { Icon }
 import extra/tree_view
+import extra/viewers/trees
 import ./listing { node_of, outline_of }
 import ./look { look_of }
 import ./preview { Badge, Preview }
@@ -9,11 +10,15 @@ import ./review
 import ./words
 
 // This matches the layout in style.css in which the page doesn't scroll.
-fn fits_window() -> Bool { Window.matches_media("(width >= 72rem) and (height >= 32rem)") }
+fn fits_window() -> Bool {
+  Window.matches_media("(width >= 72rem) and (height >= 32rem)")
+}
 
 pub view Explorer(report: Report) {
   var is_in_sight = fits_window()
-  var picked_here: Int? = none
+
+  // The count of picks, as it was after the last one that was made in the list.
+  var last_pick_here: Int? = none
 
   task watch_window {
     loop {
@@ -23,19 +28,28 @@ pub view Explorer(report: Report) {
   }
 
   fn pick(node: Int) {
-    @picked_here = node
     review.select(node)
+    @last_pick_here = review.picks
   }
 
   // The list scrolls the page to its selected row. On a small screen that would carry the player
   // away from the canvas, so there it shows only a selection that was made in the list itself.
-  live shows_selection = @is_in_sight or @picked_here == review.selected
+  live shows_selection = @is_in_sight or @last_pick_here == review.picks
   live tree = tree_view.tree(
     outline_of(report),
     selected: if @shows_selection { "{review.selected}" } else { none },
     selects_branches: true,
     on.select: pick(node_of(value)),
   )
+
+  // By itself, the list only goes to a selection that has changed.
+  task reveal_pick {
+    restart on review.picks
+
+    if @shows_selection and trees.find(@tree.shown, "{review.selected}") is some(position) {
+      @tree.go_to(position)
+    }
+  }
 
   <section class="panel explorer" style.--levels={max(report.longest_chain(), 1)}>
     <Story report={report} node={review.selected}/>

@@ -21,6 +21,9 @@ pub var mode = Mode.family
 pub var selected = 0
 pub var hovered: Int? = none
 
+// How many times a node has been picked. It changes even if that node was already selected.
+pub var picks = 0
+
 pub var replay = Replay(Round([]))
 
 // How far the tree has moved from the floor toward its rows, from 0 to 1.
@@ -41,6 +44,7 @@ pub fn close() { @report = none }
 // A selection doesn't show in the replay, so making one there goes back to the tree.
 pub fn select(node: Int) {
   @selected = node
+  @picks += 1
   if @mode == :replay { show(:floor) }
 }
 
