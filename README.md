@@ -18,15 +18,6 @@ It's written in Stet, whose pages are experimental. It has been tried only in Ch
     stet test --thorough --scripts
     stet release        # writes the site to site/dist
 
-## Questions for the owner
-
-1. **Should a round be kept?** Only each hall's best result is. A reload, **R** or another hall ends
-   a round without asking, and its tree is gone unless its link was copied. A reload also closes a
-   shared replay. The page could keep the link to each hall's best or latest round.
-2. **Should a fourth doubling do something?** The brief says that each quirk changes the next burst,
-   but doubling stops at eight rings. In the tests' 19 large rounds, 67 of 707 bursts had caught one
-   that did nothing. A higher limit would change those chains, and their links.
-
 ## The rules
 
 These are choices that the brief left open.
@@ -62,6 +53,16 @@ These are choices that the brief left open.
 
 The last column is for a burst that opens outward and has fewer than eight rings. One that's already
 inside out waits at the other end, and with eight rings a doubling makes no difference.
+
+When a burst has caught more than three doublings, its scrap's story says how many changed nothing,
+and so does the panel for trying quirks. In the story their badges keep their places, but are hollow
+and struck through.
+
+## Limits
+
+A round isn't kept, and only each hall's best result is. A reload, **Start over** or a change of hall
+ends the round without asking, and its tree is gone unless its link was copied. A reload also closes
+a shared replay.
 
 ## What's proved
 
