@@ -20,7 +20,9 @@ live salvaged = storage.slot("progress", Progress(), from_text: salvage)
 pub live progress = @saved.found else @salvaged.value
 
 task report_damage {
-  if @saved.is_unreadable { toasts.show("Some saved results couldn’t be read.", kind: :warning) }
+  if @saved.is_unreadable {
+    toasts.show("Some saved results couldn’t be read.", kind: :warning)
+  }
 }
 
 pub var hall = @progress.next_hall() else Hall.charms

@@ -37,7 +37,10 @@ pub fn read_whole(text: Str) -> Progress? {
   progress = try json.try_decode<Progress>(text)
 
   // Damage to the name "bests" would otherwise pass for having no results.
-  if progress.bests.is_empty() { _ = json.decode_strict<Progress>(text) catch _ { return none } }
+  if progress.bests.is_empty() {
+    _ = json.decode_strict<Progress>(text) catch _ { return none }
+  }
+
   progress
 }
 
