@@ -88,8 +88,11 @@ Where a scrap is, and whether a ring of a given shape touches it, are only teste
   lingering. Doubled moves the halves three fifths of the reach each way, and leaves four fifths.
 - A ring is at its heart until it sets out, at its rim once it has arrived, and never beyond it.
   One that's inside out does the same in reverse.
+- The doublings that count as idle are just the quirks that left the burst as it was. There's one for
+  each doubling past the third.
 
-A plain burst's size and time, and a ring's speed along the way, are only tested.
+A plain burst's size and time, a ring's speed along the way, and the page's sentence and badges for
+idle doublings are only tested.
 
 **The tree**
 - The tree has every cleared scrap exactly once, and no other. Each hangs from the burst that set it

@@ -7,6 +7,7 @@ import ./look { look_of }
 import ./preview { Badge, Preview }
 import ./report { Report }
 import ./review
+import ./shape { idle_doublings }
 import ./words
 
 // This matches the layout in style.css in which the page doesn't scroll.
@@ -74,6 +75,7 @@ view Emblem(report: Report, node: Int) {
 
 view Story(report: Report, node: Int) {
   live inherited = report.round.bursts[node].inherited
+  live idle = idle_doublings(@inherited)
 
   <div class="story">
     <h2><Emblem report={report} node={node}/>{report.name(node)}</h2>
@@ -93,7 +95,7 @@ view Story(report: Report, node: Int) {
           tabindex="0"
           data-tip={words.recipe(@inherited)}
         >
-          for i, quirk in @inherited key i { <Badge quirk={quirk}/> }
+          for i, quirk in @inherited key i { <Badge quirk={quirk} is_spent={@idle.has(i)}/> }
         </span>
       }
     </Preview>

@@ -144,7 +144,28 @@ test "after any two moves, a pick on the canvas shows in the list, or on a phone
     expect story(tab)[0] == picked.name and tab.bounding_box(css("#hall")) == hall
     expect tab.texts(row) == if is_list_in_sight { [picked.row_text()] } else { [] }
     if is_list_in_sight {
-      expect tab.bounding_box(row).overlaps(tab.bounding_box(css(".outline")))
+      (shown, list) = (tab.bounding_box(row), tab.bounding_box(css(".outline")))
+      expect list.y < shown.y + shown.height / 2.0 < list.y + list.height
     }
   }
+}
+
+// Which of the story's badges look spent, counted from 1.
+fn spent_badges(tab: BrowserTab) -> List<Int> {
+  places = List.filled_by(tab.count(css(".caught svg")), i => i + 1)
+  places.filter(place => tab.count(css(".caught .spent:nth-child({place})")) == 1)
+}
+
+test "a story says how many doublings changed nothing, and strikes out just those" {
+  tab = open_page(address: "/?sweep=exams-9ba6591f_602.-1520.-1320_1255.-1320.1490_1706.2580.770")
+  tab.click(css("[role=treeitem]", showing: "Singed Ward"))
+  expect story(tab)[3..] == ["Doubling stops at eight rings, so 1 doubling changed nothing."]
+  expect tab.count(css(".caught svg")) == 8 and spent_badges(tab) == [7]
+
+  // Each badge has its glyph, and the spent one has a stroke through it too.
+  expect tab.count(css(".caught path")) == 9 and tab.count(css(".spent path")) == 2
+
+  tab.click(css("[role=treeitem]", showing: "Bashful Hex"))
+  expect tab.name_of(css(".caught")).lower_ascii().split_text("doubled").list().size == 3 + 1
+  expect story(tab)[3..] == [] and spent_badges(tab) == []
 }

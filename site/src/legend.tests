@@ -34,3 +34,18 @@ test "the picture shows the burst that's being tried" {
   wait(1s)
   expect tab.color_at(css("figure canvas"), 106.0, 60.0).a > 0
 }
+
+test "the panel says how many doublings changed nothing, just when there are more than three" {
+  tab = open_page()
+  var notes = List<Text>()
+  for name in ["doubled", "doubled", "doubled", "doubled", "doubled", "wider"] {
+    tab.click("Try {name}")
+    notes.push(tab.texts(css("figure + small")).join(""))
+  }
+
+  one = "Doubling stops at eight rings, so 1 doubling changed nothing."
+  two = "Doubling stops at eight rings, so 2 doublings changed nothing."
+  expect notes == ["", "", "", one, two, two]
+  tab.click("Back to plain")
+  expect tab.count(css("figure + small")) == 0
+}

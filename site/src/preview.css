@@ -12,6 +12,17 @@
   stroke-linejoin: round;
 }
 
+.spent rect {
+  fill: none;
+  stroke: var(--muted-foreground);
+  stroke-width: 3;
+  stroke-dasharray: 4 3;
+}
+
+.spent path {
+  stroke: var(--muted-foreground);
+}
+
 figure {
   display: grid;
   grid-template-columns: 7.5rem 1fr;

@@ -11,10 +11,11 @@ import ./words
 
 const ticks_between_plays = 30
 
-pub view Badge(quirk: Quirk) {
-  <svg class="quirk" viewBox="-14 -14 28 28" aria-hidden="true">
+pub view Badge(quirk: Quirk, is_spent: Bool = false) {
+  <svg class="quirk" class.spent={is_spent} viewBox="-14 -14 28 28" aria-hidden="true">
     <rect x="-14" y="-14" width="28" height="28" rx="6" fill={look_of(quirk).color}/>
     <path d={look_of(quirk).glyph}/>
+    if is_spent { <path d="M-12 12L12-12"/> }
   </svg>
 }
 
@@ -28,6 +29,7 @@ pub view Preview(quirks: [Quirk], children: view()) {
     ></canvas>
     <figcaption>children() <small>{words.measurements(combine(quirks))}</small></figcaption>
   </figure>
+  if words.doubling_limit(quirks) is some(note) { <small>{note}</small> }
 }
 
 fn play(canvas: HTMLCanvasElement, take quirks: List<Quirk>) {

@@ -51,6 +51,37 @@ pub spec fn in_order(quirks: [Quirk]) -> Shape {
   in_order(quirks[..quirks.size - 1]).changed_by(newest)
 }
 
+// The positions of the doublings that came too late to split any ring.
+pub fn idle_doublings(quirks: [Quirk]) -> List<Int> {
+  claim result.size == max(0, quirks.count(quirk => quirk == :doubled) - 3)
+
+  // They're just the quirks that left the burst as it was.
+  claim every at in 0..quirks.size {
+    result.has(at) == (in_order(quirks[..at + 1]) == in_order(quirks[..at]))
+  }
+
+  var shape = Shape {}, idle = List<Int>()
+  for at, quirk in quirks {
+    invariant shape == in_order(quirks[..at])
+    invariant match quirks[..at].count(earlier => earlier == :doubled) {
+      0 => shape.hearts.size == 1 and idle.is_empty()
+      1 => shape.hearts.size == 2 and idle.is_empty()
+      2 => shape.hearts.size == 4 and idle.is_empty()
+      doublings => shape.hearts.size == 8 and idle.size == doublings - 3
+    }
+
+    invariant every i in idle { i < at }
+    invariant every i in 0..at {
+      idle.has(i) == (in_order(quirks[..i + 1]) == in_order(quirks[..i]))
+    }
+
+    if quirk == :doubled and shape.hearts.size >= most_rings { idle.push(at) }
+    shape = shape.changed_by(quirk)
+  }
+
+  idle
+}
+
 fn Shape.changed_by(take self, quirk: Quirk) -> Shape {
   // `combine` and `in_order` share this function, so these say what each quirk does, and that it
   // does nothing else. They give README.md's numbers, and not the constants, to catch a slip there.

@@ -2,7 +2,7 @@
 import ./drift { ticks_a_second }
 import ./hall { Hall }
 import ./look { look_of }
-import ./shape { Quirk, Shape, plain }
+import ./shape { Quirk, Shape, idle_doublings, plain }
 
 // The lengths of these two lists have no common factor, so 77 scraps go by before a name repeats.
 const adjectives: List<Text> = [
@@ -48,4 +48,10 @@ pub fn measurements(shape: Shape) -> Text {
   seconds = F64(shape.lifetime()) / F64(ticks_a_second)
   width = shape.extent() / plain.extent()
   "{rings}, {direction} in {seconds.to_fixed(1)}s, at {width.to_fixed(1)}× plain size"
+}
+
+pub fn doubling_limit(quirks: [Quirk]) -> Text? {
+  idle = idle_doublings(quirks).size
+  if idle == 0 { return none }
+  "Doubling stops at eight rings, so {idle.with_noun("doubling", "doublings")} changed nothing."
 }
