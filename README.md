@@ -140,7 +140,7 @@ That a good link does open, and that another round has another checksum, are onl
   results are read back before and after a save.
 - **The pace.** The page is played at 4, 7, 30, 60 and 144 frames a second, with Pause and Hurry, and
   gives the same knocks and score. A page test's frames fall on whole milliseconds, so finer ones are
-  tried without the page, at each rate from 4 to 360.
+  given to the page through a port at 144 a second, and tried without it at each rate from 4 to 360.
 - **Three stars.** Each hall can be cleared in one knock. link.tests has a link for each.
 - **Links.** A link gives back the same bursts. It has a checksum of them, so it's refused if it's
   damaged, or if a change to the rules or the hall would make it play out differently.
@@ -165,6 +165,7 @@ It's all in site/src.
 | hall, pattern | The nine halls |
 | tally, report, listing, replay, link, words, look | What's worked out from a round, to show or share |
 | game, review, input, sound | The page's state, and what changes it |
+| device | Ports by which a test adds what only a real device does |
 | paint/ | The canvas. A round can be drawn at any time, so play and replay share their drawing |
 | app, and the rest | The views |
 | helpers.tests, tabs.tests, kin.tests | What the tests share: known rounds, steps on the page, and the plain model of a tree |

@@ -1,6 +1,7 @@
 import widgets/toasts
 import widgets/tooltips
 import ./controls { Controls }
+import ./device { Frames, RealDevice }
 import ./explorer { Explorer }
 import ./legend { Legend }
 import ./masthead { Masthead }
@@ -11,6 +12,7 @@ import ./sharing { BrowserCopier, Copier }
 import ./stage { Stage }
 
 with Copier = BrowserCopier {}
+with Frames = RealDevice {}
 
 view Page() {
   <div class="app" on.keydown={controls.press(event)}>

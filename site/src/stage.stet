@@ -1,5 +1,6 @@
 // The hall on its canvas, and the loop that keeps it moving.
 import browser
+import ./device { Frames }
 import ./game
 import ./input
 import ./masthead
@@ -67,7 +68,7 @@ fn keep_floor_painted(canvas: HTMLCanvasElement) {
 
 fn animate(canvas: HTMLCanvasElement) {
   pen = canvas.get_context("2d") else return
-  var last_frame = await Window.next_frame()
+  var last_frame = Frames.time_of(await Window.next_frame())
   loop {
     _ = fit(canvas)
     begin(pen)
@@ -78,7 +79,7 @@ fn animate(canvas: HTMLCanvasElement) {
       paint_game(pen, width)
     }
 
-    now = await Window.next_frame()
+    now = Frames.time_of(await Window.next_frame())
     frame = pace.frame_between(last_frame, now)
     last_frame = now
     if masthead.has_dialog { continue }
