@@ -145,7 +145,7 @@ That a good link does open, and that another round has another checksum, are onl
 - **Links.** A link gives back the same bursts. It has a checksum of them, so it's refused if it's
   damaged, or if a change to the rules or the hall would make it play out differently.
 - **Which presses knock.** Double clicks and taps are tried across both dialogs, and so is each order
-  in which up to three fingers can overlap.
+  in which up to three fingers can overlap, and a tap after a lift that was never reported.
 - **The layout.** In 108 sizes of window, the whole hall can be seen and nothing overlaps.
 - **The rest of the page:** the keys, the hints, the figures, the replay, and sample pixels of the
   other drawings.

@@ -1,7 +1,7 @@
 import widgets/toasts
 import widgets/tooltips
 import ./controls { Controls }
-import ./device { Frames, RealDevice }
+import ./device { Frames, Lifts, RealDevice }
 import ./explorer { Explorer }
 import ./legend { Legend }
 import ./masthead { Masthead }
@@ -13,6 +13,7 @@ import ./stage { Stage }
 
 with Copier = BrowserCopier {}
 with Frames = RealDevice {}
+with Lifts = RealDevice {}
 
 view Page() {
   <div class="app" on.keydown={controls.press(event)}>

@@ -6,8 +6,17 @@ pub port Frames {
   time_of(reported: F64) -> F64
 }
 
+// A page test reports every finger's lift.
+pub port Lifts {
+  is_lost() -> Bool
+}
+
 pub data RealDevice {}
 
 pub RealDevice is Frames {
   fn time_of(self, reported: F64) -> F64 { reported }
+}
+
+pub RealDevice is Lifts {
+  fn is_lost(self) -> Bool { false }
 }

@@ -1,6 +1,7 @@
 // What the pointer and the keys do on the canvas. In play they work the broom, and in a review they
 // pick from the tree.
 import browser
+import ./device { Lifts }
 import ./game
 import ./geometry { Point, hall_radius }
 import ./paint/diagram { Diagram }
@@ -71,6 +72,7 @@ fn is_first_finger(event: PointerEvent) -> Bool {
 }
 
 pub fn lift(event: PointerEvent) {
+  if Lifts.is_lost() { return }
   if @lone_finger == event.id { act(event) }
   forget(event)
 }

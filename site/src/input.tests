@@ -136,3 +136,26 @@ test "fingers that were interrupted, or lifted behind a dialog, don't hold up th
   tab.tap(css("#hall"))
   expect knocks_used(tab) == 1
 }
+
+data FirstLiftLost { lifts: Int = 0 }
+
+FirstLiftLost is Lifts {
+  fn is_lost(edit self) -> Bool {
+    @lifts += 1
+    @lifts == 1
+  }
+}
+
+test "nor does a finger whose lift is never reported" with Lifts = FirstLiftLost {} {
+  tab = open_page()
+  side = tab.bounding_box(css("#hall")).width
+  tab.finger_down(css("#hall"), side / 2.0, side / 2.0)
+  tab.finger_up()
+  expect knocks(tab) == unused
+
+  // A knock here clears 8, and one where the first finger was clears none.
+  tab.finger_down(css("#hall"), side * 0.4, side * 0.3, finger: 2)
+  tab.finger_up(finger: 2)
+  wait(5s)
+  expect knocks(tab) == ["+8", "Unused", "Unused"]
+}
