@@ -64,6 +64,9 @@ A round isn't kept, and only each hall's best result is. A reload, **Start over*
 ends the round without asking, and its tree is gone unless its link was copied. A reload also closes
 a shared replay.
 
+A link's checksum covers its bursts, and not its hall's name. So the link to three misses still opens
+if someone writes in the name of another hall where they'd miss too.
+
 ## What's proved
 
 These hold for any scraps and any knocks, in every call that returns.
