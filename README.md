@@ -8,8 +8,10 @@ triggered what. There are nine halls.
 - **Click** the floor to knock. On a touch screen, slide to aim and lift. With a keyboard, use the
   arrows (Shift for small steps) and Space.
 - **P** pauses, **H** hurries the wait, and **R** starts over, until the round ends.
-- Afterward, see the round as a family tree, on the floor, or in a slow replay. **Copy link** gives
-  an address that replays it for a friend.
+- **Z** takes back the latest knock. **Comma** and **period** wind the hall earlier and later.
+- Afterward, see the round as a family tree, on the floor, or in a slow replay, or **retry** it from
+  any knock. **Copy link** gives an address that replays it for a friend.
+- **Look back**, in Halls, opens the round that earned a hall's best result.
 
 It's written in Stet, whose pages are experimental. It has been tried only in Chromium.
 
@@ -58,11 +60,39 @@ When a burst has caught more than three doublings, its scrap's story says how ma
 and so does the panel for trying quirks. In the story their badges keep their places, but are hollow
 and struck through.
 
+### Second tries
+
+- **Take back** undoes the latest knock and its chain, even while that's running. **Retry from knock
+  N**, in a review, undoes that knock and all later ones. Either leaves the hall paused just before
+  the knock fell, with the broom at its place. Holding Z takes back only one.
+- Until the next knock or a fresh start, a cross marks that place, and "Last try" says what the knock
+  had cleared when it was undone.
+- **Earlier** and **Later** pause the hall and move it five ticks, and repeat while they're held. They
+  work only while the broom could knock. Earlier stops where the last standing chain faded, or at 0.
+- Going back or winding also ends a hurry. Their keys are off in reviews and dialogs.
+- After any of these, the round is exactly what its standing knocks give if played straight through.
+  Stars go by those knocks, and going back never takes away a result that was saved.
+- A shared round that's retried is **borrowed**, however far back it's taken. It earns and saves
+  nothing, and its review shows no stars. Start over, Try again, Try it yourself, Look back and
+  choosing a hall all lead to a round of the player's own.
+
+### Best rounds and reviews
+
+- A hall's best result keeps its round, as its link. A better result replaces the round, and an equal
+  one does so only if none is kept.
+- **Look back** is offered only if the kept round gives that very result in that hall. If it doesn't,
+  or it's damaged, the result keeps its stars, and the page gives the notice about saved results. A
+  result from before rounds were kept has no Look back, and no notice.
+- In the slow replay, the cleared count and the knocks' figures follow the moment shown. The verdict
+  is always the whole round's.
+- On the floor, the scraps that were left are faint, and lie where they were as the last chain faded.
+  Knocks that would hide each other stand side by side, with a dotted line to where each fell.
+
 ## Limits
 
-A round isn't kept, and only each hall's best result is. A reload, **Start over** or a change of hall
-ends the round without asking, and its tree is gone unless its link was copied. A reload also closes
-a shared replay.
+Only each hall's best round is kept. A reload, **Start over**, **Look back** or a change of hall ends
+the round in play without asking, and its tree is gone unless it was a best or its link was copied. A
+reload also closes a review. A knock that's undone can't be redone, except by knocking again.
 
 A link's checksum covers its bursts, and not its hall's name. So the link to three misses still opens
 if someone writes in the name of another hall where they'd miss too.
