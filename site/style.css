@@ -132,13 +132,6 @@ dialog h2 {
   }
 }
 
-/* A hall this small is narrower than its row of controls. */
-@media (height < 20rem) {
-  .bar {
-    flex-wrap: wrap;
-  }
-}
-
 /* On a phone or an upright tablet, everything is in one column. */
 @media (width < 40rem), (width < 72rem) and (orientation: portrait) {
   .app > header {

@@ -2,3 +2,7 @@
   background: var(--primary);
   color: var(--primary-foreground);
 }
+
+.bar {
+  flex-wrap: wrap;
+}

@@ -4,12 +4,13 @@ import widgets/shortcuts { Command }
 import ./game
 import ./review
 
-pub type Action = pause | hurry | start_over
+pub type Action = pause | hurry | start_over | take_back
 
 pub const commands: List<Command<Action>> = [
   Command { id: :pause, label: "Pause, or go on", keys: "p" },
   Command { id: :hurry, label: "Hurry, or slow down", keys: "h" },
   Command { id: :start_over, label: "Start over", keys: "r" },
+  Command { id: :take_back, label: "Take back a knock", keys: "z" },
 ]
 
 var listener = shortcuts.Listener()
@@ -25,6 +26,7 @@ fn run(chosen: Action) {
     :pause => game.toggle_pause()
     :hurry => game.toggle_hurry()
     :start_over => game.start(game.hall)
+    :take_back => game.take_back()
   }
 
   // Space should knock the broom next, and not press the same button again.
@@ -40,5 +42,8 @@ pub view Controls() {
       <Icon name={icons.fast_forward}/>"Hurry"
     </button>
     <button on.click={run(:start_over)}><Icon name={icons.rotate_ccw}/>"Start over"</button>
+    <button disabled={game.round.knocks_used() == 0} on.click={run(:take_back)}>
+      <Icon name={icons.undo_2}/>"Take back"
+    </button>
   </div>
 }

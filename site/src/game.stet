@@ -7,7 +7,7 @@ import ./hall { Hall }
 import ./pace { Pace }
 import ./progress { Progress, outcome_of, read_whole, salvage }
 import ./review
-import ./round { Round }
+import ./round { Round, Undone }
 import ./sound
 
 // The last sparks are given this many ticks to fade before the review opens.
@@ -34,6 +34,9 @@ pub var aim = Point {}
 // Whether the round came from a link, and wasn't played here.
 pub var is_shared = false
 
+// The knock that was undone last, until the next knock or a fresh start.
+pub var last_try: Undone? = none
+
 var pace = Pace()
 pub live is_paused = @pace.is_paused
 pub live is_hurried = @pace.is_hurried()
@@ -44,6 +47,7 @@ pub fn start(chosen: Hall) {
   @round = Round(chosen.scraps())
   @pace = Pace()
   @is_shared = false
+  @last_try = none
   Window.focus("hall")
 
   // A link that couldn't be copied is left in the address, and a reload would go back to its round.
@@ -76,6 +80,14 @@ pub fn knock(place: Point) {
   sound.wake()
   sound.play(@round.bursts[@round.bursts.size - 1..])
   @pace.resume()
+  @last_try = none
+}
+
+pub fn take_back() {
+  undone = @round.take_back() else return
+  @aim = undone.place
+  @last_try = undone
+  @pace.halt()
 }
 
 pub fn pass(frame: Duration) {

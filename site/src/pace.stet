@@ -93,3 +93,10 @@ pub fn Pace.resume(edit self) {
   @is_paused = false
   @is_hurrying = false
 }
+
+// Pauses on the round's very tick, with no part of the next. This also ends a hurry.
+pub fn Pace.halt(edit self) {
+  claim speed_of(self) == 0 and @spare == 0 and not @is_hurrying
+
+  self = Pace { is_paused: true }
+}

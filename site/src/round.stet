@@ -41,6 +41,13 @@ pub type Round {
   }
   // The list's order settles ties, and depends only on the ticks and the scraps' numbers.
   claim every later in 1..@bursts.size { is_listed_before(@bursts[later - 1], @bursts[later]) }
+  // A knock fell on the floor, once every earlier burst had faded.
+  claim every index, knock in @bursts {
+    if knock.is_knock() {
+      knock.center.is_on_floor()
+        and every earlier in 0..index { @bursts[earlier].last_tick() <= knock.tick }
+    }
+  }
 
 spec fn follows_its_parent(bursts: [Burst], index: Int, scraps: [Scrap]) -> Bool {
   burst = bursts[index]
@@ -121,6 +128,33 @@ pub fn Round.skip_to(edit self, tick: i32) -> Bool {
   if tick < @now or not @is_quiet() { return false }
   @now = tick
   true
+}
+
+// A knock that was taken back, and how many scraps it had cleared by then.
+pub data Undone { place: Point, haul: Int }
+
+// Undoes the latest knock and its chain, and goes back to just before it fell.
+pub fn Round.take_back(edit self) -> Undone? {
+  claim (result is none) == (old @knocks_used() == 0)
+  claim if result is none { identical(self, old self) }
+  claim if result is some(undone) {
+    @scraps == old @scraps
+      and @bursts.size + 1 + undone.haul == old @bursts.size
+      and @bursts == (old @bursts)[..@bursts.size]
+      and (old @bursts)[@bursts.size] == Burst { tick: @now, center: undone.place }
+      and @knocks_used() == old @knocks_used() - 1
+  }
+
+  // The same knock can always be made again.
+  claim if result is some(undone) { @can_knock() and undone.place.is_on_floor() }
+
+  kept = try @bursts.find_last_where(burst => burst.is_knock())
+  undone = Undone { place: @bursts[kept].center, haul: @bursts.size - kept - 1 }
+  @now = @bursts[kept].tick
+  @bursts.truncate(kept)
+  @burst_of =
+    @burst_of.map(found => if found is some(index) and index < kept { found } else { none })
+  undone
 }
 
 // Moves on by one tick, and sets off each scrap that's touched in it.

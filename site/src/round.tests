@@ -89,3 +89,15 @@ test "a scrap's ring waits for its fuse, even when another scrap is right beside
   knock_and_settle(edit round, 0)
   expect burst_of(round, 1).tick == burst_of(round, 0).tick + 9
 }
+
+test "taking back a knock, at any moment of its chain, gives the round as it was before" {
+  var round = Round([still(:wider, -3000), still(:wider, 900), still(:slower, 1800)])
+  expect round.take_back() is none
+  knock_and_settle(edit round, -3000)
+  before = copy round
+  expect round.knock(Point { x: 50 })
+  (ticks, haul) = each((0, 0), (60, 1), (500, 2))
+  for _ in 0..ticks { round.advance() }
+  expect round.take_back() == Undone { place: Point { x: 50 }, haul }
+  expect round == before
+}

@@ -67,6 +67,11 @@ progress {
   margin: 0;
 }
 
+.last-try {
+  display: block;
+  color: #ffd98a;
+}
+
 .blurb {
   margin-top: 0.5rem;
   font-family: var(--font-heading);

@@ -90,6 +90,7 @@ fn animate(canvas: HTMLCanvasElement) {
 // In each of these, `width` is the canvas's width on the screen.
 fn paint_game(pen: Pen, width: F64) {
   paint_moment(pen, game.round, game.time(), width)
+  if game.last_try is some(undone) { broom.paint_mark(pen, undone.place, scrap_size(width)) }
   broom.paint(pen, game.round, game.aim, game.time(), scrap_size(width))
 }
 

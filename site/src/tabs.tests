@@ -39,6 +39,12 @@ pub fn status(tab: BrowserTab) -> Text { tab.texts(css(".score [role=status]")).
 
 pub fn knocks(tab: BrowserTab) -> List<Text> { tab.texts(css(".knocks li")) }
 
+pub fn cleared(tab: BrowserTab) -> Text { tab.texts(css(".cleared")).join("") }
+
+pub fn last_try(tab: BrowserTab) -> Text? { tab.texts(css(".last-try")).first() }
+
+pub fn is_paused(tab: BrowserTab) -> Bool { tab.attribute("Pause", "aria-pressed") == "true" }
+
 // The link to the round that's being reviewed, which has the very tick of each knock.
 pub fn copied_sweep(tab: BrowserTab) -> Text {
   tab.click("Copy link")

@@ -26,6 +26,15 @@ pub fn paint_strikes(pen: Pen, round: Round, time: F64, size: F64) {
   }
 }
 
+// A cross is chalked where a knock was taken back.
+pub fn paint_mark(pen: Pen, place: Point, size: F64) {
+  pen.global_alpha = 0.9
+  for slope in [-1.0, 1.0] {
+    arm = Spot { x: 150.0, y: 150.0 * slope } * size
+    line(pen, spot_of(place) - arm, spot_of(place) + arm, straw, 44.0 * size)
+  }
+}
+
 fn reach(pen: Pen, round: Round, aim: Point, time: F64, size: F64) {
   radius = F64(plain.reach)
   pen.global_alpha = 0.05

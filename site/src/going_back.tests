@@ -1,0 +1,83 @@
+// Second tries, as they're played on the page.
+import test_tabs { css, role, wait }
+import ./geometry { Point }
+import ./tabs {
+  cleared, click_at, color_at, copied_sweep, is_paused, knocks, last_try, open_page, point_at, win,
+}
+import ./words
+
+with test_tabs
+
+const unused: List<Text> = ["Unused", "Unused", "Unused"]
+
+test "a knock is taken back during its chain and after it, and leaves no trace in the win" {
+  set_time_limit(120s)
+  tab = open_page()
+  expect tab.is_disabled("Take back") and last_try(tab) is none
+  click_at(tab, Point { x: -1000, y: -2000 })
+  wait(1200ms)
+  expect cleared(tab) == "7 of 30 cleared"
+  point_at(tab, Point { x: 3000 })
+  tab.click("Take back")
+  wait(1s)
+  expect is_paused(tab) and cleared(tab) == "0 of 30 cleared" and knocks(tab) == unused
+  expect last_try(tab) == "Last try: +7" and tab.is_disabled("Take back")
+
+  tab.press("space")
+  expect last_try(tab) is none
+  wait(4s)
+  expect tabs.status(tab) == "The broom waits until the last burst has faded."
+  tab.set_frame_rate(50)
+  wait(20ms)
+  expect tabs.status(tab) == "That knock cleared 8. You have 2 knocks for 22 scraps."
+  tab.set_frame_rate(5)
+  tab.press("z")
+  expect last_try(tab) == "Last try: +8"
+
+  win(tab)
+  expect tab.name_of(css(".score .stars")) == "3 of 3 stars"
+  names = tab.texts(role(:treeitem)).map(row => Text(row.cut_text(" +").0))
+  expect names[0] == "Knock 1"
+  expect names[1..].sorted() == List.filled_by(30, number => words.scrap_name(number)).sorted()
+  expect copied_sweep(tab) == "charms-d6978237_0.2000.3000"
+}
+
+test "the floor marks an undone knock's place, until the next knock or a fresh start" {
+  tab = open_page()
+  click_at(tab, Point { x: -3000, y: -3000 })
+  tab.press("z")
+  point_at(tab, Point { x: 3000 })
+  wait(1s)
+  arm = Point { x: -3100, y: -3100 }
+  expect color_at(tab, arm).a > 200 and last_try(tab) == "Last try: +0"
+  tab.press(each("space", "r"))
+  wait(200ms)
+  expect color_at(tab, arm).a == 0 and last_try(tab) is none
+}
+
+test "Z takes back one knock at a press, however long it's held" {
+  tab = open_page()
+  for _ in 0..3 {
+    click_at(tab, Point { x: 4450 })
+    wait(1s)
+  }
+
+  tab.key_down("z")
+  tab.key_repeat("z")
+  tab.key_up("z")
+  expect knocks(tab) == ["+0", "+0", "Unused"]
+  for _ in 0..3 { tab.press("z") }
+  expect knocks(tab) == unused and last_try(tab) == "Last try: +0"
+}
+
+test "a win that's taken back while its rings fade is still saved" {
+  tab = open_page()
+  click_at(tab, Point { x: 2000, y: 3000 })
+  expect test_tabs.becomes_true(10s, () => cleared(tab) == "30 of 30 cleared")
+  tab.press("z")
+  expect last_try(tab) == "Last try: +30"
+  tabs.lose(tab)
+  tab.reload()
+  tab.click("Halls")
+  expect tab.name_of(css(".halls .stars")) == "3 of 3 stars"
+}
