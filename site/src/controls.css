@@ -6,3 +6,9 @@
 .bar {
   flex-wrap: wrap;
 }
+
+/* A finger that's held here shouldn't select the label, or be lost to a slight scroll. */
+.repeater {
+  user-select: none;
+  touch-action: none;
+}

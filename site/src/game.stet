@@ -13,6 +13,9 @@ import ./sound
 // The last sparks are given this many ticks to fade before the review opens.
 const closing_ticks = 40
 
+// How far Earlier and Later move the hall.
+const winding_ticks = 5
+
 // These read the same text. Only the first is saved to, since a slot keeps the old text aside just
 // when it couldn't read it.
 live saved = storage.slot("progress", Progress(), from_text: read_whole)
@@ -88,6 +91,17 @@ pub fn take_back() {
   @aim = undone.place
   @last_try = undone
   @pace.halt()
+}
+
+pub live can_wind_later = @round.can_knock()
+pub live can_wind_earlier = @round.can_knock() and @round.now > @round.faded_at()
+
+pub fn wind_earlier() { wind(-winding_ticks) }
+
+pub fn wind_later() { wind(winding_ticks) }
+
+fn wind(ticks: Int) {
+  if @round.wind(ticks) { @pace.halt() }
 }
 
 pub fn pass(frame: Duration) {

@@ -1,8 +1,9 @@
 // Second tries, as they're played on the page.
-import test_tabs { css, role, wait }
+import test_tabs { BrowserTab, css, role, wait }
 import ./geometry { Point }
 import ./tabs {
-  cleared, click_at, color_at, copied_sweep, is_paused, knocks, last_try, open_page, point_at, win,
+  cleared, click_at, color_at, copied_sweep, is_paused, knocks, last_try, next_knock, open_page,
+  pass_ticks, point_at, win,
 }
 import ./words
 
@@ -80,4 +81,116 @@ test "a win that's taken back while its rings fade is still saved" {
   tab.reload()
   tab.click("Halls")
   expect tab.name_of(css(".halls .stars")) == "3 of 3 stars"
+}
+
+test "a near miss is taken back, wound five ticks earlier, and then clears the hall" {
+  set_time_limit(120s)
+  tab = open_page()
+  pass_ticks(tab, 697)
+  click_at(tab, Point { x: -640, y: 2800 })
+  wait(400ms)
+  expect tab.is_disabled("Earlier") and tab.is_disabled("Later")
+  for key in [",", "."] {
+    tab.press(key)
+    expect not is_paused(tab)
+  }
+
+  wait(6s)
+  expect knocks(tab)[0] == "+7" and tab.is_enabled("Earlier") and tab.is_enabled("Later")
+  for key in ["z", ","] { tab.press(key) }
+  expect last_try(tab) == "Last try: +7"
+  expect next_knock(tab) == "692.-640.2800" and cleared(tab) == "30 of 30 cleared"
+  expect tab.name_of(css(".score .stars")) == "3 of 3 stars"
+}
+
+test "Later pauses the hall on a whole tick, and ends a hurry" {
+  tab = open_page(frame_rate: 4)
+  wait(250ms)
+  tab.press("h")
+  tab.click("Later")
+  wait(1s)
+  expect is_paused(tab)
+  tab.press("p")
+
+  // A frame is twelve and a half ticks, and the first one's half is gone.
+  wait(250ms)
+  expect next_knock(tab) == "29.0.0"
+}
+
+test "a key that's held goes on winding" {
+  tab = open_page()
+  for (key, repeats) in [(".", 5), (",", 2)] {
+    tab.key_down(key)
+    for _ in 0..repeats { tab.key_repeat(key) }
+    tab.key_up(key)
+  }
+
+  expect next_knock(tab) == "15.0.0"
+}
+
+fn hold(tab: BrowserTab, button: Str, time: Duration) {
+  tab.hover(button)
+  tab.pointer_down()
+  wait(time)
+  tab.pointer_up()
+}
+
+type Release = on_button | elsewhere | lifted | interrupted
+
+test "a button that's held repeats until it's let go, however that happens" {
+  set_time_limit(120s)
+  tab = open_page()
+  release = each(Release.all)
+  tab.press("p")
+  if release is :lifted | :interrupted {
+    tab.finger_down("Later", 10.0, 10.0)
+  } else {
+    tab.hover("Later")
+    tab.pointer_down()
+  }
+
+  // It steps after 400, 450, 500 and 550 milliseconds.
+  wait(575ms)
+  match release {
+    :on_button => tab.pointer_up()
+    :elsewhere => {
+      tab.hover(css("h1"))
+      tab.pointer_up()
+    }
+    :lifted => tab.finger_up()
+    :interrupted => tab.cancel_touch()
+  }
+
+  wait(1s)
+  tab.press_in("Later", "enter")
+  hold(tab, "Later", 200ms)
+  expect next_knock(tab) == "30.0.0"
+}
+
+test "a hold that reaches the start is over once it's let go, and Space still knocks" {
+  tab = open_page()
+  wait(1s)
+  hold(tab, "Earlier", 2s)
+  expect tab.is_disabled("Earlier")
+  tab.press(".")
+  wait(1s)
+  expect next_knock(tab) == "5.0.0"
+}
+
+test "the keys for going back do nothing in a dialog or a review" {
+  set_time_limit(120s)
+  tab = open_page()
+  click_at(tab, Point { x: 4450 })
+  wait(2s)
+  for opener in ["Halls", "How to play"] {
+    tab.click(opener)
+    for key in ["z", ",", "."] { tab.press(key) }
+    tab.press("escape")
+    expect knocks(tab)[0] == "+0" and not is_paused(tab)
+  }
+
+  tab.focus(css("#hall"))
+  expect next_knock(tab) == "100.4450.0"
+  for key in ["z", ",", "."] { tab.press_in(css("#hall"), key) }
+  expect knocks(tab) == ["+0", "+0", "+0"] and tab.count(css(".verdict")) == 1
 }

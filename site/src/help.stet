@@ -21,6 +21,12 @@ pub view Help(on.close) {
         "Take your time. The dots show where each scrap is going, and a white circle marks those that a knock would reach."
       </li>
       <li>
+        "Second tries are free, and only the knocks that stand count. Take back undoes the latest knock and its chain, and pauses just before it fell. A cross marks the place, and Space repeats the knock."
+      </li>
+      <li>
+        "While the broom could knock, Earlier and Later pause the hall and move it a tenth of a second. Hold one to keep going. Earlier stops where the last chain faded."
+      </li>
+      <li>
         "A scrap bursts once. Its burst is shaped by the quirks that it caught, in order, from the first ring to touch it. Its own quirk only changes the bursts that follow."
       </li>
       <li>

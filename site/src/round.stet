@@ -130,6 +130,29 @@ pub fn Round.skip_to(edit self, tick: i32) -> Bool {
   true
 }
 
+// The tick at which the last burst fades, or 0 if there are none.
+pub fn Round.faded_at(self) -> Int {
+  claim result >= 0 and every burst in @bursts { burst.last_tick() <= result }
+  claim result == 0 or any burst in @bursts { burst.last_tick() == result }
+
+  var latest = 0
+  for burst in @bursts { latest = max(latest, burst.last_tick()) }
+
+  latest
+}
+
+// Moves the time either way, but never back into a chain. Returns false if the broom couldn't
+// knock.
+pub fn Round.wind(edit self, ticks: Int) -> Bool {
+  claim result == old @can_knock() and @can_knock() == result
+  claim @now == if result { max(old @now + ticks, old @faded_at()) } else { old @now }
+  claim @scraps == old @scraps and @bursts == old @bursts and @burst_of == old @burst_of
+
+  if not @can_knock() { return false }
+  @now = max(@now + ticks, @faded_at())
+  true
+}
+
 // A knock that was taken back, and how many scraps it had cleared by then.
 pub data Undone { place: Point, haul: Int }
 

@@ -1,5 +1,6 @@
 import ./drift { Arm, Drift }
 import ./geometry { degree }
+import ./hall { Hall }
 import ./helpers { knock_and_settle, still }
 
 fn burst_of(round: Round, scrap: Int) -> Burst {
@@ -100,4 +101,53 @@ test "taking back a knock, at any moment of its chain, gives the round as it was
   for _ in 0..ticks { round.advance() }
   expect round.take_back() == Undone { place: Point { x: 50 }, haul }
   expect round == before
+}
+
+type Step = wait(u8) | knock(x: i8, y: i8) | take_back | wind(i8)
+type Steps = List<Step> where it.size <= 24
+
+// The model keeps only the knocks that stand and the time, and plays them from the start.
+test "after any going back and winding, a round is what its standing knocks give" (
+  hall: Hall,
+  steps: Steps,
+) {
+  set_time_limit(120s)
+  var round = Round(hall.scraps()), standing = List<(Int, Point)>(), now = 0
+  for step in steps {
+    model = straight_through(hall, standing, now)
+    match step {
+      :wait(ticks) => {
+        for _ in 0..ticks { round.advance() }
+        now += Int(ticks)
+      }
+      :knock(x, y) => {
+        place = Point { x: Int(x) * 24, y: Int(y) * 24 }
+        if round.knock(place) { standing.push((now, place)) }
+      }
+      :take_back => if standing.pop() is some((tick, place)) {
+        haul = model.bursts.count(burst => burst.tick > tick)
+        expect round.take_back() == Undone { place, haul }
+        now = tick
+      }
+      :wind(ticks) => {
+        expect round.wind(ticks) == model.can_knock()
+        stop = model.bursts.map(burst => burst.last_tick()).max() else 0
+        if model.can_knock() { now = max(now + Int(ticks), stop) }
+      }
+    }
+
+    expect round == straight_through(hall, standing, now)
+  }
+}
+
+fn straight_through(hall: Hall, knocks: [(Int, Point)], now: Int) -> Round {
+  var round = Round(hall.scraps())
+  for (tick, place) in knocks {
+    while round.now < tick { round.advance() }
+    expect round.knock(place)
+  }
+
+  while round.now < now { round.advance() }
+
+  round
 }

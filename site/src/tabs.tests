@@ -51,6 +51,18 @@ pub fn copied_sweep(tab: BrowserTab) -> Text {
   (tab.copied() else "").cut('=').1 else ""
 }
 
+// The tick and place at which Space knocks. This plays the round out, to read them from its link.
+pub fn next_knock(tab: BrowserTab) -> Text {
+  used = knocks(tab).count(knock => knock != "Unused")
+  while tab.count(css(".verdict")) == 0 {
+    tab.press("space")
+    tab.press("h")
+    wait(2s)
+  }
+
+  copied_sweep(tab).split('_').list()[used + 1]
+}
+
 pub fn choose(tab: BrowserTab, hall: Hall) {
   tab.click("Halls")
   tab.click(css(".halls button", showing: hall.title))
@@ -69,7 +81,7 @@ pub fn play(tab: BrowserTab, hall: Hall, planned: [(Int, Int, Int)]) {
 }
 
 // A frame is 40 ticks in a hurry. The odd ticks are passed at one to a frame.
-fn pass_ticks(tab: BrowserTab, ticks: Int) {
+pub fn pass_ticks(tab: BrowserTab, ticks: Int) {
   tab.set_frame_rate(50)
   wait(20ms * (ticks % 40))
   tab.set_frame_rate(5)
