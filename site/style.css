@@ -168,7 +168,7 @@ dialog h2 {
     margin-inline: max(-0.75rem, (100% - (100dvh - 1rem)) / 2);
   }
 
-  .score > [role="status"],
+  .score > p,
   .verdict {
     order: 2;
   }

@@ -34,8 +34,10 @@ pub var round = Round(@hall.scraps())
 // Where the broom is held. It's always on the floor.
 pub var aim = Point {}
 
-// Whether the round came from a link, and wasn't played here.
-pub var is_shared = false
+// A round from a link is shared, and it's borrowed once it has been retried.
+pub type Origin = own | shared | borrowed
+
+pub var origin = Origin.own
 
 // The knock that was undone last, until the next knock or a fresh start.
 pub var last_try: Undone? = none
@@ -45,12 +47,23 @@ pub live is_paused = @pace.is_paused
 pub live is_hurried = @pace.is_hurried()
 
 pub fn start(chosen: Hall) {
-  review.close()
   @hall = chosen
   @round = Round(chosen.scraps())
   @pace = Pace()
-  @is_shared = false
+  @origin = :own
   @last_try = none
+  leave_review()
+}
+
+// Goes back from a review to just before a knock, counting from 1.
+pub fn retry(knock: Int) {
+  for _ in knock..=@round.knocks_used() { take_back() }
+  if @origin == :shared { @origin = :borrowed }
+  leave_review()
+}
+
+fn leave_review() {
+  review.close()
   Window.focus("hall")
 
   // A link that couldn't be copied is left in the address, and a reload would go back to its round.
@@ -63,7 +76,7 @@ pub fn watch(swept: Hall, take finished: Round) {
   review.show(:replay)
   @hall = swept
   @round = finished
-  @is_shared = true
+  @origin = :shared
 }
 
 pub fn toggle_pause() { @pace.toggle_pause() }
@@ -109,7 +122,7 @@ pub fn pass(frame: Duration) {
   (was_decided, heard) = (is_decided(), @round.bursts.size)
   @pace.run(edit @round, frame)
   sound.play(@round.bursts[heard..])
-  if is_decided() and not was_decided { save_outcome() }
+  if is_decided() and not was_decided and @origin == :own { save_outcome() }
   has_faded = @round.bursts.all(burst => burst.last_tick() + closing_ticks <= @round.now)
   if @round.is_over() and has_faded { review.open(@round) }
 }

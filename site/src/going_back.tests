@@ -2,8 +2,8 @@
 import test_tabs { BrowserTab, css, role, wait }
 import ./geometry { Point }
 import ./tabs {
-  cleared, click_at, color_at, copied_sweep, is_paused, knocks, last_try, next_knock, open_page,
-  pass_ticks, point_at, win,
+  bests, choose, lose, play, cleared, click_at, color_at, copied_sweep, is_paused, knocks, last_try,
+  next_knock, open_page, pass_ticks, point_at, win,
 }
 import ./words
 
@@ -77,7 +77,7 @@ test "a win that's taken back while its rings fade is still saved" {
   expect test_tabs.becomes_true(10s, () => cleared(tab) == "30 of 30 cleared")
   tab.press("z")
   expect last_try(tab) == "Last try: +30"
-  tabs.lose(tab)
+  lose(tab)
   tab.reload()
   tab.click("Halls")
   expect tab.name_of(css(".halls .stars")) == "3 of 3 stars"
@@ -193,4 +193,92 @@ test "the keys for going back do nothing in a dialog or a review" {
   expect next_knock(tab) == "100.4450.0"
   for key in ["z", ",", "."] { tab.press_in(css("#hall"), key) }
   expect knocks(tab) == ["+0", "+0", "+0"] and tab.count(css(".verdict")) == 1
+}
+
+// Each run stops after another step, since reading the tick plays the round out.
+test "a loss is retried from its third knock, and then taken back and wound to the start" {
+  set_time_limit(120s)
+  tab = open_page()
+  lose(tab)
+  expect tab.texts(css(".retries button")) == [1, 2, 3].map(knock => "Retry from knock {knock}")
+  steps = [
+    ("Retry from knock 3", 300),
+    ("Earlier", 298),
+    ("Take back", 250),
+    ("Later", 255),
+    ("Earlier", 250),
+    ("Earlier", 245),
+    ("Hold", 201),
+    ("Take back", 0),
+  ]
+
+  last = each(0..steps.size)
+  for (button, tick) in steps[..last + 1] {
+    if button == "Hold" { hold(tab, "Earlier", 2s) } else { tab.click(button) }
+    expect is_paused(tab) and tab.is_disabled("Take back") == (tick == 0)
+    expect tab.is_disabled("Earlier") == (tick is 298 | 201 | 0)
+    if tick == 300 { expect knocks(tab) == ["+8", "+0", "Unused"] }
+  }
+
+  expect bests(tab)[0] == "Best: 22 left"
+  tab.focus(css("#hall"))
+  tick = steps[last].1
+  expect next_knock(tab) == if tick == 0 { "0.-1000.-2000" } else { "{tick}.4450.0" }
+}
+
+test "a retry undoes the later knocks too, and Space repeats its own, even if the page scrolled" {
+  set_time_limit(120s)
+  tab = open_page()
+  tab.resize(390, 664)
+  lose(tab)
+  tab.scroll_by(css("h1"), 0.0, tab.bounding_box("Retry from knock 1").y - 300.0)
+  button = tab.bounding_box("Retry from knock 1")
+  hold(tab, "Retry from knock 1", 1s)
+  wait(1s)
+  expect tab.bounding_box(css("#hall")).overlaps(button)
+  expect knocks(tab) == unused and last_try(tab) == "Last try: +8"
+  expect next_knock(tab) == "0.-1000.-2000"
+}
+
+const borrowed = "This round is borrowed, so it earns and saves nothing."
+const shared_win = "potions-dd186006_154.-1420.-950"
+
+test "a shared round that's retried is borrowed, and earns nothing however far back it's taken" {
+  set_time_limit(120s)
+  tab = open_page(address: "/?sweep={shared_win}")
+  expect not tab.is_visible(borrowed)
+  tab.click("Retry from knock 1")
+  expect cleared(tab) == "0 of 44 cleared" and tab.is_visible(borrowed)
+  expect next_knock(tab) == "154.-1420.-950" and cleared(tab) == "44 of 44 cleared"
+  expect tab.is_visible(borrowed) and tab.count(css(".score .stars")) == 0
+  expect bests(tab)[5] == "Not swept yet" and not tab.is_visible("Next hall")
+
+  tab.click("Retry from knock 1")
+  hold(tab, "Earlier", 3s)
+  expect tab.is_disabled("Earlier")
+  tab.press("p")
+  play(tab, :potions, [(154, -1420, -950)])
+  expect copied_sweep(tab) == shared_win and tab.is_visible(borrowed)
+  expect bests(tab)[5] == "Not swept yet" and tab.stored_keys(:local) == []
+
+  tab.click("Try again")
+  play(tab, :potions, [(154, -1420, -950)])
+  expect bests(tab)[5] == "3 of 3 stars" and not tab.is_visible(borrowed)
+  expect tab.count(css(".score .stars")) == 1 and tab.is_visible("Next hall")
+}
+
+test "a borrowed loss saves nothing either" {
+  tab = open_page(address: "/?sweep=charms-d015c8f9_0.-1000.-2000_250.4450.0_300.4450.0")
+  tab.click("Retry from knock 3")
+  expect next_knock(tab) == "300.4450.0" and tab.stored_keys(:local) == []
+}
+
+test "starting over or choosing a hall ends the borrowing" {
+  set_time_limit(120s)
+  tab = open_page(address: "/?sweep=charms-d6978237_0.2000.3000")
+  tab.click("Retry from knock 1")
+  if each(true, false) { tab.click("Start over") } else { choose(tab, :charms) }
+  expect not tab.is_visible(borrowed) and last_try(tab) is none
+  win(tab)
+  expect bests(tab)[0] == "3 of 3 stars"
 }

@@ -5,22 +5,9 @@ import ./geometry { Point }
 import ./hall { Hall }
 import ./helpers { perfect_knock, played, winning_knocks }
 import ./progress { read_whole, salvage }
-import ./tabs { choose, click_at, open_page, play, win }
+import ./tabs { bests, choose, click_at, open_page, play, win }
 
 with test_tabs
-
-// What the dialog says of each hall.
-fn bests(tab: BrowserTab) -> List<Text> {
-  tab.click("Halls")
-  shown = Hall.all.map(hall => {
-    card = ".halls button:nth-child({hall.number()})"
-    expect tab.texts(css("{card} strong")) == [hall.title]
-    tab.texts(css("{card} small")).first() else tab.name_of(css("{card} .stars"))
-  })
-
-  tab.click("Close")
-  shown
-}
 
 fn only_in(swept: Hall, best: Str) -> List<Text> {
   Hall.all.map(hall => Text(if hall == swept { best } else { "Not swept yet" }))

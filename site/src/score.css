@@ -94,6 +94,11 @@ progress {
   line-height: 1;
 }
 
+.retries {
+  --gap: 0.375rem;
+}
+
+.borrowed,
 .verdict p {
   margin: 0;
 }

@@ -18,10 +18,10 @@ pub view Score() {
   <section class="score">
     <hgroup>
       <p class="eyebrow">
-        if game.is_shared {
-          "A shared sweep of hall {game.hall.number()}"
-        } else {
-          "Hall {game.hall.number()} of {Hall.all.size}"
+        match game.origin {
+          :own => "Hall {game.hall.number()} of {Hall.all.size}"
+          :shared => "A shared sweep of hall {game.hall.number()}"
+          :borrowed => "A borrowed sweep of hall {game.hall.number()}"
         }
       </p>
       <h2>{game.hall.title}</h2>
@@ -40,15 +40,20 @@ pub view Score() {
       if game.last_try is some(undone) { <strong class="last-try">"Last try: +{undone.haul}"</strong> " " }
       if game.is_paused { {pause_notice(game.round)} } else { {advice(game.round)} }
     </p>
+    if game.origin == :borrowed {
+      <p class="borrowed muted">"This round is borrowed, so it earns and saves nothing."</p>
+    }
     if review.report is some(report) { <Verdict longest_chain={report.longest_chain()}/> }
   </section>
 }
 
 view Verdict(longest_chain: Int) {
-  live next = if game.round.is_clear() and not game.is_shared { game.hall.next() } else { none }
+  live next = if game.round.is_clear() and game.origin == :own { game.hall.next() } else { none }
 
   <div class="verdict">
-    if game.round.is_clear() { <Stars count={outcome_of(game.round).stars()}/> }
+    if game.round.is_clear() and game.origin != :borrowed {
+      <Stars count={outcome_of(game.round).stars()}/>
+    }
     <p class="muted">"Longest chain: {longest_chain.with_noun("scrap", "scraps")}"</p>
     <div class="row">
       if @next is some(hall) {
@@ -57,9 +62,14 @@ view Verdict(longest_chain: Int) {
         </button>
       }
       <button class.primary={@next is none} on.click={game.start(game.hall)}>
-        if game.is_shared { "Try it yourself" } else { "Try again" }
+        if game.origin == :shared { "Try it yourself" } else { "Try again" }
       </button>
       <ShareButton/>
+    </div>
+    <div class="row retries">
+      for knock in 1..=game.round.knocks_used() {
+        <button class="small" on.click={game.retry(knock)}>"Retry from knock {knock}"</button>
+      }
     </div>
   </div>
 }

@@ -68,6 +68,19 @@ pub fn choose(tab: BrowserTab, hall: Hall) {
   tab.click(css(".halls button", showing: hall.title))
 }
 
+// What the dialog of halls says of each hall.
+pub fn bests(tab: BrowserTab) -> List<Text> {
+  tab.click("Halls")
+  shown = Hall.all.map(hall => {
+    card = ".halls button:nth-child({hall.number()})"
+    expect tab.texts(css("{card} strong")) == [hall.title]
+    tab.texts(css("{card} small")).first() else tab.name_of(css("{card} .stars"))
+  })
+
+  tab.click("Close")
+  shown
+}
+
 // Plays a hall that has just started to its review, with each knock at its very tick.
 pub fn play(tab: BrowserTab, hall: Hall, planned: [(Int, Int, Int)]) {
   var now = 0
