@@ -5,7 +5,7 @@ import widgets/toasts
 import ./geometry { Point }
 import ./hall { Hall }
 import ./pace { Pace }
-import ./progress { Progress, outcome_of, read_whole, salvage }
+import ./progress { Progress, read_whole, salvage }
 import ./review
 import ./round { Round, Undone }
 import ./sound
@@ -132,10 +132,10 @@ fn is_decided() -> Bool { @round.is_clear() or @round.is_over() }
 
 fn save_outcome() {
   @salvaged.read_again()
-  (played, outcome, readable) = (@hall, outcome_of(@round), @salvaged.value)
+  (swept, played, readable) = (@hall, @round, @salvaged.value)
   @saved.change(it => {
     // In place of damaged text, the slot gives its default.
     if it == Progress() { it = readable }
-    it.record(played, outcome)
+    it.record(swept, played)
   })
 }

@@ -1,6 +1,7 @@
-// The player's best result in each hall.
+// The player's best result in each hall, and the round that earned it.
 import json { Json }
 import ./hall { Hall }
+import ./link
 import ./round { Round, most_knocks }
 
 // How a round ended: the scraps that were left, and the knocks that were used.
@@ -26,8 +27,9 @@ pub fn Outcome.stars(self) -> Int {
   if @left == 0 { 1 + most_knocks - @knocks } else { 0 }
 }
 
-// Halls are saved by name, so that adding or reordering them loses nothing.
-pub type Progress { bests: Map<Text, Outcome> = Map() }
+// Halls are saved by name, so that adding or reordering them loses nothing. A round is kept as
+// its link, and apart from its result, so that damage to the round can't cost the stars.
+pub type Progress { bests: Map<Text, Outcome> = Map(), rounds: Map<Text, Text> = Map() }
 pub Progress is Json
 
 pub fn Progress.new() -> Progress { Progress {} }
@@ -36,15 +38,16 @@ pub fn Progress.new() -> Progress { Progress {} }
 pub fn read_whole(text: Str) -> Progress? {
   progress = try json.try_decode<Progress>(text)
 
-  // Damage to the name "bests" would otherwise pass for having no results.
-  if progress.bests.is_empty() {
+  // Damage to the name "bests" or "rounds" would otherwise pass for having none.
+  if progress.bests.is_empty() or progress.rounds.is_empty() {
     _ = json.decode_strict<Progress>(text) catch _ { return none }
   }
 
-  progress
+  if progress.rounds.all((name, _) => progress.has_sound_round(name)) { progress } else { none }
 }
 
-// Each result that can be read by itself. This is none if the text can't be made out at all.
+// Each result and round that can be read by itself. This is none if the text can't be made out at
+// all.
 pub fn salvage(text: Str) -> Progress? {
   // These faults should cost only the result that has them.
   options = json.Options { allow_duplicates: true, keep_deeper_raw: true }
@@ -56,14 +59,42 @@ pub fn salvage(text: Str) -> Progress? {
     progress.bests[entry.name] = outcome
   }
 
+  for hall in Hall.all {
+    progress.rounds[hall.name] = saved.at("rounds").at(hall.name).as_text() else continue
+    if progress.best_round(hall) is none { _ = progress.rounds.swap_remove(hall.name) }
+  }
+
   progress
 }
 
 pub fn Progress.best(self, hall: Hall) -> Outcome? { @bests.get(hall.name) }
 
-pub fn Progress.record(edit self, hall: Hall, outcome: Outcome) {
+// The kept round is played again. This is none unless that gives the hall's best result, in that
+// hall.
+pub fn Progress.best_round(self, hall: Hall) -> Round? {
+  claim if result is some(round) {
+    round.is_over()
+      and @best(hall) == outcome_of(round)
+      and @rounds.get(hall.name) is some(text)
+      and link.read(text) == link.Sweep { hall, round }
+  }
+
+  sweep = try link.read(try @rounds.get(hall.name))
+  if sweep.hall == hall and @best(hall) == outcome_of(sweep.round) { sweep.round } else { none }
+}
+
+fn Progress.has_sound_round(self, name: Str) -> Bool {
+  Hall.from_name(name) is some(hall) and @best_round(hall) is not none
+}
+
+// This is quick, and trusts the readers above to have left out any round that's damaged.
+pub fn Progress.has_round(self, hall: Hall) -> Bool { @rounds.has(hall.name) }
+
+pub fn Progress.record(edit self, hall: Hall, round: Round) {
+  spec earned = outcome_of(round)
+
   // The best is at least as good as this outcome, and playing never takes a star away.
-  claim @best(hall) is some(best) and best.left <= outcome.left and best.stars() >= outcome.stars()
+  claim @best(hall) is some(best) and best.left <= earned.left and best.stars() >= earned.stars()
   claim every name, before in old @bests {
     @bests.get(name) is some(after)
       and after.left <= before.left
@@ -72,17 +103,37 @@ pub fn Progress.record(edit self, hall: Hall, outcome: Outcome) {
 
   // Nor does it give what wasn't earned.
   claim every name, after in @bests {
-    (old @bests).get(name) == some(after) or (name == hall.name and after == outcome)
+    (old @bests).get(name) == some(after) or (name == hall.name and after == earned)
   }
 
   // What the other halls show stays as it was.
   claim every other: Hall { other == hall or @best(other) == (old self).best(other) }
+  claim every other: Hall {
+    other == hall or @rounds.get(other.name) == (old @rounds).get(other.name)
+  }
 
-  if @best(hall) is some(best) and (best.left, best.knocks) <= (outcome.left, outcome.knocks) {
-    return
+  // A better result brings its round with it, and an equal one does so only if none is kept.
+  spec is_taken = match (old self).best(hall) {
+    none => true
+    some(best) if best.left != earned.left => earned.left < best.left
+    some(best) if best.knocks != earned.knocks => earned.knocks < best.knocks
+    some(_) => not (old @rounds).has(hall.name)
+  }
+
+  claim if is_taken {
+    @best(hall) == earned and @rounds.get(hall.name) == link.write(hall, round)
+  } else {
+    identical(self, old self)
+  }
+
+  outcome = outcome_of(round)
+  if @best(hall) is some(best) {
+    if (best.left, best.knocks) < (outcome.left, outcome.knocks) { return }
+    if best == outcome and @has_round(hall) { return }
   }
 
   @bests[hall.name] = outcome
+  @rounds[hall.name] = link.write(hall, round)
 }
 
 pub fn Progress.stars(self, hall: Hall) -> Int { @best(hall)?.stars() else 0 }

@@ -1,12 +1,86 @@
+import ./helpers { perfect_knock, played, winning_knocks }
+import ./kin { Swing, swept }
+
 expect [1, 2, 3].map(knocks => Outcome { left: 0, knocks }.stars()) == [3, 2, 1]
 expect Outcome { left: 1, knocks: 3 }.stars() == 0
 
+const misses = [(0, 4450, 0), (80, 4450, 0), (160, 4450, 0)]
+
 test "the next hall is the first that hasn't been cleared" {
   var progress = Progress()
-  progress.record(:charms, Outcome { left: 0, knocks: 3 })
-  progress.record(:patience, Outcome { left: 1, knocks: 3 })
-  progress.record(:copying, Outcome { left: 0, knocks: 1 })
+  progress.record(:charms, played(:charms, winning_knocks(:charms)))
+  progress.record(:patience, played(:patience, misses))
+  progress.record(:copying, played(:copying, [perfect_knock(:copying)]))
   expect progress.next_hall() == Hall.patience
-  for hall in Hall.all { progress.record(hall, Outcome { left: 0, knocks: 2 }) }
+  for hall in Hall.all { progress.record(hall, played(hall, winning_knocks(hall))) }
   expect progress.next_hall() is none
+}
+
+type Tries = List<(Bool, (Swing, Swing, Swing))> where it.size <= 6
+
+test "each hall keeps the first of its best rounds, through saving and reading back" (
+  tries: Tries,
+) {
+  set_time_limit(120s)
+  var progress = Progress()
+  rounds = tries.map(((is_first, swings)) => {
+    hall = if is_first { Hall.charms } else { Hall.detention }
+    (hall, swept(hall, swings))
+  })
+
+  for (hall, round) in rounds {
+    progress.record(hall, round)
+    progress = read_whole(json.encode(progress)) else panic("what was saved can be read")
+  }
+
+  for hall in Hall.all {
+    own = rounds.filter(it => it.0 == hall).map(it => it.1)
+    best = own.sorted_by(round => (-round.cleared_count(), round.knocks_used())).first()
+    expect progress.best_round(hall) == best and progress.has_round(hall) == (best is not none)
+  }
+}
+
+const two_stars = "charms-db125e3f_602.1410.-680_1076.2310.-1170"
+
+fn saved_with(round: Str) -> Text {
+  bests = `"charms":{"left":0,"knocks":2},"potions":{"left":0,"knocks":1}`
+  rounds = "{round}\"potions\":\"potions-dd186006_154.-1420.-950\""
+  "\{\"bests\":\{{bests}},\"rounds\":\{{rounds}}}"
+}
+
+test "a round that's damaged, or gives another result, costs nothing but itself" {
+  expect read_whole(saved_with("\"charms\":\"{two_stars}\","))?.has_round(:charms) == true
+  damaged = each(
+    `null`,
+    `7`,
+    `{}`,
+    `""`,
+    `"\ud800"`,
+    "[".repeat(500) + "]".repeat(500),
+    `"charms-db125e3f_602.1410.-680_1076.2310.-117"`,
+    `"charms_602.1410.-680_1076.2310.-1170"`,
+    // These are good links, to three stars, to a loss, and to two stars in another hall.
+    `"charms-d6978237_0.2000.3000"`,
+    `"charms-d015c8f9_0.-1000.-2000_250.4450.0_300.4450.0"`,
+    `"copying-42e96e7b_1201.-700.560_1947.870.-600"`,
+  )
+
+  saved = saved_with("\"charms\":{damaged},")
+  without = read_whole(saved_with("")) else panic("a result needs no round")
+  expect without.stars(:charms) == 2 and without.best_round(:potions) is not none
+  expect read_whole(saved) is none and salvage(saved) == without
+}
+
+test "damage to all the rounds at once costs no result, and isn't taken for an older save" {
+  older = `{"bests":{"charms":{"left":0,"knocks":2}}}`
+  rounds = each(`"rounds":null`, `"rounds":7`, `"rounds":{"attic":""}`, `"ronds":{}`)
+  saved = "{older[..older.size - 1]},{rounds}}"
+  expect read_whole(older) is not none
+  expect read_whole(saved) is none and salvage(saved) == read_whole(older)
+}
+
+test "a round whose result is damaged isn't kept" {
+  saved = saved_with("\"charms\":\"{two_stars}\",").replace(`"knocks":2`, `"knocks":9`)
+  progress = salvage(saved) else panic("the text can be made out")
+  expect not progress.has_round(:charms) and progress.has_round(:potions)
 }
