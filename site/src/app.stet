@@ -24,7 +24,11 @@ view Page() {
         <Stage/>
         if review.report is none { <Controls/> } else { <ReviewBar/> }
       </div>
-      if review.report is some(report) { <Explorer report={report}/> } else { <Legend/> }
+      if review.report is some(report) {
+        <Explorer key={review.openings} report={report}/>
+      } else {
+        <Legend/>
+      }
     </main>
     <toasts.ToastList/>
     <tooltips.Tooltips/>

@@ -46,9 +46,18 @@ var pace = Pace()
 pub live is_paused = @pace.is_paused
 pub live is_hurried = @pace.is_hurried()
 
-pub fn start(chosen: Hall) {
+pub fn start(chosen: Hall) { take_up(chosen, Round(chosen.scraps())) }
+
+// Opens the round that earned a hall's best result, as the player's own review.
+pub fn look_back(swept: Hall) {
+  best = @progress.best_round(swept) else return
+  take_up(swept, best)
+  review.open(@round)
+}
+
+fn take_up(chosen: Hall, take own: Round) {
   @hall = chosen
-  @round = Round(chosen.scraps())
+  @round = own
   @pace = Pace()
   @origin = :own
   @last_try = none

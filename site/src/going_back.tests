@@ -2,8 +2,8 @@
 import test_tabs { BrowserTab, css, role, wait }
 import ./geometry { Point }
 import ./tabs {
-  bests, choose, lose, play, cleared, click_at, color_at, copied_sweep, is_paused, knocks, last_try,
-  next_knock, open_page, pass_ticks, point_at, win,
+  bests, kept_rounds, look_back, choose, lose, play, cleared, click_at, color_at, copied_sweep,
+  is_paused, knocks, last_try, next_knock, open_page, pass_ticks, point_at, win,
 }
 import ./words
 
@@ -252,6 +252,7 @@ test "a shared round that's retried is borrowed, and earns nothing however far b
   expect next_knock(tab) == "154.-1420.-950" and cleared(tab) == "44 of 44 cleared"
   expect tab.is_visible(borrowed) and tab.count(css(".score .stars")) == 0
   expect bests(tab)[5] == "Not swept yet" and not tab.is_visible("Next hall")
+  expect kept_rounds(tab) == []
 
   tab.click("Retry from knock 1")
   hold(tab, "Earlier", 3s)
@@ -265,6 +266,7 @@ test "a shared round that's retried is borrowed, and earns nothing however far b
   play(tab, :potions, [(154, -1420, -950)])
   expect bests(tab)[5] == "3 of 3 stars" and not tab.is_visible(borrowed)
   expect tab.count(css(".score .stars")) == 1 and tab.is_visible("Next hall")
+  expect kept_rounds(tab) == [:potions]
 }
 
 test "a borrowed loss saves nothing either" {

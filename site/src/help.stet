@@ -27,7 +27,7 @@ pub view Help(on.close) {
         "While the broom could knock, Earlier and Later pause the hall and move it a tenth of a second. Hold one to keep going. Earlier stops where the last chain faded."
       </li>
       <li>
-        "Once a round is over, you can retry it from any knock. A friend’s round that you retry is borrowed, and earns nothing."
+        "Once a round is over, you can retry it from any knock. A friend’s round that you retry is borrowed, and earns nothing. Look back, in Halls, opens the round that earned your best result."
       </li>
       <li>
         "A scrap bursts once. Its burst is shaped by the quirks that it caught, in order, from the first ring to touch it. Its own quirk only changes the bursts that follow."

@@ -9,7 +9,16 @@
   gap: 0.5rem;
 }
 
-.halls button {
+.hall {
+  display: flex;
+  flex-direction: column;
+  align-items: center;
+  gap: 0.25rem;
+}
+
+.hall .plain {
+  flex: 1;
+  align-self: stretch;
   display: grid;
   align-content: start;
   justify-items: center;
@@ -20,8 +29,8 @@
   text-align: center;
 }
 
-.halls button:hover,
-.halls [aria-current="true"] {
+.hall .plain:hover,
+.hall [aria-current="true"] {
   background: var(--secondary);
 }
 

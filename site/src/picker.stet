@@ -15,22 +15,38 @@ pub view Picker(on.close) {
       </button>
     </header>
     <div class="halls">
-      for hall in Hall.all {
-        <button
-          class="plain"
-          aria-current={hall == game.hall}
-          on.click={
-            on.close()
-            game.start(hall)
-          }
-        >
-          <Plan hall={hall}/>
-          <strong>{hall.title}</strong>
-          <Best outcome={game.progress.best(hall)}/>
-        </button>
-      }
+      for hall in Hall.all { <Card hall={hall} on.pick={on.close()}/> }
     </div>
   </dialog.Dialog>
+}
+
+view Card(hall: Hall, on.pick) {
+  <div class="hall">
+    <button
+      class="plain"
+      aria-current={hall == game.hall}
+      on.click={
+        on.pick()
+        game.start(hall)
+      }
+    >
+      <Plan hall={hall}/>
+      <strong>{hall.title}</strong>
+      <Best outcome={game.progress.best(hall)}/>
+    </button>
+    if game.progress.has_round(hall) {
+      <button
+        class="small"
+        aria-label="Look back at {hall.title}"
+        on.click={
+          on.pick()
+          game.look_back(hall)
+        }
+      >
+        "Look back"
+      </button>
+    }
+  </div>
 }
 
 view Best(outcome: Outcome?) {

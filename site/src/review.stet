@@ -15,6 +15,9 @@ pub table Mode | label: Str {
 // This is none while a round is being played.
 pub var report: Report? = none
 
+// How many reviews have been opened. One can follow another with no play in between.
+pub var openings = 0
+
 pub var mode = Mode.family
 
 // These are nodes of the report's tree.
@@ -37,6 +40,7 @@ pub fn open(round: Round) {
   @unfolded = 0.0
   @replay = Replay(round)
   @report = finished
+  @openings += 1
 }
 
 pub fn close() { @report = none }

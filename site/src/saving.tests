@@ -4,8 +4,11 @@ import test_tabs { BrowserTab, css, wait }
 import ./geometry { Point }
 import ./hall { Hall }
 import ./helpers { perfect_knock, played, winning_knocks }
+import ./link
 import ./progress { read_whole, salvage }
-import ./tabs { bests, choose, click_at, open_page, play, win }
+import ./tabs {
+  bests, choose, click_at, copied_sweep, kept_rounds, look_back, open_page, play, win,
+}
 
 with test_tabs
 
@@ -28,7 +31,7 @@ test "a loss and then a win are each saved under the hall that was played, and n
   expect bests(tab) == only_in(hall, "3 of 3 stars")
 }
 
-test "going from each hall to the next keeps the stars of all nine" {
+test "going from each hall to the next keeps the stars and rounds of all nine" {
   set_time_limit(5m)
   tab = open_page()
   for hall in Hall.all {
@@ -38,6 +41,10 @@ test "going from each hall to the next keeps the stars of all nine" {
 
   tab.reload()
   expect bests(tab) == [2, 1, 2, 2, 1, 1, 1, 2, 1].map(stars => "{stars} of 3 stars")
+  for hall in Hall.all {
+    look_back(tab, hall)
+    expect copied_sweep(tab) == link.write(hall, played(hall, winning_knocks(hall)))
+  }
 }
 
 test "a hall that's tried after watching its link is saved under that hall" {
@@ -68,6 +75,7 @@ test "two tabs that play at once keep each other's results" {
   wait(10s)
   for tab in [first, second] {
     expect bests(tab)[..3] == ["3 of 3 stars", "Best: 32 left", "Not swept yet"]
+    expect kept_rounds(tab) == [:charms, :patience]
   }
 }
 

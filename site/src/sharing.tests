@@ -1,6 +1,6 @@
 import test_tabs { css, open_tab, role }
 import ./helpers { winning_knocks }
-import ./tabs { choose, copied_sweep, knocks, lose, open_page, play, status, win }
+import ./tabs { choose, copied_sweep, knocks, look_back, lose, open_page, play, status, win }
 
 with test_tabs
 
@@ -72,7 +72,7 @@ test "after a link that couldn't be copied, a reload in the next hall stays ther
   expect tab.texts(css(".score .eyebrow")) == ["Hall 2 of 9"]
 }
 
-type Restart = try_again | next_hall | pick_same | pick_other | retry
+type Restart = try_again | next_hall | pick_same | pick_other | retry | look_back
 
 test "the address has a round's link only while that round is shown" with Copier = LockedCopier {} {
   tab = open_page()
@@ -85,6 +85,7 @@ test "the address has a round's link only while that round is shown" with Copier
     :next_hall => tab.click("Next hall")
     :pick_same => choose(tab, :charms)
     :pick_other => choose(tab, :exams)
+    :look_back => look_back(tab, :charms)
     :retry => tab.click("Retry from knock 1")
   }
 

@@ -68,11 +68,24 @@ pub fn choose(tab: BrowserTab, hall: Hall) {
   tab.click(css(".halls button", showing: hall.title))
 }
 
+pub fn look_back(tab: BrowserTab, hall: Hall) {
+  tab.click("Halls")
+  tab.click("Look back at {hall.title}")
+}
+
+// The halls that offer Look back.
+pub fn kept_rounds(tab: BrowserTab) -> List<Hall> {
+  tab.click("Halls")
+  kept = Hall.all.filter(hall => tab.is_visible("Look back at {hall.title}"))
+  tab.click("Close")
+  kept
+}
+
 // What the dialog of halls says of each hall.
 pub fn bests(tab: BrowserTab) -> List<Text> {
   tab.click("Halls")
   shown = Hall.all.map(hall => {
-    card = ".halls button:nth-child({hall.number()})"
+    card = ".hall:nth-child({hall.number()})"
     expect tab.texts(css("{card} strong")) == [hall.title]
     tab.texts(css("{card} small")).first() else tab.name_of(css("{card} .stars"))
   })
