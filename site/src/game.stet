@@ -17,10 +17,12 @@ const closing_ticks = 40
 const winding_ticks = 5
 
 // These read the same text. Only the first is saved to, since a slot keeps the old text aside just
-// when it couldn't read it.
+// when it couldn't read it. Salvaging plays every kept round, so it waits until it's needed.
 live saved = storage.slot("progress", Progress(), from_text: read_whole)
-live salvaged = storage.slot("progress", Progress(), from_text: salvage)
-pub live progress = @saved.found else @salvaged.value
+live saved_text = storage.slot("progress", Text(""), from_text: as_written)
+pub live progress = @saved.found else salvage(@saved_text.value) else Progress()
+
+fn as_written(text: Str) -> Text? { text }
 
 task report_damage {
   if @saved.is_unreadable {
@@ -140,11 +142,11 @@ pub fn pass(frame: Duration) {
 fn is_decided() -> Bool { @round.is_clear() or @round.is_over() }
 
 fn save_outcome() {
-  @salvaged.read_again()
-  (swept, played, readable) = (@hall, @round, @salvaged.value)
+  @saved_text.read_again()
+  (swept, played, text) = (@hall, @round, @saved_text.value)
   @saved.change(it => {
     // In place of damaged text, the slot gives its default.
-    if it == Progress() { it = readable }
+    if it == Progress() { it = salvage(text) else Progress() }
     it.record(swept, played)
   })
 }

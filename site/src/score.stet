@@ -37,7 +37,9 @@ pub view Score() {
       </ol>
     </div>
     <p role="status">
-      if game.last_try is some(undone) { <strong class="last-try">"Last try: +{undone.haul}"</strong> " " }
+      if game.last_try is some(undone) {
+        <strong class="last-try">"Last try: +{undone.haul}"</strong> " "
+      }
       if game.is_paused { {pause_notice(game.round)} } else { {advice(game.round)} }
     </p>
     if game.origin == :borrowed {
