@@ -54,17 +54,17 @@ pub view Controls() {
     <button disabled={game.round.knocks_used() == 0} on.click={run(:take_back)}>
       <Icon name={icons.undo_2}/>"Take back"
     </button>
-    <Repeater is_enabled={game.can_wind_earlier} on.step={run(:earlier)}>
+    <Repeater step={:earlier} is_enabled={game.can_wind_earlier}>
       <Icon name={icons.step_back}/>"Earlier"
     </Repeater>
-    <Repeater is_enabled={game.can_wind_later} on.step={run(:later)}>
+    <Repeater step={:later} is_enabled={game.can_wind_later}>
       <Icon name={icons.step_forward}/>"Later"
     </Repeater>
   </div>
 }
 
 // A button that takes a step when it's clicked, and step after step while it's held.
-view Repeater(is_enabled: Bool, children: view(), on.step) {
+view Repeater(step: Action, is_enabled: Bool, children: view()) {
   var is_held = false
   var has_repeated = false
 
@@ -74,7 +74,7 @@ view Repeater(is_enabled: Bool, children: view(), on.step) {
     await sleep(repeat_delay)
     loop {
       @has_repeated = true
-      await on.step()
+      run(step)
       await sleep(repeat_gap)
     }
   }
@@ -96,7 +96,7 @@ view Repeater(is_enabled: Bool, children: view(), on.step) {
     }
     on.click={
       // The click that ends a hold isn't one more step. A key's click has no count.
-      if not @has_repeated or event.click_count == 0 { on.step() }
+      if not @has_repeated or event.click_count == 0 { run(step) }
     }
   >
     children()
