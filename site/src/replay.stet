@@ -28,8 +28,10 @@ pub fn Replay.step(self) -> Int { @position.floor().to_int_clamped(0, @last_step
 
 pub fn Replay.last_step(self) -> Int { max(@ticks.size - 1, 0) }
 
-// The round's time at this point of the replay.
-pub fn Replay.time(self) -> F64 { F64(@ticks[@step()]) + (@position - F64(@step())) }
+// The round's tick at this point of the replay, and its time, which may be between ticks.
+pub fn Replay.tick(self) -> Int { @ticks[@step()] }
+
+pub fn Replay.time(self) -> F64 { F64(@tick()) + (@position - F64(@step())) }
 
 // At the end, this goes back to the start.
 pub fn Replay.play(edit self) {

@@ -1,9 +1,9 @@
 import test_tabs { BrowserTab, wait }
 import ./geometry { Point }
 import ./hall { Hall }
-import ./helpers { played }
+import ./helpers { played, winning_knocks }
 import ./kin { Swing, swept }
-import ./tabs { color_at, lose, lost_round, open_page }
+import ./tabs { cleared, color_at, knocks, lose, lost_round, open_page }
 
 // Two knocks that miss, far apart. A knock lasts for 48 ticks.
 fn sample() -> Replay { Replay(played(:charms, [(5, 4450, 0), (1000, 0, 4450)])) }
@@ -72,4 +72,29 @@ test "the page's replay plays, and its slider goes back and forth" with test_tab
   tab.click("Pause")
   wait(1s)
   expect tab.value("Moment") == "35"
+}
+
+// Where the slider has this tick of the win in Astronomy Club.
+fn step_of(tick: Int) -> Text {
+  step = Replay(played(:astronomy, winning_knocks(:astronomy))).ticks.find(tick)
+  "{step else panic("tick {tick} is cut out")}"
+}
+
+test "the figures follow the moment that the replay shows" with test_tabs {
+  tab = open_page(
+    address: "/?sweep=astronomy-2b3690ac_963.-1460.-2750_2080.1120.1700_2317.-1970.2460"
+  )
+
+  expect cleared(tab) == "0 of 48 cleared" and knocks(tab) == ["Unused", "Unused", "Unused"]
+  wait(1s)
+  expect knocks(tab)[0] != "Unused"
+  tab.type("Moment", step_of(2100))
+  expect cleared(tab) == "47 of 48 cleared" and knocks(tab) == ["+46", "+1", "Unused"]
+  tab.type("Moment", step_of(1010))
+  expect cleared(tab) == "8 of 48 cleared" and knocks(tab) == ["+8", "Unused", "Unused"]
+  tab.click("Family tree")
+  expect cleared(tab) == "48 of 48 cleared" and knocks(tab) == ["+46", "+1", "+1"]
+  tab.click("Slow replay")
+  tab.click("Retry from knock 3")
+  expect cleared(tab) == "47 of 48 cleared" and knocks(tab) == ["+46", "+1", "Unused"]
 }

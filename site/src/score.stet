@@ -11,9 +11,11 @@ import ./tally
 import ./words
 
 pub view Score() {
-  live cleared = game.round.cleared_count()
+  live is_replaying = review.report is not none and review.mode == :replay
+  live moment = if @is_replaying { review.replay.tick() } else { game.round.now }
+  live hauls = tally.hauls_at(game.round, @moment)
+  live cleared = @hauls.sum()
   live total = game.round.scraps.size
-  live hauls = tally.hauls(game.round)
 
   <section class="score">
     <hgroup>

@@ -10,9 +10,10 @@ test "a copied link shows a friend the same score and tree" {
   tab.click("Copy link")
   (_, query) = (tab.copied() else "").cut('?')
   friend = open_tab("/?{query else ""}", browser: "friend")
-  expect knocks(friend) == ["+8", "+0", "+0"]
   expect friend.texts(role(:treeitem)) == tab.texts(role(:treeitem))
   expect friend.texts(css("[role=tab][aria-selected=true]")) == ["Slow replay"]
+  friend.click("Family tree")
+  expect knocks(friend) == ["+8", "+0", "+0"]
 }
 
 test "a later hall that's started over is still that hall, and so is its link" {
@@ -53,6 +54,8 @@ test "the same link opens with its checksum" {
   tab = open_page(
     address: "/?sweep=astronomy-2b3690ac_963.-1460.-2750_2080.1120.1700_2317.-1970.2460"
   )
+
+  tab.click("Family tree")
   expect status(tab) == "Swept clean in 3 knocks!" and knocks(tab) == ["+46", "+1", "+1"]
 }
 

@@ -3,11 +3,15 @@ import ./burst { Burst }
 import ./geometry { Point }
 import ./round { Round }
 
-// How many scraps each knock's chain has cleared. The broom waits for a chain to end, so a knock's
-// bursts all come before the next knock.
-pub fn hauls(round: Round) -> List<Int> {
+// How many scraps each knock's chain has cleared.
+pub fn hauls(round: Round) -> List<Int> { hauls_at(round, round.now) }
+
+// The same, as it stood at `tick`. The broom waits for a chain to end, so a knock's bursts all come
+// before the next knock.
+pub fn hauls_at(round: Round, tick: Int) -> List<Int> {
   var counts = List<Int>()
   for burst in round.bursts {
+    if burst.tick > tick { break }
     if burst.is_knock() { counts.push(0) } else { counts[counts.size - 1] += 1 }
   }
 

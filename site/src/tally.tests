@@ -31,3 +31,20 @@ test "the scraps marked as in reach all burst, and the broom touches no other" (
     if burst.trigger is some(trigger) and trigger.parent == 0 { expect marked.has(trigger.scrap) }
   }
 }
+
+test "the hauls at an earlier tick are those that the round had then" (
+  hall: Hall,
+  swings: (Swing, Swing, Swing),
+) {
+  finished = swept(hall, swings)
+  var round = Round(hall.scraps())
+  while round.now <= finished.now {
+    for burst in finished.bursts {
+      if burst.is_knock() and burst.tick == round.now { expect round.knock(burst.center) }
+    }
+
+    shown = hauls_at(finished, round.now)
+    expect shown == hauls(round) and shown.sum() == round.cleared_count()
+    round.advance()
+  }
+}
