@@ -79,3 +79,33 @@ test "picking the selected scrap again on the canvas reopens its branch in the l
   click_at(tab, Point { x: -3850, y: 1300 })
   expect selected_name(tab) == ["Inky Wish", "Inky Wish"]
 }
+
+test "on the floor, the faint scraps are explained, and lie where the last chain left them" {
+  set_time_limit(120s)
+  tab = open_page()
+  lose(tab)
+  if each(true, false) { tabs.look_back(tab, :charms) }
+  expect tab.texts(css(".leftovers")) == []
+  tab.click("On the floor")
+  wait(2s)
+  expect tab.texts(css(".leftovers"))
+    == ["The 22 faint scraps were left over, and are shown where the round ended."]
+
+  // The third knock fades at tick 348.
+  round = tabs.lost_round()
+  for number, scrap in round.scraps {
+    if round.burst_of[number] is none { expect color_at(tab, scrap.drift.at(348)).a > 50 }
+  }
+}
+
+test "one faint scrap is explained too, and a clear hall has no such sentence" {
+  (sweep, sentences) = each(
+    ("exams-0b630d9f_602.-1520.-1320_1255.-1320.1490_1706.4450.0", 1),
+    ("charms-d6978237_0.2000.3000", 0),
+  )
+
+  tab = open_page(address: "/?sweep={sweep}")
+  tab.click("On the floor")
+  sentence: Text = "The faint scrap was left over, and is shown where the round ended."
+  expect tab.texts(css(".leftovers")) == List.filled(sentences, sentence)
+}

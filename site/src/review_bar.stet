@@ -1,8 +1,11 @@
 // The controls under the hall while a round is being reviewed.
 import icons { Icon }
 import widgets/tabs
+import ./game
+import ./progress { outcome_of }
 import ./review { Mode }
 import ./sound
+import ./words
 
 pub view ReviewBar() {
   <div class="bar">
@@ -22,6 +25,9 @@ pub view ReviewBar() {
       if review.mode == :replay {
         <Player/>
       } else {
+        if review.mode == :floor and not game.round.is_clear() {
+          <p class="leftovers muted">{words.leftovers(outcome_of(game.round).left)}</p>
+        }
         <p class="muted">"Pick a scrap to trace it to the broom."</p>
       }
     </tabs.Panel>

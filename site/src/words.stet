@@ -50,6 +50,11 @@ pub fn measurements(shape: Shape) -> Text {
   "{rings}, {direction} in {seconds.to_fixed(1)}s, at {width.to_fixed(1)}× plain size"
 }
 
+pub fn leftovers(count: Int) -> Text {
+  if count == 1 { return "The faint scrap was left over, and is shown where the round ended." }
+  "The {count} faint scraps were left over, and are shown where the round ended."
+}
+
 pub fn doubling_limit(quirks: [Quirk]) -> Text? {
   idle = idle_doublings(quirks).size
   if idle == 0 { return none }

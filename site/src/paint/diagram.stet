@@ -69,10 +69,12 @@ fn Diagram.floor_marks(self, pen: Pen, report: Report, selected: Int) {
     hoop(pen, center, F64(burst.shape.reach), color_of(round, burst), 14.0)
   }
 
+  // A review opens a little after the round has ended, and a link's doesn't.
+  ending = round.faded_at()
   pen.global_alpha = 0.25 * strength
   for number in scraps.drifting_at(round, F64(round.now)) {
     scrap = round.scraps[number]
-    scraps.paper(pen, scrap, number, spot_of(scrap.drift.at(round.now)), @size)
+    scraps.paper(pen, scrap, number, spot_of(scrap.drift.at(ending)), @size)
   }
 
   pen.restore()
