@@ -18,6 +18,7 @@ const gold = (255, 200, 87)
 const blue = (111, 207, 255)
 const pink = (255, 133, 189)
 const green = (143, 240, 164)
+const straw = (255, 241, 208)
 
 // The tree of `lose` has eight leaves and three rows, so its columns are 1,100 apart from -3,850,
 // and its rows are at -1,300, 0 and 1,300.
@@ -108,4 +109,18 @@ test "one faint scrap is explained too, and a clear hall has no such sentence" {
   tab.click("On the floor")
   sentence: Text = "The faint scrap was left over, and is shown where the round ended."
   expect tab.texts(css(".leftovers")) == List.filled(sentences, sentence)
+}
+
+test "on the floor, two knocks at one place can each be seen and picked" {
+  set_time_limit(120s)
+  tab = open_page(address: "/?sweep=charms-d015c8f9_0.-1000.-2000_250.4450.0_300.4450.0")
+  (width, beside) = each((1280, 4039), (390, 3874))
+  tab.resize(width, 800)
+  tab.click("On the floor")
+  for (name, x) in [("Knock 2", 4450), ("Knock 3", beside), ("Knock 2", 4450)] {
+    wait(400ms)
+    expect paper_at(tab, x + 25, 25) == straw
+    click_at(tab, Point { x })
+    expect tab.texts(css(".story h2")) == [name]
+  }
 }

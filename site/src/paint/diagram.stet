@@ -4,8 +4,12 @@ import browser
 import ../family
 import ../look { color_of, ink, straw }
 import ../report { Report }
-import ./pen { Pen, Spot, dot, glow, half_width, hoop, keep_to_floor, spot_of }
+import ../round { Round }
+import ./pen { Pen, Spot, dot, glow, half_width, hoop, keep_to_floor, line, spot_of }
 import ./scraps
+
+// At a size of 1, nodes that are closer than this overlap.
+const node_width = 440.0
 
 // `unfolded` goes from 0, on the floor, to 1, in rows.
 pub data Diagram { spots: List<Spot>, size: F64, unfolded: F64 }
@@ -18,6 +22,7 @@ pub fn Diagram.new(report: Report, unfolded: F64, size: F64) -> Diagram {
   rows = F64(report.longest_chain())
   (column_width, row_height) = (min(9200.0 / columns, 1100.0), min(8200.0 / max(rows, 1.0), 1300.0))
   eased = unfolded * unfolded * (3.0 - 2.0 * unfolded)
+  on_floor = floor_spots(report.round, size * 0.85)
   var spots = List<Spot>()
   for node, seat in report.seats {
     seated = Spot {
@@ -25,11 +30,50 @@ pub fn Diagram.new(report: Report, unfolded: F64, size: F64) -> Diagram {
       y: (F64(seat.row) - rows / 2.0) * row_height,
     }
 
-    spots.push(spot_of(report.round.bursts[node].center).blend(seated, eased))
+    spots.push(on_floor[node].blend(seated, eased))
   }
 
   seated_size = min(min(column_width, row_height) / 400.0, size * 1.35)
   Diagram { spots, size: size * 0.85 + (seated_size - size * 0.85) * eased, unfolded: eased }
+}
+
+// Each node lies where it burst, except that knocks which would hide each other make room.
+fn floor_spots(round: Round, size: F64) -> List<Spot> {
+  width = node_width * size
+  var spots = round.bursts.map(burst => spot_of(burst.center))
+  var knocks = List<Spot>(), cleared = List<Spot>(), crowded = List<Int>()
+  fallen = round.bursts.filter(burst => burst.is_knock()).map(burst => spot_of(burst.center))
+  for node, burst in round.bursts {
+    if not burst.is_knock() {
+      cleared.push(spots[node])
+    } else if overlaps(spots[node], fallen, width) > 1 {
+      crowded.push(node)
+    } else {
+      knocks.push(spots[node])
+    }
+  }
+
+  for node in crowded {
+    spots[node] = room_beside(spots[node], width * 1.1)
+        .min_by(spot => (overlaps(spot, knocks, width), overlaps(spot, cleared, width)))
+      else panic("a knock's own place is on the canvas")
+    knocks.push(spots[node])
+  }
+
+  spots
+}
+
+fn overlaps(spot: Spot, others: [Spot], width: F64) -> Int {
+  others.count(other => (other.x - spot.x).hypot(other.y - spot.y) < width)
+}
+
+// Where a knock could stand, with its own place first. Its row comes before those above and below,
+// where a name's tag could cover it.
+fn room_beside(place: Spot, step: F64) -> List<Spot> {
+  [0.0, -1.0, 1.0]
+    .flat_map(down => [0.0, 1.0, -1.0, 2.0, -2.0].map(across => Spot { x: across, y: down }))
+    .map(offset => place + offset * step)
+    .filter(spot => max(spot.x.abs(), spot.y.abs()) + step / 2.0 < half_width)
 }
 
 // The node that's nearest to `spot`, unless it's too far off to have been meant.
@@ -48,6 +92,7 @@ pub fn Diagram.paint(self, pen: Pen, report: Report, selected: Int, hovered: Int
 
   lineage = family.lineage(report.tree, selected)
   @floor_marks(pen, report, selected)
+  @tethers(pen, report.round)
   for node in 0..report.tree.size { @branch(pen, report, node, lineage.has(node)) }
   for node in 0..report.tree.size { @emblem(pen, report, node, lineage.has(node)) }
   hoop(pen, @spots[selected], 270.0 * @size, "#ffffff", 26.0)
@@ -75,6 +120,21 @@ fn Diagram.floor_marks(self, pen: Pen, report: Report, selected: Int) {
   for number in scraps.drifting_at(round, F64(round.now)) {
     scrap = round.scraps[number]
     scraps.paper(pen, scrap, number, spot_of(scrap.drift.at(ending)), @size)
+  }
+
+  pen.restore()
+}
+
+// A dotted line leads from a knock that made room to the place where it fell.
+fn Diagram.tethers(self, pen: Pen, round: Round) {
+  if @unfolded > 0.0 { return }
+  pen.save()
+  pen.global_alpha = 0.8
+  pen.set_line_dash([1.0, 60.0 * @size])
+  for node, burst in round.bursts {
+    if burst.is_knock() {
+      line(pen, spot_of(burst.center), @spots[node], straw, 34.0 * @size)
+    }
   }
 
   pen.restore()

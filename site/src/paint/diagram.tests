@@ -26,9 +26,53 @@ test "any round's nodes stand apart in their own places, and a click on one find
       it => max((it.x - spot.x).abs(), (it.y - spot.y).abs()) < 2.0 * corner
     ) == 1
     expect in_rows.node_at(place) == kin.node
-    expect on_floor.spots[kin.node] == spot_of(round.bursts[kin.node].center)
+    if not is_crowded_knock(round, kin.node) {
+      expect on_floor.spots[kin.node] == spot_of(round.bursts[kin.node].center)
+    }
+
     expect report.descendants[kin.node] == kin.descendants
   }
+}
+
+// At the largest size, a knock takes up 524 units.
+fn is_crowded_knock(round: Round, node: Int) -> Bool {
+  burst = round.bursts[node]
+  burst.is_knock()
+    and round.bursts.count(it => it.is_knock() and it.center.is_within(524, burst.center)) > 1
+}
+
+fn distance(a: Spot, b: Spot) -> F64 { (a.x - b.x).hypot(a.y - b.y) }
+
+fn expect_knocks_apart(round: Round, size: F64) {
+  diagram = Diagram(Report(round), 0.0, size)
+  radius = 190.0 * diagram.size
+  knocks = kin_of(round).filter(kin => kin.depth == 0).map(kin => kin.node)
+  for node in knocks {
+    spot = diagram.spots[node]
+    expect knocks.count(other => distance(diagram.spots[other], spot) < 2.0 * radius) == 1
+    expect max(spot.x.abs(), spot.y.abs()) + radius < half_width
+    expect distance(spot, spot_of(round.bursts[node].center)) < 6.0 * radius
+    expect diagram.node_at(spot) == node
+  }
+}
+
+test "on the floor, knocks at or near one place stand apart, and a click finds each" (
+  hall: Hall,
+  first: Swing,
+  nudges: (i8, i8, i8, i8),
+) {
+  near = [(nudges.0, nudges.1), (nudges.2, nudges.3)].map(((x, y)) => {
+    Swing { ..first, x: first.x / 2 + x / 8, y: first.y / 2 + y / 8 }
+  })
+
+  round = swept(hall, (Swing { ..first, x: first.x / 2, y: first.y / 2 }, near[0], near[1]))
+  for size in [1.0, 1.4] { expect_knocks_apart(round, size) }
+}
+
+test "so do three knocks at one place, at the wall or among the scraps" {
+  (x, y) = each((4500, 0), (-4500, 0), (0, 4500), (0, -4500), (3181, 3181), (0, 0), (-1000, -2000))
+  round = played(:exams, [(0, x, y), (2000, x, y), (4000, x, y)])
+  for size in [1.0, 1.4] { expect_knocks_apart(round, size) }
 }
 
 // The broom has no quirk.
