@@ -47,7 +47,8 @@ h1 {
 }
 
 main {
-  --stage: min(100dvh - 8rem, 100vw - 39rem);
+  --bar: 3.5rem;
+  --stage: min(100dvh - 4.5rem - var(--bar), 100vw - 39rem);
   display: grid;
   grid-template: "score middle side" calc(100dvh - 3.5rem) / minmax(16rem, 20rem) var(--stage) minmax(18rem, 22rem);
   justify-content: center;
@@ -67,13 +68,35 @@ main {
   color: var(--muted-foreground);
 }
 
-/* The row of controls under the hall. */
+/* The controls under the hall. */
 .bar {
   display: flex;
+  flex-wrap: wrap;
   align-items: center;
-  justify-content: center;
+  place-content: safe center;
   gap: 0.5rem;
-  min-height: 3.5rem;
+  min-height: var(--bar);
+}
+
+/* Here the hall is too narrow for them to fit in one row. */
+@media (width < 78rem), (height < 47rem) {
+  main {
+    --bar: 5rem;
+  }
+}
+
+/* Buttons for fingers are larger. */
+@media (pointer: coarse) {
+  main {
+    --bar: 6rem;
+  }
+}
+
+/* Here the hall is centered in the window, and taller controls would move it. */
+@media (width >= 72rem) and (height >= 32rem) {
+  .bar {
+    height: var(--bar);
+  }
 }
 
 .panel {
@@ -115,7 +138,7 @@ dialog h2 {
 /* On a smaller screen, the panels share a column beside the hall. */
 @media (width < 72rem), (height < 32rem) {
   main {
-    --stage: min(max(100dvh - 8rem, 19rem), 100dvh - 1rem, 100vw - 22rem);
+    --stage: min(100dvh - 4.5rem - var(--bar), 100vw - 22rem);
     grid-template: "middle score" auto "middle side" 1fr / var(--stage) minmax(18rem, 24rem);
     row-gap: 1rem;
     padding-bottom: 1rem;
@@ -129,6 +152,46 @@ dialog h2 {
 
   .panel {
     max-height: 38rem;
+  }
+}
+
+/* A phone that's held sideways has no room under the hall, so the controls go beside it. */
+@media (width >= 40rem) and (height < 32rem) {
+  main {
+    --stage: min(max(100dvh - 4rem, 19rem), 100dvh - 1rem, 100vw - 22rem);
+    grid-template: repeat(6, auto) 1fr / var(--stage) minmax(18rem, 26rem);
+    row-gap: 0;
+  }
+
+  main > .score,
+  .middle {
+    display: contents;
+  }
+
+  .stage {
+    grid-row: 1 / -1;
+    align-self: start;
+  }
+
+  .middle > .stage {
+    position: sticky;
+    top: 0.5rem;
+  }
+
+  .bar {
+    order: 1;
+    margin-block: 0.5rem;
+  }
+
+  .score > p,
+  .verdict {
+    order: 2;
+  }
+
+  main > .panel {
+    grid-area: auto;
+    order: 3;
+    margin-top: 1rem;
   }
 }
 

@@ -44,22 +44,26 @@ fn run(chosen: Action) {
 
 pub view Controls() {
   <div class="bar">
-    <button aria-pressed={game.is_paused} on.click={run(:pause)}>
-      <Icon name={icons.pause}/>"Pause"
-    </button>
-    <button aria-pressed={game.is_hurried} on.click={run(:hurry)}>
-      <Icon name={icons.fast_forward}/>"Hurry"
-    </button>
-    <button on.click={run(:start_over)}><Icon name={icons.rotate_ccw}/>"Start over"</button>
-    <button disabled={game.round.knocks_used() == 0} on.click={run(:take_back)}>
-      <Icon name={icons.undo_2}/>"Take back"
-    </button>
-    <Repeater step={:earlier} is_enabled={game.can_wind_earlier}>
-      <Icon name={icons.step_back}/>"Earlier"
-    </Repeater>
-    <Repeater step={:later} is_enabled={game.can_wind_later}>
-      <Icon name={icons.step_forward}/>"Later"
-    </Repeater>
+    <div class="group">
+      <button aria-pressed={game.is_paused} on.click={run(:pause)}>
+        <Icon name={icons.pause}/>"Pause"
+      </button>
+      <button aria-pressed={game.is_hurried} on.click={run(:hurry)}>
+        <Icon name={icons.fast_forward}/>"Hurry"
+      </button>
+      <button on.click={run(:start_over)}><Icon name={icons.rotate_ccw}/>"Start over"</button>
+    </div>
+    <div class="group">
+      <button disabled={game.round.knocks_used() == 0} on.click={run(:take_back)}>
+        <Icon name={icons.undo_2}/>"Take back"
+      </button>
+      <Repeater step={:earlier} is_enabled={game.can_wind_earlier}>
+        <Icon name={icons.step_back}/>"Earlier"
+      </Repeater>
+      <Repeater step={:later} is_enabled={game.can_wind_later}>
+        <Icon name={icons.step_forward}/>"Later"
+      </Repeater>
+    </div>
   </div>
 }
 

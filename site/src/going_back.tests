@@ -240,7 +240,7 @@ test "a retry undoes the later knocks too, and Space repeats its own, even if th
   expect next_knock(tab) == "0.-1000.-2000"
 }
 
-const borrowed = "This round is borrowed, so it earns and saves nothing."
+const borrowed = "This round is borrowed, and earns nothing."
 const shared_win = "potions-dd186006_154.-1420.-950"
 
 test "a shared round that's retried is borrowed, and earns nothing however far back it's taken" {

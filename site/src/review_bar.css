@@ -1,6 +1,5 @@
 .bar {
-  flex-wrap: wrap;
-  column-gap: 1.25rem;
+  gap: 0.25rem 1.25rem;
 }
 
 .mode {
@@ -12,6 +11,7 @@
 p {
   margin: 0;
   font-size: 0.93rem;
+  line-height: 1.25;
   text-align: center;
 }
 
@@ -24,15 +24,4 @@ p {
 .player input {
   flex: 1;
   min-width: 0;
-}
-
-/* Here the hall is centered in the window, and a second row of controls would move it. */
-@media (width >= 72rem) and (height >= 32rem) {
-  .bar {
-    flex-wrap: nowrap;
-  }
-
-  .bar :global([role="tablist"]) {
-    flex: none;
-  }
 }

@@ -25,10 +25,12 @@ pub view ReviewBar() {
       if review.mode == :replay {
         <Player/>
       } else {
-        if review.mode == :floor and not game.round.is_clear() {
-          <p class="leftovers muted">{words.leftovers(outcome_of(game.round).left)}</p>
-        }
-        <p class="muted">"Pick a scrap to trace it to the broom."</p>
+        <p class="muted">
+          if review.mode == :floor and not game.round.is_clear() {
+            <span class="leftovers">{words.leftovers(outcome_of(game.round).left)}</span> " "
+          }
+          "Pick a scrap to trace it to the broom."
+        </p>
       }
     </tabs.Panel>
   </div>

@@ -6,7 +6,7 @@
 
 .score {
   grid-area: score;
-  align-self: center;
+  align-self: safe center;
 }
 
 h2 {
@@ -98,7 +98,11 @@ progress {
   --gap: 0.375rem;
 }
 
-.borrowed,
+.borrowed {
+  margin: 0;
+  line-height: 1.25;
+}
+
 .verdict p {
   margin: 0;
 }

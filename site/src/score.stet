@@ -38,15 +38,15 @@ pub view Score() {
         for knock in 0..most_knocks { <Knock haul={@hauls.get(knock)}/> }
       </ol>
     </div>
+    if game.origin == :borrowed {
+      <p class="borrowed muted">"This round is borrowed, and earns nothing."</p>
+    }
     <p role="status">
       if game.last_try is some(undone) {
         <strong class="last-try">"Last try: +{undone.haul}"</strong> " "
       }
       if game.is_paused { {pause_notice(game.round)} } else { {advice(game.round)} }
     </p>
-    if game.origin == :borrowed {
-      <p class="borrowed muted">"This round is borrowed, so it earns and saves nothing."</p>
-    }
     if review.report is some(report) { <Verdict longest_chain={report.longest_chain()}/> }
   </section>
 }

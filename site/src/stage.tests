@@ -1,4 +1,4 @@
-import test_tabs { css, wait }
+import test_tabs { css, open_blank_tab, wait }
 import ./geometry { Point }
 import ./tabs { click_at, copied_sweep, open_page }
 
@@ -11,12 +11,43 @@ test "the whole hall shows on a small phone that's held sideways" {
   expect hall.y >= 0.0 and hall.y + hall.height <= 375.0
 }
 
+test "the hall and its six buttons are wholly in sight on a phone, either way up, and on a laptop" {
+  set_time_limit(120s)
+  (width, height) = each((844, 390), (390, 800), (667, 375), (1024, 768), (1152, 512), (1280, 800))
+  tab = open_blank_tab()
+  if each(true, false) { tab.add_touch_screen() }
+  tab.set_frame_rate(5)
+  tab.resize(width, height)
+
+  // A borrowed round that has been taken back has the most to say.
+  tab.visit("/?sweep=charms-d6978237_0.2000.3000")
+  tab.click("Retry from knock 1")
+  tab.scroll_by(css("#hall"), 0.0, -2000.0)
+  expect tab.bounding_box(css(".app")).y == 0.0
+  expect tab.texts(css(".bar button"))
+    == ["Pause", "Hurry", "Start over", "Take back", "Earlier", "Later"]
+  for box in tab.bounding_boxes(css("#hall, .bar button, .borrowed, .last-try")) {
+    expect box.x >= 0.0 and box.x + box.width <= F64(width)
+    expect box.y >= 0.0 and box.y + box.height <= F64(height)
+  }
+}
+
+test "the sentence about faint scraps doesn't move the hall" {
+  tab = open_page(address: "/?sweep=charms-d015c8f9_0.-1000.-2000_250.4450.0_300.4450.0")
+  (width, height) = each((844, 390), (390, 800), (1152, 512), (1280, 800))
+  tab.resize(width, height)
+  tab.click("Family tree")
+  before = tab.bounding_box(css("#hall"))
+  tab.click("On the floor")
+  expect tab.count(css(".leftovers")) == 1 and tab.bounding_box(css("#hall")) == before
+}
+
 // These lie on both sides of each change of layout in style.css.
-const widths = [320, 390, 568, 639, 640, 671, 672, 844, 1151, 1152, 1280, 1920]
-const heights = [280, 320, 375, 480, 511, 512, 664, 800, 1180]
+const widths = [320, 390, 568, 639, 640, 671, 672, 844, 1151, 1152, 1247, 1248, 1280, 1920]
+const heights = [280, 320, 375, 480, 511, 512, 664, 751, 752, 800, 1180]
 
 test "in any window, the hall can be seen whole, and no part of the page covers another" {
-  set_time_limit(120s)
+  set_time_limit(5m)
   tab = open_page(address: each("/", "/?sweep=exams-67b68808_219.-2890.540"))
   if tab.count(css(".verdict")) > 0 { tab.click("Family tree") }
   var faults = List<Text>()
@@ -26,7 +57,8 @@ test "in any window, the hall can be seen whole, and no part of the page covers 
       hall = tab.bounding_box(css("#hall"))
       if not (200.0 <= hall.height <= F64(height)) { faults.push("{width}×{height}: hall") }
       if tab.overflows_horizontally(css("html")) { faults.push("{width}×{height}: too wide") }
-      parts = tab.bounding_boxes(css("h1, .score > *, #hall, .bar > *, .panel"))
+      parts =
+        tab.bounding_boxes(css("h1, .score > *, #hall, .bar > :not(.group), .group > *, .panel"))
       if parts.any(part => parts.count(other => other.overlaps(part)) > 1) {
         faults.push("{width}×{height}: overlap")
       }
