@@ -1,3 +1,8 @@
+.help {
+  width: min(46rem, 100vw - 1.5rem);
+  max-width: none;
+}
+
 ul {
   display: grid;
   gap: 0.5rem;

@@ -21,3 +21,11 @@ test "the help lists the keys, which do nothing while it's open" {
   tab.press("escape")
   expect tab.count(role(:dialog)) == 0 and tab.attribute("Pause", "aria-pressed") == "false"
 }
+
+test "the help explains second tries" {
+  tab = open_page()
+  tab.click("How to play")
+  for words in ["Take back (Z)", "Earlier (comma)", "Later (period)", "Retry", "Look back"] {
+    expect tab.has_text(role(:dialog), words)
+  }
+}
