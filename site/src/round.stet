@@ -41,11 +41,12 @@ pub type Round {
   }
   // The list's order settles ties, and depends only on the ticks and the scraps' numbers.
   claim every later in 1..@bursts.size { is_listed_before(@bursts[later - 1], @bursts[later]) }
-  // A knock fell on the floor, once every earlier burst had faded.
+  // A knock fell on the floor, once every earlier burst had faded, and while a scrap was left.
   claim every index, knock in @bursts {
     if knock.is_knock() {
       knock.center.is_on_floor()
         and every earlier in 0..index { @bursts[earlier].last_tick() <= knock.tick }
+        and any found in @burst_of { found is none or (found is some(later) and later > index) }
     }
   }
 
@@ -172,6 +173,10 @@ pub fn Round.take_back(edit self) -> Undone? {
   claim if result is some(undone) { @can_knock() and undone.place.is_on_floor() }
 
   kept = try @bursts.find_last_where(burst => burst.is_knock())
+  prove every later in kept + 1..@bursts.size { @bursts[later].tick > @bursts[kept].tick } by {
+    listed_in_order(self, kept, later)
+  }
+
   undone = Undone { place: @bursts[kept].center, haul: @bursts.size - kept - 1 }
   @now = @bursts[kept].tick
   @bursts.truncate(kept)
@@ -233,4 +238,69 @@ pub fn Round.advance(edit self) {
 fn passed_on(burst: Burst, scraps: [Scrap]) -> List<Quirk> {
   trigger = burst.trigger else return []
   burst.inherited + [scraps[trigger.scrap].quirk]
+}
+
+// However a round came about, whether straight through or by going back and winding, it's settled
+// by its scraps, the knocks that stand, and the time.
+pub proof fn settled_by_its_knocks(one: Round, other: Round) {
+  require is_played_alike(one, other) and is_played_alike(other, one)
+  claim one == other
+
+  agree_up_to(one, other, one.bursts.size)
+  agree_up_to(other, one, other.bursts.size)
+}
+
+spec fn is_played_alike(one: Round, other: Round) -> Bool {
+  one.scraps == other.scraps
+    and one.now == other.now
+    and every burst in one.bursts { not burst.is_knock() or other.bursts.has(burst) }
+}
+
+proof fn agree_up_to(one: Round, other: Round, count: Int) {
+  require is_played_alike(one, other) and is_played_alike(other, one)
+  require 0 <= count <= one.bursts.size
+  claim count <= other.bursts.size
+  claim every index in 0..count { one.bursts[index] == other.bursts[index] }
+
+  if count > 0 {
+    agree_up_to(one, other, count - 1)
+    comes_no_later(one, other, count - 1)
+    comes_no_later(other, one, count - 1)
+  }
+}
+
+// Where two such rounds have agreed so far, the other's next burst can't come after this one's.
+proof fn comes_no_later(one: Round, other: Round, next: Int) {
+  require is_played_alike(one, other)
+  require 0 <= next < one.bursts.size and next <= other.bursts.size
+  require every index in 0..next { one.bursts[index] == other.bursts[index] }
+  claim next < other.bursts.size
+  claim is_listed_before(other.bursts[next], one.bursts[next])
+    or is_as_early(other.bursts[next], one.bursts[next])
+
+  burst = one.bursts[next]
+  if burst.trigger is some(trigger) {
+    prove is_taken_by(other.bursts, other.burst_of[trigger.scrap], burst.tick, trigger.parent)
+    if other.burst_of[trigger.scrap] is some(twin) {
+      prove twin >= next
+      if twin > next { listed_in_order(other, next, twin) }
+    }
+  } else if other.bursts.find(burst) is some(twin) {
+    if twin < next { listed_in_order(one, twin, next) }
+    if twin > next { listed_in_order(other, next, twin) }
+  }
+}
+
+// They're the same knock, or the same scrap's burst in the same tick, from a parent no later.
+spec fn is_as_early(first: Burst, second: Burst) -> Bool {
+  mine = first.trigger else return first == second
+  theirs = second.trigger else return false
+  first.tick == second.tick and mine.scrap == theirs.scrap and mine.parent <= theirs.parent
+}
+
+proof fn listed_in_order(round: Round, earlier: Int, later: Int) {
+  require 0 <= earlier < later < round.bursts.size
+  claim is_listed_before(round.bursts[earlier], round.bursts[later])
+
+  if earlier < later - 1 { listed_in_order(round, earlier, later - 1) }
 }

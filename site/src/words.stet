@@ -51,7 +51,10 @@ pub fn measurements(shape: Shape) -> Text {
 }
 
 pub fn leftovers(count: Int) -> Text {
-  if count == 1 { return "The faint scrap was left over, and is shown where the round ended." }
+  if count == 1 {
+    return "The faint scrap was left over, and is shown where the round ended."
+  }
+
   "The {count} faint scraps were left over, and are shown where the round ended."
 }
 
