@@ -142,6 +142,9 @@ pub fn pass(frame: Duration) {
 fn is_decided() -> Bool { @round.is_clear() or @round.is_over() }
 
 fn save_outcome() {
+  // Only the player's own rounds earn anything.
+  proved require @origin == :own
+
   @saved_text.read_again()
   (swept, played, text) = (@hall, @round, @saved_text.value)
   @saved.change(it => {
