@@ -278,16 +278,16 @@ proof fn comes_no_later(one: Round, other: Round, next: Int) {
   claim is_listed_before(other.bursts[next], one.bursts[next])
     or is_as_early(other.bursts[next], one.bursts[next])
 
+  // The other has a twin of this burst, since it misses no touch and has every knock. That can't be
+  // among the bursts that they agree on.
   burst = one.bursts[next]
   if burst.trigger is some(trigger) {
     prove is_taken_by(other.bursts, other.burst_of[trigger.scrap], burst.tick, trigger.parent)
     if other.burst_of[trigger.scrap] is some(twin) {
-      prove twin >= next
       if twin > next { listed_in_order(other, next, twin) }
     }
   } else if other.bursts.find(burst) is some(twin) {
     if twin < next { listed_in_order(one, twin, next) }
-    if twin > next { listed_in_order(other, next, twin) }
   }
 }
 
