@@ -95,7 +95,8 @@ the round in play without asking, and its tree is gone unless it was a best or i
 reload also closes a review. A knock that's undone can't be redone, except by knocking again.
 
 A link's checksum covers its bursts, and not its hall's name. So the link to three misses still opens
-if someone writes in the name of another hall where they'd miss too.
+if someone writes in the name of another hall where they'd miss too. A link can't hold a knock that
+comes after more than about 16 months of the hall's time.
 
 ## What's proved
 
@@ -114,6 +115,17 @@ These hold for any scraps and any knocks, in every call that returns.
 - Time passing never changes a past burst, uses a knock, or starts a chain in a quiet hall.
 
 Where a scrap is, and whether a ring of a given shape touches it, are only tested.
+
+**Going back**
+- Taking back removes just the latest knock and the bursts after it, counts those, and returns to
+  that knock's tick, where it can be made again. With no knock, it changes nothing.
+- Winding is accepted just when the broom could knock. It changes only the time, by the ticks asked
+  for, but stops where the last chain faded, or at 0.
+- Both keep every rule of the chain above. Two rounds with the same scraps, standing knocks and time
+  are the same round, however each came about. So nothing undone leaves a trace.
+
+That Retry goes back to the right knock, that a step is five ticks, and the page's pausing, mark and
+buttons are only tested.
 
 **The quirks**
 - Each quirk does what the table says to any burst so far, and nothing else, and the order matters
@@ -149,9 +161,16 @@ Measuring a frame, and the page's handing it to the clock, are only tested.
 **Results**
 - An outcome has the round's own counts of scraps left and knocks used, and earns stars as above.
 - Recording it leaves that hall's best at least as good as it, and as the best before. It changes no
-  other hall, and stores nothing else.
+  other hall's result or round, and stores no other result.
+- A better result is stored with its own round's link, and so is an equal one if no round is kept.
+  Otherwise nothing changes.
+- A kept round is only given out if it's a finished round whose link names that hall, and whose
+  result is that hall's best. That's checked on every call, by playing it again.
+- The page saves a result only while the round is marked as the player's own. This rests on Stet's
+  experimental model of a page.
 
-That the page records each result, under the hall that was played, is only tested.
+That the page records each result under the hall that was played, that a borrowed round stays marked
+as one, and that Look back is offered just when there's a sound round, are only tested.
 
 **Links**
 - A link only ever opens as a finished round, whose hall and checksum the link itself gives. So one
@@ -170,7 +189,11 @@ That a good link does open, and that another round has another checksum, are onl
   picked, in the list and on the canvas. One is picked after any two moves, such as closing its branch.
 - **Saving.** Each hall is lost and won on the page, and read back. So are all nine in a row, two tabs
   at once, an earlier visit's results, and storage that's full. Generated mixes of good and damaged
-  results are read back before and after a save.
+  results are read back before and after a save. All nine best rounds are opened again, and so is an
+  older result's first. Eleven kinds of damaged or wrong round are tried on the readers.
+- **Second tries.** Generated knocks, waits, take-backs and windings are compared with playing the
+  standing knocks straight through. On the page, the tick after each way of going back is read from
+  the round's link. Buttons are held by mouse and by finger.
 - **The pace.** The page is played at 4, 7, 30, 60 and 144 frames a second, with Pause and Hurry, and
   gives the same knocks and score. A page test's frames fall on whole milliseconds, so finer ones are
   given to the page through a port at 144 a second, and tried without it at each rate from 4 to 360.
@@ -179,9 +202,11 @@ That a good link does open, and that another round has another checksum, are onl
   damaged, or if a change to the rules or the hall would make it play out differently.
 - **Which presses knock.** Double clicks and taps are tried across both dialogs, and so is each order
   in which up to three fingers can overlap, and a tap after a lift that was never reported.
-- **The layout.** In 108 sizes of window, the whole hall can be seen and nothing overlaps.
-- **The rest of the page:** the keys, the hints, the figures, the replay, and sample pixels of the
-  other drawings.
+- **The layout.** In 154 sizes of window, the whole hall can be seen and nothing overlaps. In six, with
+  and without a touch screen, so can all its buttons for play, with no scrolling. On a phone that's
+  held sideways they're beside the hall.
+- **The rest of the page:** the keys, the hints, the figures, the replay, where crowded knocks stand
+  on the floor, and sample pixels of the other drawings.
 
 The limits on an outcome's counts and on a path's arms are checked at run time, and so is that a
 frame's length isn't negative.
@@ -204,4 +229,5 @@ It's all in site/src.
 | helpers.tests, tabs.tests, kin.tests | What the tests share: known rounds, steps on the page, and the plain model of a tree |
 
 The page uses Stet's look, icons, dialog, tabs, toasts, tooltips, shortcuts and tree_view. It leaves
-out extra/zoomable, since the tree is fitted to the canvas and a drag there aims the broom.
+out extra/zoomable, since the tree is fitted to the canvas and a drag there aims the broom. It leaves
+out extra/undo, since a round from a link has no history of edits, but holds all that going back needs.
