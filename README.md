@@ -12,6 +12,7 @@ triggered what. There are nine halls.
 - Afterward, see the round as a family tree, on the floor, or in a slow replay, or **retry** it from
   any knock. **Copy link** gives an address that replays it for a friend.
 - **Look back**, in Halls, opens the round that earned a hall's best result.
+- A reload brings back the round that you hadn't finished.
 
 It's written in Stet, whose pages are experimental. It has been tried only in Chromium.
 
@@ -88,15 +89,36 @@ and struck through.
 - On the floor, the scraps that were left are faint, and lie where they were as the last chain faded.
   Knocks that would hide each other stand side by side, with a dotted line to where each fell.
 
+### Carrying on after a reload
+
+- The round in play is remembered while it has a standing knock or a "Last try". It's forgotten when
+  its review opens, when another round is begun (even by Try it yourself), and on Look back.
+- It comes back paused, with a notice, and with its hall, its standing knocks and any "Last try". The
+  broom is at the mark, or else in the middle. A borrowed round comes back borrowed.
+- If the hall was paused, it's at the very same tick. Otherwise it's up to 50 ticks earlier, but never
+  before the latest knock. A chain that was running goes on when play does.
+- A link opens in its place, and watching that leaves what's remembered alone. Retrying the link makes
+  that the round in play. If the link is damaged, the page says so and brings the round back.
+- If what's remembered is damaged, the page says so once, drops it and opens as usual. So it does if
+  the hall's scraps have changed, or any chain would play out differently, even one that was running.
+- If storage is full, play goes on with no notice, and nothing is remembered until there's room, so
+  that a round never comes back without its latest moves. A result has first call on the room.
+
 ## Limits
 
-Only each hall's best round is kept. A reload, **Start over**, **Look back** or a change of hall ends
-the round in play without asking, and its tree is gone unless it was a best or its link was copied. A
-reload also closes a review. A knock that's undone can't be redone, except by knocking again.
+Only each hall's best round is kept, and one unfinished round. **Start over**, **Look back** or a
+change of hall ends the round in play without asking, and its tree is gone unless it was a best or its
+link was copied. A reload closes a review. A knock that's undone can't be redone, except by knocking
+again.
+
+All tabs share the one unfinished round. With several, any one tab's round may come back, but never a
+mixture. It's that of the tab that last remembered its own, or none if a tab has since opened its
+review or begun another round.
 
 A link's checksum covers its bursts, and not its hall's name. So the link to three misses still opens
 if someone writes in the name of another hall where they'd miss too. A link can't hold a knock that
-comes after more than about 16 months of the hall's time.
+comes after more than about 16 months of the hall's time, and a round that has run for longer can't be
+brought back.
 
 ## What's proved
 
