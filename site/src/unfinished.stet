@@ -1,0 +1,84 @@
+// A round in play, written so that it can be brought back after a reload. As in a link, only its
+// knocks are kept, and they're played again.
+import crc
+import json { Json }
+import ./geometry { Point }
+import ./hall { Hall }
+import ./link
+import ./round { Round, Undone }
+
+pub data Unfinished { hall: Hall, round: Round, last_try: Undone?, is_borrowed: Bool }
+
+data Knock is Json { tick: Int, x: Int, y: Int }
+data Mark is Json { x: Int, y: Int, haul: Int }
+data Moves is Json { hall: Text, knocks: List<Knock>, now: Int, mark: Mark?, is_borrowed: Bool }
+
+data Sealed { moves: Moves, checksum: u32 }
+Sealed is Json { is_saved = true }
+
+pub fn write(unfinished: Unfinished) -> Text { json.encode(seal(unfinished)) }
+
+fn seal(unfinished: Unfinished) -> Sealed {
+  Unfinished { hall, round, last_try, is_borrowed } = unfinished
+  knocks = round.bursts
+    .filter(burst => burst.is_knock())
+    .map(burst => Knock { tick: burst.tick, x: burst.center.x, y: burst.center.y })
+  mark = last_try.map(undone => Mark { x: undone.place.x, y: undone.place.y, haul: undone.haul })
+  moves = Moves { hall: hall.name, knocks, now: round.now, mark, is_borrowed }
+  Sealed { moves, checksum: checksum(moves, hall, round) }
+}
+
+// Besides the moves, it covers the hall's scraps and each chain to its end. So it shows if they
+// have changed, even where the round hadn't got far enough to tell.
+fn checksum(moves: Moves, hall: Hall, round: Round) -> u32 {
+  var settled = copy round
+  while not settled.is_quiet() { settled.advance() }
+
+  var sum = crc.crc32(0, json.encode(moves) + link.write(hall, settled))
+  for scrap in round.scraps {
+    // Every part of a path has a say in where it leads by a later tick.
+    place = scrap.drift.at(1000)
+    sum = crc.crc32(sum, "_{scrap.quirk.name}.{place.x}.{place.y}")
+  }
+
+  sum
+}
+
+// This is none if the text is damaged, or its knocks no longer play out as they did.
+pub fn read(text: Str) -> Unfinished? {
+  sealed = try json.try_decode<Sealed>(text)
+  unfinished = try play_again(sealed.moves)
+  if seal(unfinished) == sealed { unfinished } else { none }
+}
+
+fn play_again(moves: Moves) -> Unfinished? {
+  hall = try Hall.from_name(moves.hall)
+  var round = Round(hall.scraps())
+  for knock in moves.knocks {
+    if not run_to(edit round, knock.tick) { return none }
+    if not round.knock(try floor_place(knock.x, knock.y)) { return none }
+  }
+
+  if not run_to(edit round, moves.now) { return none }
+  last_try: Undone? = match moves.mark {
+    some(mark) => Undone { place: try floor_place(mark.x, mark.y), haul: mark.haul }
+    none => none
+  }
+
+  Unfinished { hall, round, last_try, is_borrowed: moves.is_borrowed }
+}
+
+// Only a chain is run tick by tick, so a long wait costs nothing. Returns false if `tick` has
+// passed, or is later than a link can hold.
+fn run_to(edit round: Round, tick: Int) -> Bool {
+  target = i32.of(tick) else return false
+  while round.now < tick and not round.is_quiet() { round.advance() }
+
+  round.now == tick or round.skip_to(target)
+}
+
+// The small type keeps out numbers that would overflow.
+fn floor_place(x: Int, y: Int) -> Point? {
+  place = Point { x: try i16.of(x), y: try i16.of(y) }
+  if place.is_on_floor() { place } else { none }
+}
