@@ -3,6 +3,7 @@ import widgets/tooltips
 import ./controls { Controls }
 import ./device { Frames, Lifts, RealDevice }
 import ./explorer { Explorer }
+import ./game
 import ./legend { Legend }
 import ./masthead { Masthead }
 import ./review
@@ -14,6 +15,10 @@ import ./stage { Stage }
 with Copier = BrowserCopier {}
 with Frames = RealDevice {}
 with Lifts = RealDevice {}
+
+task begin {
+  if not sharing.open_link() { game.carry_on() }
+}
 
 view Page() {
   <div class="app" on.keydown={controls.press(event)}>

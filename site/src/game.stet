@@ -4,17 +4,22 @@ import storage
 import widgets/toasts
 import ./geometry { Point }
 import ./hall { Hall }
+import ./memory
 import ./pace { Pace }
 import ./progress { Progress, read_whole, salvage }
 import ./review
 import ./round { Round, Undone }
 import ./sound
+import ./unfinished { Unfinished }
 
 // The last sparks are given this many ticks to fade before the review opens.
 const closing_ticks = 40
 
 // How far Earlier and Later move the hall.
 const winding_ticks = 5
+
+// A hall that's running is remembered this often.
+const remembering_ticks = 50
 
 // These read the same text. Only the first is saved to, since a slot keeps the old text aside just
 // when it couldn't read it. Salvaging plays every kept round, so it waits until it's needed.
@@ -63,7 +68,28 @@ fn take_up(chosen: Hall, take own: Round) {
   @pace = Pace()
   @origin = :own
   @last_try = none
+  memory.forget()
   leave_review()
+}
+
+// Brings back the round that was left unfinished, if there is one.
+pub fn carry_on() {
+  left = memory.recall() else return
+  @hall = left.hall
+  @round = left.round
+  @origin = if left.is_borrowed { :borrowed } else { :own }
+  @last_try = left.last_try
+  if @last_try is some(undone) { @aim = undone.place }
+  @pace.halt()
+  toasts.show("Carrying on where you left off.")
+}
+
+// With nothing to lose, this leaves alone whatever another tab has remembered.
+fn remember() {
+  if @round.knocks_used() == 0 and @last_try is none { return }
+  memory.keep(
+    Unfinished { hall: @hall, round: @round, last_try: @last_try, is_borrowed: @origin != :own }
+  )
 }
 
 // Goes back from a review to just before a knock, counting from 1.
@@ -90,9 +116,17 @@ pub fn watch(swept: Hall, take finished: Round) {
   @origin = :shared
 }
 
-pub fn toggle_pause() { @pace.toggle_pause() }
+// Either of these may let a chain go on after a reload, before any knock has woken the sound.
+pub fn toggle_pause() {
+  sound.wake()
+  @pace.toggle_pause()
+  remember()
+}
 
-pub fn toggle_hurry() { @pace.toggle_hurry() }
+pub fn toggle_hurry() {
+  sound.wake()
+  @pace.toggle_hurry()
+}
 
 pub fn time() -> F64 { F64(@round.now) + @pace.part_of_tick() }
 
@@ -108,6 +142,7 @@ pub fn knock(place: Point) {
   sound.play(@round.bursts[@round.bursts.size - 1..])
   @pace.resume()
   @last_try = none
+  remember()
 }
 
 pub fn take_back() {
@@ -115,6 +150,7 @@ pub fn take_back() {
   @aim = undone.place
   @last_try = undone
   @pace.halt()
+  remember()
 }
 
 pub live can_wind_later = @round.can_knock()
@@ -125,17 +161,24 @@ pub fn wind_earlier() { wind(-winding_ticks) }
 pub fn wind_later() { wind(winding_ticks) }
 
 fn wind(ticks: Int) {
-  if @round.wind(ticks) { @pace.halt() }
+  if not @round.wind(ticks) { return }
+  @pace.halt()
+  remember()
 }
 
 pub fn pass(frame: Duration) {
   if @is_paused { return }
-  (was_decided, heard) = (is_decided(), @round.bursts.size)
+  (was_decided, heard, before) = (is_decided(), @round.bursts.size, @round.now)
   @pace.run(edit @round, frame)
   sound.play(@round.bursts[heard..])
   if is_decided() and not was_decided and @origin == :own { save_outcome() }
   has_faded = @round.bursts.all(burst => burst.last_tick() + closing_ticks <= @round.now)
-  if @round.is_over() and has_faded { review.open(@round) }
+  if @round.is_over() and has_faded {
+    review.open(@round)
+    memory.forget()
+  } else if @round.now / remembering_ticks != before / remembering_ticks {
+    remember()
+  }
 }
 
 // A win counts as soon as the last scrap bursts, even if the player leaves before its ring fades.

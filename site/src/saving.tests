@@ -7,7 +7,7 @@ import ./helpers { perfect_knock, played, winning_knocks }
 import ./link
 import ./progress { read_whole, salvage }
 import ./tabs {
-  bests, choose, click_at, copied_sweep, kept_rounds, look_back, open_page, play, win,
+  bests, choose, click_at, copied_sweep, kept_rounds, look_back, notices, open_page, play, win,
 }
 
 with test_tabs
@@ -90,10 +90,7 @@ test "results that were saved by an earlier visit are still read" {
   expect bests(tab) == List.filled_by(9, i => "Best: {i + 1} left")
 }
 
-// A toast ends with the button that dismisses it.
 const notice: List<Text> = ["Some saved results couldn’t be read. ×"]
-
-fn notices(tab: BrowserTab) -> List<Text> { tab.texts(css(".toast")) }
 
 fn reopen_with(tab: BrowserTab, saved: Str?) {
   tab.store(:local, "progress", saved)

@@ -19,16 +19,19 @@ pub BrowserCopier is Copier {
   }
 }
 
-task open_link {
-  text = router.query("sweep") else return
-  if link.read(text) is some(sweep) {
-    game.watch(sweep.hall, sweep.round)
-  } else {
-    toasts.show("That link is damaged, so here is a hall to sweep instead.", kind: :warning)
-  }
+// Returns false if the address has no link, or a damaged one.
+pub fn open_link() -> Bool {
+  text = router.query("sweep") else return false
 
   // A reload should go back to the player's own game.
   router.replace("?")
+  if link.read(text) is some(sweep) {
+    game.watch(sweep.hall, sweep.round)
+    true
+  } else {
+    toasts.show("That link is damaged, so here is a hall to sweep instead.", kind: :warning)
+    false
+  }
 }
 
 action copy_link() {

@@ -43,6 +43,9 @@ pub fn cleared(tab: BrowserTab) -> Text { tab.texts(css(".cleared")).join("") }
 
 pub fn last_try(tab: BrowserTab) -> Text? { tab.texts(css(".last-try")).first() }
 
+// A toast ends with the button that dismisses it.
+pub fn notices(tab: BrowserTab) -> List<Text> { tab.texts(css(".toast")) }
+
 pub fn is_paused(tab: BrowserTab) -> Bool { tab.attribute("Pause", "aria-pressed") == "true" }
 
 // The link to the round that's being reviewed, which has the very tick of each knock.

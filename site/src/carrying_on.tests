@@ -1,0 +1,236 @@
+// Unfinished rounds, as the page remembers them and brings them back.
+import test_tabs { BrowserTab, css, role, wait }
+import ./geometry { Point }
+import ./hall { Hall }
+import ./tabs {
+  bests, choose, cleared, click_at, color_at, copied_sweep, is_paused, kept_rounds, knocks,
+  last_try, look_back, lose, next_knock, notices, open_page, pass_ticks, point_at, win,
+}
+import ./words
+
+with test_tabs
+
+const carrying_on: List<Text> = ["Carrying on where you left off. ×"]
+
+fn title(tab: BrowserTab) -> Text { tab.texts(css(".score h2")).join("") }
+
+// Leaves Final Exams paused at tick 1255, after one knock.
+fn leave_exams(tab: BrowserTab) {
+  choose(tab, :exams)
+  pass_ticks(tab, 602)
+  click_at(tab, Point { x: -1520, y: -1320 })
+  pass_ticks(tab, 1255 - 602)
+  tab.press("p")
+}
+
+fn expect_exams(tab: BrowserTab) {
+  expect title(tab) == "Final Exams" and is_paused(tab) and last_try(tab) is none
+  expect cleared(tab) == "39 of 48 cleared" and knocks(tab) == ["+39", "Unused", "Unused"]
+}
+
+// The page has just opened, and after a second its hall should be at tick 50.
+fn expect_fresh(tab: BrowserTab, hall: Hall) {
+  expect title(tab) == hall.title and not is_paused(tab) and last_try(tab) is none
+  expect knocks(tab) == ["Unused", "Unused", "Unused"]
+  wait(1s)
+  expect next_knock(tab) == "50.0.0"
+}
+
+test "a paused round comes back at its very tick, and is forgotten once its review opens" {
+  set_time_limit(120s)
+  tab = open_page()
+  leave_exams(tab)
+  tab.reload()
+  expect notices(tab) == carrying_on
+  expect_exams(tab)
+  click_at(tab, Point { x: -1320, y: 1490 })
+  pass_ticks(tab, 1706 - 1255)
+  click_at(tab, Point { x: 2580, y: 770 })
+  wait(5s)
+  expect tab.name_of(css(".score .stars")) == "1 of 3 stars" and notices(tab) == []
+  expect copied_sweep(tab) == "exams-9ba6591f_602.-1520.-1320_1255.-1320.1490_1706.2580.770"
+  tab.reload()
+  expect notices(tab) == []
+  expect_fresh(tab, :charms)
+  expect bests(tab)[8] == "1 of 3 stars"
+}
+
+test "a chain that was running waits through two reloads, and then goes on to the same win" {
+  set_time_limit(120s)
+  tab = open_page()
+  click_at(tab, Point { x: 2000, y: 3000 })
+  wait(2s)
+  tab.press("p")
+  for _ in 0..2 {
+    tab.reload()
+    wait(1s)
+    expect is_paused(tab) and cleared(tab) == "8 of 30 cleared" and notices(tab) == carrying_on
+    expect bests(tab)[0] == "Not swept yet"
+  }
+
+  tab.click(each("Pause", "Hurry"))
+  wait(8s)
+  expect cleared(tab) == "30 of 30 cleared" and bests(tab)[0] == "3 of 3 stars"
+  names = tab.texts(role(:treeitem)).map(row => Text(row.cut_text(" +").0))
+  expect names[0] == "Knock 1"
+  expect names[1..].sorted() == List.filled_by(30, number => words.scrap_name(number)).sorted()
+  expect copied_sweep(tab) == "charms-d6978237_0.2000.3000"
+}
+
+test "a last try comes back with its mark, and the broom is there" {
+  set_time_limit(120s)
+  tab = open_page()
+  pass_ticks(tab, 697)
+  click_at(tab, Point { x: -640, y: 2800 })
+  wait(7s)
+  for key in ["z", ","] { tab.press(key) }
+  point_at(tab, Point { x: 3000 })
+  tab.reload()
+  wait(200ms)
+  expect cleared(tab) == "0 of 30 cleared" and last_try(tab) == "Last try: +7"
+  expect color_at(tab, Point { x: -540, y: 2900 }).a > 200
+  tab.press("space")
+  wait(15s)
+  expect copied_sweep(tab) == "charms-04b49dd4_692.-640.2800"
+}
+
+// Each run stops after another step, since reading the tick plays the round out.
+test "a running round comes back paused, can be wound and taken back, and is ended by Start over" {
+  set_time_limit(120s)
+  tab = open_page()
+  click_at(tab, Point { x: -1000, y: -2000 })
+  wait(8s)
+  tab.reload()
+  expect is_paused(tab) and knocks(tab) == ["+8", "Unused", "Unused"]
+  tab.hover("Earlier")
+  tab.pointer_down()
+  wait(3s)
+  tab.pointer_up()
+  expect tab.is_disabled("Earlier")
+  steps = each(0..=2)
+  if steps >= 1 {
+    tab.click("Take back")
+    expect last_try(tab) == "Last try: +8"
+  }
+
+  if steps == 2 {
+    tab.click("Start over")
+    tab.reload()
+    expect notices(tab) == []
+    expect_fresh(tab, :charms)
+  } else {
+    expect next_knock(tab) == if steps == 0 { "201.0.0" } else { "0.-1000.-2000" }
+  }
+}
+
+test "a reload at tick 400, or just before, goes back 50 ticks at most" {
+  set_time_limit(120s)
+  tab = open_page()
+  click_at(tab, Point { x: -1000, y: -2000 })
+  left_at = each(399, 400)
+  pass_ticks(tab, left_at)
+  tab.reload()
+  expect is_paused(tab)
+  expect left_at - 50 <= (next_knock(tab).cut('.').0.to_int() else -1) <= left_at
+}
+
+test "a reload never goes back before the latest knock, nor brings back one that was undone" {
+  tab = open_page()
+  wait(200ms)
+  click_at(tab, Point { x: 4450 })
+  wait(200ms)
+  tab.reload()
+  expect is_paused(tab) and knocks(tab) == ["+0", "Unused", "Unused"]
+  tab.press("z")
+  tab.reload()
+  expect last_try(tab) == "Last try: +0" and next_knock(tab) == "10.4450.0"
+}
+
+test "a round with no knock and no last try isn't remembered, even if it's paused and wound" {
+  tab = open_page()
+  choose(tab, :exams)
+  wait(2s)
+  for key in ["p", "."] { tab.press(key) }
+  tab.reload()
+  expect notices(tab) == [] and tab.stored_keys(:local) == []
+  expect_fresh(tab, :charms)
+}
+
+type Ending = kept | pick_same | pick_other | look_back
+
+test "a round that's retried from its review is remembered again, until it's left for another" {
+  set_time_limit(120s)
+  tab = open_page()
+  lose(tab)
+  tab.click("Retry from knock 2")
+  ending = each(Ending.all)
+  match ending {
+    :kept => {}
+    :pick_same => choose(tab, :charms)
+    :pick_other => choose(tab, :exams)
+    :look_back => look_back(tab, :charms)
+  }
+
+  tab.reload()
+  if ending == :kept {
+    expect knocks(tab) == ["+8", "Unused", "Unused"] and next_knock(tab) == "250.4450.0"
+  } else {
+    expect notices(tab) == []
+    expect_fresh(tab, :charms)
+  }
+}
+
+const shared_win = "/?sweep=potions-dd186006_154.-1420.-950"
+
+test "watching a link to its end leaves the remembered round alone" {
+  set_time_limit(120s)
+  tab = open_page()
+  leave_exams(tab)
+  tab.visit(shared_win)
+  expect title(tab) == "Advanced Stirring" and notices(tab) == []
+  expect tab.texts(css("[role=tab][aria-selected=true]")) == ["Slow replay"]
+  expect test_tabs.becomes_true(2m, () => tab.is_visible("Play"))
+  expect cleared(tab) == "44 of 44 cleared"
+  tab.reload()
+  expect_exams(tab)
+  expect notices(tab) == carrying_on and next_knock(tab) == "1255.0.0"
+}
+
+test "a damaged link doesn't cost the remembered round" {
+  set_time_limit(120s)
+  tab = open_page()
+  leave_exams(tab)
+  tab.visit("/?sweep=charms-d6978237_0.20")
+  expect_exams(tab)
+  expect notices(tab)
+    == carrying_on + ["That link is damaged, so here is a hall to sweep instead. ×"]
+}
+
+test "Try it yourself begins another round, and so forgets the remembered one" {
+  tab = open_page()
+  tab.press("space")
+  tab.visit(shared_win)
+  tab.click("Try it yourself")
+  tab.reload()
+  expect notices(tab) == []
+  expect_fresh(tab, :charms)
+}
+
+test "a borrowed round comes back borrowed, and still earns nothing" {
+  set_time_limit(120s)
+  tab = open_page()
+  tab.press("space")
+  tab.visit(shared_win)
+  tab.click("Retry from knock 1")
+  tab.reload()
+  expect tab.is_visible("A borrowed sweep of hall 6") and last_try(tab) == "Last try: +44"
+  tab.press("space")
+  expect test_tabs.becomes_true(30s, () => cleared(tab) == "44 of 44 cleared")
+  tab.press("p")
+  tab.reload()
+  tab.press("h")
+  wait(5s)
+  expect tab.is_visible("This round is borrowed, and earns nothing.")
+    and tab.is_visible("Try again")
+  expect bests(tab)[5] == "Not swept yet" and tab.stored_keys(:local) == []
+}
