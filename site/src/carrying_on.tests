@@ -234,3 +234,140 @@ test "a borrowed round comes back borrowed, and still earns nothing" {
     and tab.is_visible("Try again")
   expect bests(tab)[5] == "Not swept yet" and tab.stored_keys(:local) == []
 }
+
+const not_brought_back: List<Text> = ["Your unfinished round couldn’t be brought back. ×"]
+
+type Damage = emptied | cut_short | moved_knock | other_tick
+
+test "a damaged round is reported once, and costs no result and no Look back" {
+  set_time_limit(120s)
+  tab = open_page()
+  win(tab)
+  leave_exams(tab)
+  (results, text) = (tab.stored(:local, "progress"), tab.stored(:local, "unfinished") else "")
+  damaged: Text = match each(Damage.all) {
+    :emptied => ""
+    :cut_short => text[..text.size / 2]
+    :moved_knock => text.replace("-1520", "-1521")
+    :other_tick => text.replace("1255", "1256")
+  }
+
+  tab.store(:local, "unfinished", damaged)
+  tab.reload()
+  expect notices(tab) == not_brought_back
+  expect title(tab) == "Applied Patience" and not is_paused(tab)
+  expect bests(tab)[0] == "3 of 3 stars" and kept_rounds(tab) == [:charms]
+  tab.reload()
+  expect notices(tab) == [] and tab.stored(:local, "progress") == results
+  expect_fresh(tab, :patience)
+  look_back(tab, :charms)
+  expect copied_sweep(tab) == "charms-d6978237_0.2000.3000"
+}
+
+test "a link leaves even a damaged round alone, until the page is opened without one" {
+  tab = open_page()
+  tab.store(:local, "unfinished", "oops")
+  tab.visit(shared_win)
+  expect notices(tab) == []
+  tab.reload()
+  expect notices(tab) == not_brought_back
+}
+
+test "damaged results don't cost the unfinished round" {
+  tab = open_page()
+  tab.press("space")
+  tab.store(:local, "progress", "oops")
+  tab.reload()
+  expect notices(tab).sorted() == carrying_on + ["Some saved results couldn’t be read. ×"]
+  expect knocks(tab) == ["+0", "Unused", "Unused"]
+}
+
+test "when storage is full, play goes on quietly, and no round comes back without its latest knock" {
+  set_time_limit(120s)
+  tab = open_page()
+  click_at(tab, Point { x: -1000, y: -2000 })
+  wait(5s)
+  tab.set_storage_full(true)
+  click_at(tab, Point { x: 4450 })
+  wait(2s)
+  expect knocks(tab) == ["+8", "+0", "Unused"] and notices(tab) == []
+  has_room_again = each(false, true)
+  tab.set_storage_full(not has_room_again)
+  wait(1s)
+  tab.reload()
+  if has_room_again {
+    expect knocks(tab) == ["+8", "+0", "Unused"] and next_knock(tab) == "400.0.0"
+  } else {
+    expect notices(tab) == []
+    expect_fresh(tab, :charms)
+  }
+}
+
+// The canvas makes these tests run in Chromium, which has room for this many characters.
+const storage_room = 5 * 1024 * 1024
+
+test "when there's room for the round or its result but not both, the result is saved" {
+  set_time_limit(120s)
+  tab = open_page()
+  tab.store(:local, "filler", "x".repeat(storage_room - 250))
+  click_at(tab, Point { x: 2000, y: 3000 })
+  wait(1s)
+  expect tab.stored_keys(:local) == ["filler", "unfinished"]
+  expect test_tabs.becomes_true(10s, () => cleared(tab) == "30 of 30 cleared")
+  expect tab.stored_keys(:local) == ["filler", "progress"]
+  tab.reload()
+  expect bests(tab)[0] == "3 of 3 stars" and kept_rounds(tab) == [:charms]
+}
+
+test "a win comes back while its rings fade, and is saved then if it couldn't be before" {
+  set_time_limit(120s)
+  tab = open_page()
+  was_full = each(false, true)
+  tab.set_storage_full(was_full)
+  click_at(tab, Point { x: 2000, y: 3000 })
+  expect test_tabs.becomes_true(10s, () => cleared(tab) == "30 of 30 cleared")
+  if was_full {
+    tab.set_storage_full(false)
+    tab.press("p")
+  }
+
+  tab.reload()
+  expect title(tab) == "Beginners’ Charms" and is_paused(tab) and cleared(tab) == "30 of 30 cleared"
+  expect bests(tab)[0] == "3 of 3 stars" and kept_rounds(tab) == [:charms]
+  tab.click("Pause")
+  wait(8s)
+  expect copied_sweep(tab) == "charms-d6978237_0.2000.3000"
+}
+
+test "of two tabs that play at once, one's round comes back whole" {
+  set_time_limit(120s)
+  (first, second) = (open_page(), open_page())
+  choose(second, :patience)
+  click_at(first, Point { x: -1000, y: -2000 })
+  for _ in 0..2 {
+    click_at(second, Point { x: 4450 })
+    wait(3s)
+  }
+
+  second.press("z")
+  is_first_last = each(true, false)
+  if is_first_last { first.press("p") }
+  for tab in [first, second] { tab.close() }
+  third = open_page()
+  expect (title(third), knocks(third), last_try(third))
+    == if is_first_last {
+      ("Beginners’ Charms", ["+8", "Unused", "Unused"], none)
+    } else {
+      ("Applied Patience", ["+0", "Unused", "Unused"], "Last try: +0")
+    }
+}
+
+test "a tab that's left running with no knock leaves another's round alone" {
+  (idle, busy) = (open_page(), open_page())
+  busy.press("space")
+  busy.press("p")
+  wait(2s)
+  for key in ["p", "."] { idle.press(key) }
+  busy.reload()
+  expect notices(busy) == carrying_on and knocks(busy) == ["+0", "Unused", "Unused"]
+}

@@ -82,6 +82,9 @@ pub fn carry_on() {
   if @last_try is some(undone) { @aim = undone.place }
   @pace.halt()
   toasts.show("Carrying on where you left off.")
+
+  // Its result may have found no room when it was decided.
+  if is_decided() and @origin == :own { save_outcome() }
 }
 
 // With nothing to lose, this leaves alone whatever another tab has remembered.
@@ -188,6 +191,8 @@ fn save_outcome() {
   // Only the player's own rounds earn anything.
   proved require @origin == :own
 
+  // If storage is nearly full, the unfinished round mustn't take the room that the result needs.
+  memory.forget()
   @saved_text.read_again()
   (swept, played, text) = (@hall, @round, @saved_text.value)
   @saved.change(it => {
@@ -195,4 +200,6 @@ fn save_outcome() {
     if it == Progress() { it = salvage(text) else Progress() }
     it.record(swept, played)
   })
+
+  remember()
 }

@@ -1,11 +1,24 @@
 // Where the browser keeps the unfinished round. It has a key to itself, apart from the results, and
 // is always written whole, so that two tabs can't mix their rounds.
+import widgets/toasts
 import ./unfinished { Unfinished }
 
 const storage_key = "unfinished"
 
-pub fn keep(round: Unfinished) { _ = Storage.set(:local, storage_key, unfinished.write(round)) }
+// If there's no room, what was kept before is dropped, since it lacks the latest moves.
+pub fn keep(round: Unfinished) {
+  if not Storage.set(:local, storage_key, unfinished.write(round)) { forget() }
+}
 
 pub fn forget() { _ = Storage.set(:local, storage_key, none) }
 
-pub fn recall() -> Unfinished? { unfinished.read(try Storage.get(:local, storage_key)) }
+// A round that can't be read is reported and dropped, so that it's only reported once.
+pub fn recall() -> Unfinished? {
+  round = unfinished.read(try Storage.get(:local, storage_key))
+  if round is none {
+    forget()
+    toasts.show("Your unfinished round couldn’t be brought back.", kind: :warning)
+  }
+
+  round
+}
