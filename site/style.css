@@ -188,6 +188,12 @@ dialog h2 {
     order: 2;
   }
 
+  /* In a review the verdict comes first, so that no way of looking back can push it out of sight. */
+  main:has(.verdict) .bar {
+    order: 3;
+    margin-block: 0;
+  }
+
   main > .panel {
     grid-area: auto;
     order: 3;

@@ -132,3 +132,44 @@ progress {
     font-size: 1rem;
   }
 }
+
+/* On a phone that's held sideways, a review closes up to leave room for the verdict's buttons. */
+@media (width >= 40rem) and (height < 32rem) {
+  .score:has(.verdict) {
+    hgroup {
+      display: flex;
+      flex-wrap: wrap;
+      align-items: baseline;
+      justify-content: space-between;
+      gap: 0 0.5rem;
+    }
+
+    h2 {
+      order: -1;
+    }
+
+    .blurb {
+      display: none;
+    }
+
+    .figures {
+      margin-block: 0.125rem 0.5rem;
+    }
+  }
+
+  .verdict {
+    display: flex;
+    flex-wrap: wrap;
+    align-items: center;
+    gap: 0.25rem 0.75rem;
+  }
+
+  .verdict .row {
+    width: 100%;
+  }
+
+  /* Three of these then fit in a row. */
+  .retries button {
+    padding-inline: 0.4rem;
+  }
+}

@@ -1,6 +1,9 @@
-import test_tabs { css, open_blank_tab, wait }
+import test_tabs { BrowserTab, css, open_blank_tab, wait }
 import ./geometry { Point }
-import ./tabs { click_at, copied_sweep, open_page }
+import ./hall { Hall }
+import ./helpers { played }
+import ./link
+import ./tabs { click_at, copied_sweep, open_page, play }
 
 with test_tabs
 
@@ -30,6 +33,53 @@ test "the hall and its six buttons are wholly in sight on a phone, either way up
     expect box.x >= 0.0 and box.x + box.width <= F64(width)
     expect box.y >= 0.0 and box.y + box.height <= F64(height)
   }
+}
+
+fn open_sideways(address: Str, has_touch: Bool) -> BrowserTab {
+  tab = open_blank_tab()
+  if has_touch { tab.add_touch_screen() }
+  tab.set_frame_rate(5)
+  tab.resize(844, 390)
+  tab.visit(address)
+  tab
+}
+
+// The page hasn't scrolled, and the hall, the verdict's buttons and the tabs are all in the window.
+fn expect_review_in_sight(tab: BrowserTab, leading: [Text]) {
+  expect tab.texts(css(".verdict button"))
+    == leading + ["Copy link"] + [1, 2, 3].map(knock => "Retry from knock {knock}")
+  expect tab.bounding_box(css(".app")).y == 0.0
+  boxes = tab.bounding_boxes(css("#hall, .verdict button, [role=tab], .player > *"))
+  for box in boxes {
+    expect box.x >= 0.0 and box.x + box.width <= 844.0
+    expect box.y >= 0.0 and box.y + box.height <= 390.0
+    expect boxes.count(other => other.overlaps(box)) == 1
+  }
+}
+
+const lost_in_three = [(0, -1000, -2000), (250, 4450, 0), (300, 4450, 0)]
+const won_in_three = [(0, 4450, 0), (602, 1410, -680), (1076, 2310, -1170)]
+
+test "at 844 by 390, all the buttons under the verdict are in sight, however the round is shown" {
+  set_time_limit(5m)
+  tab = open_sideways("/", each(true, false))
+  is_won = each(true, false)
+  play(tab, :charms, if is_won { won_in_three } else { lost_in_three })
+  for mode in ["Family tree", "On the floor", "Slow replay"] {
+    tab.click(mode)
+    expect_review_in_sight(tab, if is_won { ["Next hall", "Try again"] } else { ["Try again"] })
+  }
+}
+
+test "so are they for a shared round, and for a borrowed one" {
+  set_time_limit(5m)
+  round = played(Hall.charms, each(won_in_three, lost_in_three))
+  tab = open_sideways("/?sweep={link.write(:charms, round)}", each(true, false))
+  expect_review_in_sight(tab, ["Try it yourself"])
+  tab.click("Retry from knock 3")
+  _ = tabs.next_knock(tab)
+  expect tab.count(css(".borrowed")) == 1
+  expect_review_in_sight(tab, ["Try again"])
 }
 
 test "the sentence about faint scraps doesn't move the hall" {
