@@ -90,9 +90,12 @@ pub fn carry_on() {
 // With nothing to lose, this leaves alone whatever another tab has remembered.
 fn remember() {
   if @round.knocks_used() == 0 and @last_try is none { return }
-  memory.keep(
-    Unfinished { hall: @hall, round: @round, last_try: @last_try, is_borrowed: @origin != :own }
-  )
+  memory.keep(Unfinished {
+    hall: @hall,
+    round: @round,
+    last_try: @last_try,
+    is_borrowed: @origin != :own,
+  })
 }
 
 // Goes back from a review to just before a knock, counting from 1.

@@ -1,13 +1,15 @@
 // Where the browser keeps the unfinished round. It has a key to itself, apart from the results, and
 // is always written whole, so that two tabs can't mix their rounds.
 import widgets/toasts
-import ./unfinished { Unfinished }
+import ./unfinished { Unfinished, Writer }
 
 const storage_key = "unfinished"
 
+var writer = Writer()
+
 // If there's no room, what was kept before is dropped, since it lacks the latest moves.
 pub fn keep(round: Unfinished) {
-  if not Storage.set(:local, storage_key, unfinished.write(round)) { forget() }
+  if not Storage.set(:local, storage_key, @writer.write(round)) { forget() }
 }
 
 pub fn forget() { _ = Storage.set(:local, storage_key, none) }

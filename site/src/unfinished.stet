@@ -16,25 +16,38 @@ data Moves is Json { hall: Text, knocks: List<Knock>, now: Int, mark: Mark?, is_
 data Sealed { moves: Moves, checksum: u32 }
 Sealed is Json { is_saved = true }
 
-pub fn write(unfinished: Unfinished) -> Text { json.encode(seal(unfinished)) }
+// Working out an outlook can take as long as a frame, so this keeps the last one, with the hall and
+// knocks that it was for.
+pub type Writer { played: (Text, List<Knock>)? = none, outlook: u32 = 0 }
 
-fn seal(unfinished: Unfinished) -> Sealed {
+pub fn Writer.new() -> Writer { Writer {} }
+
+pub fn Writer.write(edit self, unfinished: Unfinished) -> Text {
+  moves = moves_of(unfinished)
+  if @played != (moves.hall, moves.knocks) {
+    @played = (moves.hall, moves.knocks)
+    @outlook = outlook_of(unfinished.hall, unfinished.round)
+  }
+
+  json.encode(seal(moves, @outlook))
+}
+
+fn moves_of(unfinished: Unfinished) -> Moves {
   Unfinished { hall, round, last_try, is_borrowed } = unfinished
   knocks = round.bursts
     .filter(burst => burst.is_knock())
     .map(burst => Knock { tick: burst.tick, x: burst.center.x, y: burst.center.y })
   mark = last_try.map(undone => Mark { x: undone.place.x, y: undone.place.y, haul: undone.haul })
-  moves = Moves { hall: hall.name, knocks, now: round.now, mark, is_borrowed }
-  Sealed { moves, checksum: checksum(moves, hall, round) }
+  Moves { hall: hall.name, knocks, now: round.now, mark, is_borrowed }
 }
 
-// Besides the moves, it covers the hall's scraps and each chain to its end. So it shows if they
-// have changed, even where the round hadn't got far enough to tell.
-fn checksum(moves: Moves, hall: Hall, round: Round) -> u32 {
+// A checksum of the hall's scraps, and of each chain to its end. It shows if they have changed,
+// even where the round hadn't got far enough to tell.
+fn outlook_of(hall: Hall, round: Round) -> u32 {
   var settled = copy round
   while not settled.is_quiet() { settled.advance() }
 
-  var sum = crc.crc32(0, json.encode(moves) + link.write(hall, settled))
+  var sum = crc.crc32(0, link.write(hall, settled))
   for scrap in round.scraps {
     // Every part of a path has a say in where it leads by a later tick.
     place = scrap.drift.at(1000)
@@ -44,11 +57,15 @@ fn checksum(moves: Moves, hall: Hall, round: Round) -> u32 {
   sum
 }
 
+fn seal(moves: Moves, outlook: u32) -> Sealed {
+  Sealed { moves, checksum: crc.crc32(outlook, json.encode(moves)) }
+}
+
 // This is none if the text is damaged, or its knocks no longer play out as they did.
 pub fn read(text: Str) -> Unfinished? {
   sealed = try json.try_decode<Sealed>(text)
-  unfinished = try play_again(sealed.moves)
-  if seal(unfinished) == sealed { unfinished } else { none }
+  back = try play_again(sealed.moves)
+  if seal(moves_of(back), outlook_of(back.hall, back.round)) == sealed { back } else { none }
 }
 
 fn play_again(moves: Moves) -> Unfinished? {

@@ -5,6 +5,11 @@ fn own(hall: Hall, round: Round) -> Unfinished {
   Unfinished { hall, round, last_try: none, is_borrowed: false }
 }
 
+fn write(unfinished: Unfinished) -> Text {
+  var writer = Writer()
+  writer.write(unfinished)
+}
+
 test "a round comes back at any tick of a chain, and as it fades" {
   set_time_limit(120s)
   var round = Round(Hall.charms.scraps())
@@ -26,7 +31,7 @@ test "after any moves, a round comes back just as it was" (
   is_borrowed: Bool,
 ) {
   set_time_limit(120s)
-  var round = Round(hall.scraps()), last_try: Undone? = none
+  var round = Round(hall.scraps()), last_try: Undone? = none, writer = Writer()
   for step in steps {
     match step {
       :wait(ticks) => for _ in 0..ticks { round.advance() }
@@ -36,7 +41,15 @@ test "after any moves, a round comes back just as it was" (
     }
 
     unfinished = Unfinished { hall, round, last_try, is_borrowed }
-    expect read(write(unfinished)) == unfinished
+    expect read(writer.write(unfinished)) == unfinished
+  }
+}
+
+test "one writer serves for the same knock in each hall in turn" {
+  var writer = Writer()
+  for hall in Hall.all {
+    unfinished = own(hall, played(hall, [(0, 4450, 0)]))
+    expect read(writer.write(unfinished)) == unfinished
   }
 }
 
@@ -48,7 +61,7 @@ fn sample() -> Unfinished {
 }
 
 // Browsers may hold text like this, so it's written out here just as it was saved.
-const saved_sample = `{"moves":{"hall":"exams","knocks":[{"tick":602,"x":-1520,"y":-1320},{"tick":1255,"x":-1320,"y":1490}],"now":1706,"mark":{"x":2580,"y":770,"haul":1},"is_borrowed":true},"checksum":4279595715}`
+const saved_sample = `{"moves":{"hall":"exams","knocks":[{"tick":602,"x":-1520,"y":-1320},{"tick":1255,"x":-1320,"y":1490}],"now":1706,"mark":{"x":2580,"y":770,"haul":1},"is_borrowed":true},"checksum":3744117991}`
 
 expect write(sample()) == saved_sample and read(saved_sample) == sample()
 
@@ -86,9 +99,9 @@ test "a round is refused if a scrap has changed since, even one that no chain ha
 test "a round is refused if the chain that's running would end differently" {
   var round = Round(Hall.charms.scraps())
   expect round.knock(Point { x: 2000, y: 3000 })
-  moves = seal(own(:charms, round)).moves
+  moves = moves_of(own(:charms, round))
   for (x, y) in [(2000, 3000), (-1000, -2000)] {
-    sealed = Sealed { moves, checksum: checksum(moves, :charms, played(:charms, [(0, x, y)])) }
+    sealed = seal(moves, outlook_of(:charms, played(:charms, [(0, x, y)])))
     expect (read(json.encode(sealed)) is none) == (x != 2000)
   }
 }
