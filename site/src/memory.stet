@@ -1,5 +1,6 @@
 // Where the browser keeps the unfinished round. It has a key to itself, apart from the results, and
-// is always written whole, so that two tabs can't mix their rounds.
+// is always written whole, so that two tabs can't mix their rounds. Each function here claims that
+// it never writes to the results.
 import widgets/toasts
 import ./unfinished { Unfinished, Writer }
 
@@ -9,13 +10,24 @@ var writer = Writer()
 
 // If there's no room, what was kept before is dropped, since it lacks the latest moves.
 pub fn keep(round: Unfinished) {
+  claim before Storage.set(_, key, _) { key != "progress" }
+  claim before Storage.set(_, _, value) {
+    if value is some(text) { unfinished.has_moves_of(text, round) }
+  }
+
   if not Storage.set(:local, storage_key, @writer.write(round)) { forget() }
 }
 
-pub fn forget() { _ = Storage.set(:local, storage_key, none) }
+pub fn forget() {
+  claim before Storage.set(_, key, _) { key != "progress" }
+
+  _ = Storage.set(:local, storage_key, none)
+}
 
 // A round that can't be read is reported and dropped, so that it's only reported once.
 pub fn recall() -> Unfinished? {
+  claim before Storage.set(_, key, _) { key != "progress" }
+
   round = unfinished.read(try Storage.get(:local, storage_key))
   if round is none {
     forget()

@@ -2,10 +2,11 @@
 // knocks are kept, and they're played again.
 import crc
 import json { Json }
+import ./burst { Burst }
 import ./geometry { Point }
 import ./hall { Hall }
 import ./link
-import ./round { Round, Undone }
+import ./round { Round, Undone, settled_by_its_knocks }
 
 pub data Unfinished { hall: Hall, round: Round, last_try: Undone?, is_borrowed: Bool }
 
@@ -23,6 +24,8 @@ pub type Writer { played: (Text, List<Knock>)? = none, outlook: u32 = 0 }
 pub fn Writer.new() -> Writer { Writer {} }
 
 pub fn Writer.write(edit self, unfinished: Unfinished) -> Text {
+  claim has_moves_of(result, unfinished)
+
   moves = moves_of(unfinished)
   if @played != (moves.hall, moves.knocks) {
     @played = (moves.hall, moves.knocks)
@@ -34,11 +37,21 @@ pub fn Writer.write(edit self, unfinished: Unfinished) -> Text {
 
 fn moves_of(unfinished: Unfinished) -> Moves {
   Unfinished { hall, round, last_try, is_borrowed } = unfinished
-  knocks = round.bursts
-    .filter(burst => burst.is_knock())
-    .map(burst => Knock { tick: burst.tick, x: burst.center.x, y: burst.center.y })
   mark = last_try.map(undone => Mark { x: undone.place.x, y: undone.place.y, haul: undone.haul })
-  Moves { hall: hall.name, knocks, now: round.now, mark, is_borrowed }
+  Moves { hall: hall.name, knocks: knocks_of(round), now: round.now, mark, is_borrowed }
+}
+
+fn knocks_of(round: Round) -> List<Knock> {
+  claim every burst in round.bursts { not burst.is_knock() or result.has(knock_at(burst)) }
+  claim every knock in result {
+    any burst in round.bursts { burst.is_knock() and knock_at(burst) == knock }
+  }
+
+  round.bursts.filter(burst => burst.is_knock()).map(knock_at)
+}
+
+fn knock_at(burst: Burst) -> Knock {
+  Knock { tick: burst.tick, x: burst.center.x, y: burst.center.y }
 }
 
 // A checksum of the hall's scraps, and of each chain to its end. It shows if they have changed,
@@ -63,6 +76,13 @@ fn seal(moves: Moves, outlook: u32) -> Sealed {
 
 // This is none if the text is damaged, or its knocks no longer play out as they did.
 pub fn read(text: Str) -> Unfinished? {
+  claim if result is some(back) {
+    has_moves_of(text, back) and back.round.scraps == back.hall.scraps()
+  }
+
+  // The broom is put at the mark, and has to stay on the floor.
+  claim if result?.last_try is some(undone) { undone.place.is_on_floor() }
+
   sealed = try json.try_decode<Sealed>(text)
   back = try play_again(sealed.moves)
   if seal(moves_of(back), outlook_of(back.hall, back.round)) == sealed { back } else { none }
@@ -98,4 +118,36 @@ fn run_to(edit round: Round, tick: Int) -> Bool {
 fn floor_place(x: Int, y: Int) -> Point? {
   place = Point { x: try i16.of(x), y: try i16.of(y) }
   if place.is_on_floor() { place } else { none }
+}
+
+pub spec fn has_moves_of(text: Str, unfinished: Unfinished) -> Bool {
+  json.try_decode<Sealed>(text) is some(sealed) and sealed.moves == moves_of(unfinished)
+}
+
+// If what was written comes back at all, it's the very round that was left, with the same hall,
+// tick, bursts, last try and owner. So it plays on just as that would have.
+pub proof fn comes_back_as_it_was_left(left: Unfinished, text: Str) {
+  require left.round.scraps == left.hall.scraps() and has_moves_of(text, left)
+  claim read(text) is none or read(text) == left
+
+  if read(text) is some(back) {
+    prove moves_of(back) == moves_of(left)
+    prove back.hall == left.hall
+    has_each_knock(left.round, back.round)
+    has_each_knock(back.round, left.round)
+    settled_by_its_knocks(left.round, back.round)
+  }
+}
+
+proof fn has_each_knock(one: Round, other: Round) {
+  require knocks_of(one) == knocks_of(other)
+  claim every burst in one.bursts { not burst.is_knock() or other.bursts.has(burst) }
+
+  prove every burst in one.bursts {
+    not burst.is_knock() or burst == Burst { tick: burst.tick, center: burst.center }
+  }
+
+  prove every burst in other.bursts {
+    not burst.is_knock() or burst == Burst { tick: burst.tick, center: burst.center }
+  }
 }
