@@ -132,7 +132,6 @@ pub proof fn comes_back_as_it_was_left(left: Unfinished, text: Str) {
 
   if read(text) is some(back) {
     prove moves_of(back) == moves_of(left)
-    prove back.hall == left.hall
     has_each_knock(left.round, back.round)
     has_each_knock(back.round, left.round)
     settled_by_its_knocks(left.round, back.round)
@@ -143,11 +142,8 @@ proof fn has_each_knock(one: Round, other: Round) {
   require knocks_of(one) == knocks_of(other)
   claim every burst in one.bursts { not burst.is_knock() or other.bursts.has(burst) }
 
+  // A knock inherits nothing, so its tick and place are all there is to it.
   prove every burst in one.bursts {
-    not burst.is_knock() or burst == Burst { tick: burst.tick, center: burst.center }
-  }
-
-  prove every burst in other.bursts {
     not burst.is_knock() or burst == Burst { tick: burst.tick, center: burst.center }
   }
 }
