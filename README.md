@@ -88,6 +88,8 @@ and struck through.
   is always the whole round's.
 - On the floor, the scraps that were left are faint, and lie where they were as the last chain faded.
   Knocks that would hide each other stand side by side, with a dotted line to where each fell.
+- On a phone that's held sideways, a review leaves out the hall's description, and puts the verdict
+  and its buttons above the tabs.
 
 ### Carrying on after a reload
 
@@ -103,6 +105,7 @@ and struck through.
   the hall's scraps have changed, or any chain would play out differently, even one that was running.
 - If storage is full, play goes on with no notice, and nothing is remembered until there's room, so
   that a round never comes back without its latest moves. A result has first call on the room.
+- A round that comes back already won or lost saves its result again, in case that had failed.
 
 ## Limits
 
@@ -194,6 +197,17 @@ Measuring a frame, and the page's handing it to the clock, are only tested.
 That the page records each result under the hall that was played, that a borrowed round stays marked
 as one, and that Look back is offered just when there's a sound round, are only tested.
 
+**Carrying on**
+- If the text that was written for a round is read back at all, it gives that very round: the same
+  hall, tick, bursts and "Last try", and borrowed just if it was. So it plays on as it would have.
+  This is for a round with its hall's own scraps, under rules that haven't changed since.
+- Whatever text is read, a mark that comes back is on the floor.
+- What's stored for the unfinished round is one round's text, whole, or nothing. Keeping, forgetting
+  and recalling it never write to the saved results. These rest on Stet's experimental model of a page.
+
+That a good round does come back, that a damaged or changed one is refused, when the page remembers
+and forgets, its taking up what was read, and that a result gets the room first, are only tested.
+
 **Links**
 - A link only ever opens as a finished round, whose hall and checksum the link itself gives. So one
   without a checksum is refused.
@@ -216,6 +230,10 @@ That a good link does open, and that another round has another checksum, are onl
 - **Second tries.** Generated knocks, waits, take-backs and windings are compared with playing the
   standing knocks straight through. On the page, the tick after each way of going back is read from
   the round's link. Buttons are held by mouse and by finger.
+- **Carrying on.** A round is written and read back after each of some generated moves, and at every
+  tick of one chain. One text is cut, shortened and changed at each character. The page is reloaded
+  paused, running, in a chain, after a win, borrowed, after a link, with two tabs, and with storage
+  that's damaged, full or nearly full.
 - **The pace.** The page is played at 4, 7, 30, 60 and 144 frames a second, with Pause and Hurry, and
   gives the same knocks and score. A page test's frames fall on whole milliseconds, so finer ones are
   given to the page through a port at 144 a second, and tried without it at each rate from 4 to 360.
@@ -226,7 +244,8 @@ That a good link does open, and that another round has another checksum, are onl
   in which up to three fingers can overlap, and a tap after a lift that was never reported.
 - **The layout.** In 154 sizes of window, the whole hall can be seen and nothing overlaps. In six, with
   and without a touch screen, so can all its buttons for play, with no scrolling. On a phone that's
-  held sideways they're beside the hall.
+  held sideways they're beside the hall. At 844 by 390, so can the verdict's buttons and the tabs, for
+  a win and a loss, whether it's the player's own, shared or borrowed.
 - **The rest of the page:** the keys, the hints, the figures, the replay, where crowded knocks stand
   on the floor, and sample pixels of the other drawings.
 
@@ -241,10 +260,10 @@ It's all in site/src.
 
 | Files | What they hold |
 |-|-|
-| geometry, drift, shape, burst, round, family, pace, progress | The rules and their claims. They use whole numbers for all that decides a chain |
+| geometry, drift, shape, burst, round, family, pace, progress, unfinished | The rules and their claims. They use whole numbers for all that decides a chain |
 | hall, pattern | The nine halls |
 | tally, report, listing, replay, link, words, look | What's worked out from a round, to show or share |
-| game, review, input, sound | The page's state, and what changes it |
+| game, review, input, sound, memory | The page's state, and what changes it |
 | device | Ports by which a test adds what only a real device does |
 | paint/ | The canvas. A round can be drawn at any time, so play and replay share their drawing |
 | app, and the rest | The views |
