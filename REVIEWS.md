@@ -1,0 +1,74 @@
+# Reviews
+
+## 2027-01-09, of 55325da
+
+Two bugs, both in carrying on after a reload. They were seen on the site from `stet build`, served on
+the loopback address, in headless Chromium with a real clock and a profile on disk. Each starts with
+nothing saved. A knock is given as its tick and place.
+
+### Bug 1: remembering a round can cost a win, if the browser is then killed
+
+**Input.** In Beginners’ Charms, miss at 0 (4450, 0), and let the hall run for 30 seconds. Start over,
+and win with 0 (2000, 3000). Ten seconds into its review, kill the whole browser with SIGKILL, as a
+forced quit would. Open the page again in the same profile.
+
+**Right answer.** The hall has three stars and its Look back, and Applied Patience is running.
+README.md says that a win is saved when the last scrap bursts. TICKET.md says that trouble with the
+unfinished round never costs a saved result, and that a round is forgotten when another is begun.
+
+**What it did.** The win was gone, with no warning. The abandoned miss came back at tick 250, with
+"Carrying on where you left off."
+
+That happened in all four tries, with the miss running for 30 to 130 seconds and the kill 10 to 20
+seconds into the review. The page from before rounds were remembered (18c5796) was given three of
+those tries, and kept the win each time, so it isn't just what a killed browser does to any page.
+Today's page kept the win when the wait before it had no knock, and when the kill came after 65 seconds.
+
+### Bug 2: in one tab, Back replaces the remembered round with an older one
+
+**Input.** In Beginners’ Charms, knock at 0 (-1000, -2000), and let the chain fade. Don't pause. In
+the same tab, open `?sweep=potions-dd186006_154.-1420.-950`, and reload to get the round back. Knock at
+(4450, 0), and pause, so that the page shows +8, +0 and one unused. Press the browser's Back, wait two
+seconds, and press Forward. The page again shows both knocks, paused. Reload.
+
+**Right answer.** Both knocks come back, at the tick of the pause, which was 326. TICKET.md says that
+a paused round comes back at the very same tick with its standing knocks. Its limit for several tabs
+doesn't apply, since there was only one, and the player made no move after pausing.
+
+**What it did.** It said "Carrying on where you left off.", at tick 350 with +8 and two unused. The
+second knock was lost with no warning. If the hall is paused before the link is opened, both come back.
+
+### For the owner to decide
+
+README.md names each of these, and each was tried. They aren't counted as bugs, but can cost a player.
+
+1. **Should a glance at a friend's link be able to end a round?** With a round paused in one tab, Try
+   it yourself on a link in a second tab forgets it, though no knock is made there. The first tab still
+   shows its round, and loses it on a reload with no notice. Retry on a link replaces the round too.
+2. **Should Start over ask first, or be undoable?** One press of R ends for good a round that has just
+   been brought back.
+3. **Should the page say when a round can't be remembered?** With storage full, the next knock drops
+   the copy that was kept. A reload then loses the whole round, with no notice before or after.
+4. **Should results that are cut short be salvaged?** With only the last `}` missing, no hall is swept,
+   though the result itself is whole. The page does give its notice.
+
+The other two limits, a link of three misses opening in another hall and the 16 months, are as
+README.md says, and harmless.
+
+### What else was tried, with nothing found
+
+- 108 random rounds over all nine halls, worked out by a separate model in Python, with knocks at the
+  wall, on the tick that a chain fades, and near the last tick that a link holds. The page accepted each
+  link's checksum, and its list had the model's tree, row for row.
+- 18 of those were retried, wound, taken back and reloaded between moves, and 27 times in all after the
+  last knock. Each ended with its first link and earned nothing. Their verdicts' buttons were in sight
+  at 844 by 390.
+- Killing only the tab's process brought the round back with its latest knock.
+- Nine kinds of nonsense in place of the remembered round, including very deep JSON and huge numbers.
+  Each was reported and left the results alone.
+- Storage that's blocked, full, or full and then free. A result that can't be saved is reported, and is
+  saved with the next one.
+- Links that are empty, badly encoded, or among other parameters. Double clicks on each Retry button
+  in six sizes of window. Ctrl+R, Ctrl+Z, keys in a dialog, and keys after a click off the canvas.
+
+Only Chromium was tried, with no real phone, and the sound wasn't heard.
