@@ -125,7 +125,9 @@ brought back.
 
 ## What's proved
 
-These hold for any scraps and any knocks, in every call that returns.
+These hold for any scraps and any knocks, unless the code panics or never finishes. They're about the
+game's rules. That the page gives those rules the right hall, round and press, and shows their answers,
+is only tested. What's proved of drawing and saving rests on Stet's experimental model of a page.
 
 **The chain**
 - A round starts with all the scraps that it's given, and none has burst.
@@ -142,8 +144,8 @@ These hold for any scraps and any knocks, in every call that returns.
 Where a scrap is, and whether a ring of a given shape touches it, are only tested.
 
 **Going back**
-- Taking back removes just the latest knock and the bursts after it, counts those, and returns to
-  that knock's tick, where it can be made again. With no knock, it changes nothing.
+- Taking back removes just the latest knock and its chain, and counts the scraps that it had cleared.
+  It returns to that knock's tick, where it can be made again. With no knock, it changes nothing.
 - Winding is accepted just when the broom could knock. It changes only the time, by the ticks asked
   for, but stops where the last chain faded, or at 0.
 - Both keep every rule of the chain above. Two rounds with the same scraps, standing knocks and time
@@ -158,22 +160,22 @@ buttons are only tested.
   lingering. Doubled moves the halves three fifths of the reach each way, and leaves four fifths.
 - A ring is at its heart until it sets out, at its rim once it has arrived, and never beyond it.
   One that's inside out does the same in reverse.
-- The doublings that count as idle are just the quirks that left the burst as it was. There's one for
-  each doubling past the third.
+- The quirks that are counted as changing nothing are just those that left the burst as it was.
+  There's one for each doubling past the third.
 
 A plain burst's size and time, a ring's speed along the way, and the page's sentence and badges for
-idle doublings are only tested.
+those doublings are only tested.
 
 **The tree**
 - The tree has every cleared scrap exactly once, and no other. Each hangs from the burst that set it
   off, and following parents always leads to a knock.
-- The list's outline is built from one row for each burst, with its scrap's name and its parent's row.
-- The canvas is told to draw each cleared scrap once in the tree, with one branch from its parent's
-  spot to its own. Each has a seat in the row below its parent's. The claims about drawing rest on
-  Stet's experimental model of a page.
+- The list is given one row for each knock and each cleared scrap. A scrap's row has its name, and
+  says which row set it off.
+- The canvas is told to draw each cleared scrap once in the tree, with one branch from its parent.
+  Each is given the level just below its parent's.
 
-What extra/tree_view makes of the rows, the spots' coordinates, the pixels, and the page's handing
-the finished round to both are only tested.
+That the list shows those rows and nests them rightly, where things land on the canvas, and a scrap's
+story and the counts beside it are only tested.
 
 **The clock**
 - A frame moves the hall's time on by just its length: four times that in a hurry, and not at all in
@@ -181,38 +183,41 @@ the finished round to both are only tested.
 - The round goes through every tick in turn, and a frame does nothing else to it. So however the
   time is cut into frames, knocks at the same ticks give the same chains.
 
-Measuring a frame, and the page's handing it to the clock, are only tested.
+Measuring a frame is only tested.
 
 **Results**
-- An outcome has the round's own counts of scraps left and knocks used, and earns stars as above.
+- A result has the round's own counts of scraps left and knocks used, and earns stars as above.
 - Recording it leaves that hall's best at least as good as it, and as the best before. It changes no
-  other hall's result or round, and stores no other result.
-- A better result is stored with its own round's link, and so is an equal one if no round is kept.
+  other hall's result or round, and adds no other result.
+- A better result is recorded with its own round's link, and so is an equal one if no round is kept.
   Otherwise nothing changes.
-- A kept round is only given out if it's a finished round whose link names that hall, and whose
-  result is that hall's best. That's checked on every call, by playing it again.
-- The page saves a result only while the round is marked as the player's own. This rests on Stet's
-  experimental model of a page.
+- Look back is only given a finished round whose link names that hall, and whose result is that hall's
+  best. That's checked on every call, by playing it again.
+- The page saves a result only while the round is marked as the player's own.
 
-That the page records each result under the hall that was played, that a borrowed round stays marked
-as one, and that Look back is offered just when there's a sound round, are only tested.
+It isn't proved that results last: writing them to the browser, reading them back, and keeping the good
+ones when some are damaged are only tested. It's also only tested that a borrowed round stays marked as
+one, and that Look back is offered just when a good round is kept.
 
 **Carrying on**
-- If the text that was written for a round is read back at all, it gives that very round: the same
-  hall, tick, bursts and "Last try", and borrowed just if it was. So it plays on as it would have.
-  This is for a round with its hall's own scraps, under rules that haven't changed since.
-- Whatever text is read, a mark that comes back is on the floor.
-- What's stored for the unfinished round is one round's text, whole, or nothing. Keeping, forgetting
-  and recalling it never write to the saved results. These rest on Stet's experimental model of a page.
+- If a round that was written down is read back at all, it's that very round: the same hall, tick,
+  bursts and "Last try", and borrowed just if it was. So it plays on as it would have, as long as the
+  hall and the rules haven't changed.
+- Whatever is read back, the mark for its "Last try" is on the floor.
+- A round is only ever stored whole. Remembering it, forgetting it and reading it back never overwrite
+  the saved results.
 
-That a good round does come back, that a damaged or changed one is refused, when the page remembers
-and forgets, its taking up what was read, and that a result gets the room first, are only tested.
+It isn't proved that the stored round is the latest one, or that remembering it never costs a result.
+REVIEWS.md has a case where each fails. It's only tested that a round is stored and forgotten at the
+right times, that a good one does come back, that a damaged or changed one is refused, and that a result
+gets the room first.
 
 **Links**
-- A link only ever opens as a finished round, whose hall and checksum the link itself gives. So one
-  without a checksum is refused.
+- A link only ever opens as a finished round that matches the link's checksum, under the name of the
+  link's hall. So one without a checksum is refused.
 
-That a good link does open, and that another round has another checksum, are only tested.
+It's only tested that a round's link holds its knocks, that a good link opens and plays them among that
+hall's scraps, and that another round has another checksum. Look back relies on these too.
 
 ## What's only tested
 
