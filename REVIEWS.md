@@ -72,3 +72,73 @@ README.md says, and harmless.
   in six sizes of window. Ctrl+R, Ctrl+Z, keys in a dialog, and keys after a click off the canvas.
 
 Only Chromium was tried, with no real phone, and the sound wasn't heard.
+
+## 2027-01-09, of f3b5788
+
+A second review of the same code, of what the first left out: touch, drawing, the review's controls,
+small screens and slow devices. It found two small bugs, and neither loses saved work. The two above
+are still open, and weren't tried again. All was seen on the site from `stet build`, in headless Chromium.
+
+### Bug 3: a pinch knocks if one of its fingers is just outside the hall
+
+**Input.** On a touch screen of 390 by 844, open the page and press Pause. Put one finger on the floor
+at pixel (195, 280), and another just above the hall at (195, 185). Spread them by 60 pixels each, as
+if to zoom in, and lift both.
+
+**Right answer.** The hall is still paused, with three knocks unused. README.md says that "a pinch costs
+nothing". Its rule speaks only of fingers that touch the hall, but a player can't see the canvas's edge.
+
+**What it did.** It didn't zoom. It knocked where the first finger was lifted, for +0, and ended the
+pause. Take back gets the knock back. The same happened with the fingers put down in the other order,
+and at 844 by 390 with them at (290, 170) and (400, 150). With both on the hall, nothing was knocked.
+
+### Bug 4: the floor and the wall vanish after the browser's graphics restart
+
+**Input.** Open the page in a Chromium that draws canvases through its GPU process. Here that took
+`--enable-gpu --ignore-gpu-blocklist --enable-gpu-rasterization --use-angle=swiftshader
+--enable-unsafe-swiftshader`. Send the DevTools command `Browser.crashGpuProcess`, which stands in for
+a graphics driver's reset, and wait ten seconds. The browser reports each canvas as lost, then restored.
+
+**Right answer.** The whole hall is drawn again, as the scraps and the broom are. The wall is what shows
+where a knock can fall.
+
+**What it did.** In all three tries the floor and the wall were gone, and the scraps drifted over the
+page's background. Start over and choosing another hall didn't bring them back. Resizing the window or
+reloading did.
+
+### For the owner to decide
+
+These were tried, and aren't counted as bugs.
+
+5. **Should an upright phone show the verdict without scrolling?** At 390 by 664, 375 by 667 and 360 by
+   640, a review's verdict and all its buttons are below the window. Even at 390 by 844, no Retry
+   button of a lost round is wholly in sight. The ticket asks only for 844 by 390, but its reason, that
+   nobody would know they exist, holds here too.
+6. **Should picking the hall that's already in play go back to its round?** In Halls, a click on the
+   highlighted hall ends the round for good, without asking. README.md warns only of "a change of hall".
+   Look back ends it too, as README.md says.
+7. **Should a finger be able to repeat a knock that was undone?** Space does, but a finger has to hit the
+   very spot. At 390 by 844, a tap three pixels from the mark lost the win in 7 of 36 tries, at worst
+   clearing 7 of 30. A double tap on Take back also undoes two knocks, and only the earlier is marked.
+8. **Are three stars meant to come by luck?** One knock at a random time and place cleared the hall in
+   292 of 1,800 rounds. That ran from 13 of 200 in Detention to 68 of 200 in Copying Class.
+
+### What else was tried, with nothing found
+
+- About 12,000 random clicks, taps, keys, resizes, links and reloads, through 261 reviews. Nothing
+  panicked, no best result got worse, and no shared or borrowed round earned one. All 86 reloads of a
+  paused round showed the same figures as before.
+- The white circles, in those 1,800 rounds. Each scrap that they'd mark did burst, and the broom set off
+  no other.
+- Double taps on Retry at 844 by 390, where Start over takes its place. A second tap within half a
+  second is ignored.
+- Eleven kinds of odd or damaged results, each followed by a save, and damage twice in a row. A win
+  followed by the browser's Back to an older page, and storage cleared from another tab.
+- The keys after a button is disabled, a dialog is closed or a notice is dismissed, and with Caps Lock
+  and French keys. With a Russian layout, the keys in the places of P, comma and period do nothing.
+- Holding Earlier to its limit, the replay's slider, a hidden tab, and a review in larger text.
+- A processor slowed six times, with nine results saved: the longest stall was 0.35 seconds, on opening.
+  Over the last 40 of 61 rounds in one tab, memory grew by under half a megabyte.
+
+Touch and the graphics restart were emulated. No real phone or other browser was tried, and the sound
+wasn't heard.
