@@ -1,5 +1,6 @@
 // Drives the built site in a whole Chromium, with a profile on disk, for what a page test's browser
 // can't do. The site is served on the loopback address, from the folder that SITE names.
+import assert from "node:assert/strict";
 import { spawn } from "node:child_process";
 import { once } from "node:events";
 import { mkdtempSync, readFileSync, rmSync } from "node:fs";
@@ -7,6 +8,7 @@ import { createServer } from "node:http";
 import { tmpdir } from "node:os";
 import { extname, join } from "node:path";
 import { setTimeout as sleep } from "node:timers/promises";
+import { isDeepStrictEqual } from "node:util";
 
 const site = process.env.SITE ?? "site/tmp/site";
 const types = { ".html": "text/html", ".js": "text/javascript", ".svg": "image/svg+xml" };
@@ -202,13 +204,26 @@ class Browser {
     );
   }
 
+  async untilTexts(selector, expected) {
+    const deadline = Date.now() + 10_000;
+    while (Date.now() < deadline && !isDeepStrictEqual(await this.texts(selector), expected)) {
+      await sleep(20);
+    }
+
+    assert.deepEqual(await this.texts(selector), expected);
+  }
+
   async passToReview() {
     while ((await this.texts(".verdict")).length == 0) await this.pass(10);
   }
 
   // The link to the round that's being reviewed.
   async copiedSweep() {
-    await this.ask(() => void (navigator.clipboard.writeText = async text => (window.copied = text)));
+    await this.ask(() => {
+      window.copied = null;
+      navigator.clipboard.writeText = async text => void (window.copied = text);
+    });
+
     await this.click("Copy link");
     await this.until(() => !!window.copied);
     return (await this.ask(() => window.copied)).split("=")[1];
