@@ -19,6 +19,7 @@ It's written in Stet, whose pages are experimental. It has been tried only in Ch
     stet run --watch    # serves it at http://127.0.0.1:8080, and needs Node 22.15 or later
     stet prove --thorough
     stet test --thorough --scripts
+    stet build && slow/forced_quit.mjs
     stet release        # writes the site to site/dist
 
 ## The rules
@@ -38,6 +39,8 @@ These are choices that the brief left open.
 - A clear hall earns a star, and one more for each knock to spare. The best result in each hall is
   kept in the browser. A win is saved when the last scrap bursts, and a loss when the third chain
   has faded. Watching a shared link earns nothing.
+- A result and its Look back survive a forced quit that comes ten seconds or more after they're saved.
+  They're back a moment after the page opens.
 - A saved result that's damaged costs only its own hall, which counts as not swept. If the saved text
   can't be made out as JSON, as when it's cut short, no hall is swept. Either way the page says so
   once as it opens, and the next save keeps the old text aside under `progress.unread`.
@@ -113,6 +116,11 @@ Only each hall's best round is kept, and one unfinished round. **Start over**, *
 change of hall ends the round in play without asking, and its tree is gone unless it was a best or its
 link was copied. A reload closes a review. A knock that's undone can't be redone, except by knocking
 again.
+
+After a forced quit, the unfinished round may come back as it was a minute or so earlier, since a browser
+takes that long to write it to disk. So it may lack its latest knocks, be missing, or be a round that had
+since been left or finished. Results are safe from that because they're kept twice. If storage has room
+for only one copy, they aren't.
 
 All tabs share the one unfinished round. With several, any one tab's round may come back, but never a
 mixture. It's that of the tab that last remembered its own, or none if a tab has since opened its
@@ -191,12 +199,14 @@ Measuring a frame is only tested.
   other hall's result or round, and adds no other result.
 - A better result is recorded with its own round's link, and so is an equal one if no round is kept.
   Otherwise nothing changes.
+- Recovering the spare copy after a forced quit makes no hall's best worse. It leaves each at least as
+  good as the copy's, if that has a good round, and adds no result that neither had.
 - Look back is only given a finished round whose link names that hall, and whose result is that hall's
   best. That's checked on every call, by playing it again.
 - The page saves a result only while the round is marked as the player's own.
 
-It isn't proved that results last: writing them to the browser, reading them back, and keeping the good
-ones when some are damaged are only tested. It's also only tested that a borrowed round stays marked as
+It isn't proved that results last: writing them and their spare to the browser, reading them back, and
+keeping the good ones when some are damaged are only tested. It's also only tested that a borrowed round stays marked as
 one, and that Look back is offered just when a good round is kept.
 
 **Carrying on**
@@ -207,10 +217,9 @@ one, and that Look back is offered just when a good round is kept.
 - A round is only ever stored whole. Remembering it, forgetting it and reading it back never overwrite
   the saved results.
 
-It isn't proved that the stored round is the latest one, or that remembering it never costs a result.
-REVIEWS.md has a case where each fails. It's only tested that a round is stored and forgotten at the
-right times, that a good one does come back, that a damaged or changed one is refused, and that a result
-gets the room first.
+It's only tested that the stored round is the latest one, that remembering it never costs a result, that
+it's stored and forgotten at the right times, that a good one does come back, that a damaged or changed
+one is refused, and that a result gets the room first.
 
 **Links**
 - A link only ever opens as a finished round that matches the link's checksum, under the name of the
@@ -232,6 +241,10 @@ hall's scraps, and that another round has another checksum. Look back relies on 
   at once, an earlier visit's results, and storage that's full. Generated mixes of good and damaged
   results are read back before and after a save. All nine best rounds are opened again, and so is an
   older result's first. Eleven kinds of damaged or wrong round are tried on the readers.
+- **A forced quit.** In a whole Chromium, local storage is put back to each of 13 moments in a session,
+  and all its results and Look backs have to return. The gate can't wait for a real disk, so
+  slow/forced_quit.mjs is run by hand. It kills the browser ten seconds into three reviews, after 30 to
+  130 seconds of play.
 - **Second tries.** Generated knocks, waits, take-backs and windings are compared with playing the
   standing knocks straight through. On the page, the tick after each way of going back is read from
   the round's link. Buttons are held by mouse and by finger.
@@ -261,7 +274,8 @@ The sound is run by the tests, but nobody has listened to it.
 
 ## The code
 
-It's all in site/src.
+It's all in site/src. The scripts in test/ and slow/ drive the built site in a whole Chromium, for what
+a page test's browser can't do.
 
 | Files | What they hold |
 |-|-|

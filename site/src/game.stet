@@ -27,6 +27,16 @@ live saved = storage.slot("progress", Progress(), from_text: read_whole)
 live saved_text = storage.slot("progress", Text(""), from_text: as_written)
 pub live progress = @saved.found else salvage(@saved_text.value) else Progress()
 
+// A browser that's killed can undo a minute of saves, so the results have a copy in an area that
+// outlasts that. What was undone there comes back a moment after the page opens.
+live spare = storage.slot(
+  "progress",
+  Progress(),
+  area: :unsent,
+  shows_notice: false,
+  on.outside_change: recover_results(),
+)
+
 fn as_written(text: Str) -> Text? { text }
 
 task report_damage {
@@ -35,7 +45,9 @@ task report_damage {
   }
 }
 
-pub var hall = @progress.next_hall() else Hall.charms
+live opening_hall = @progress.next_hall() else Hall.charms
+
+pub var hall = @opening_hall
 pub var round = Round(@hall.scraps())
 
 // Where the broom is held. It's always on the floor.
@@ -87,9 +99,11 @@ pub fn carry_on() {
   if is_decided() and @origin == :own { save_outcome() }
 }
 
+fn has_moves() -> Bool { @round.knocks_used() > 0 or @last_try is not none }
+
 // With nothing to lose, this leaves alone whatever another tab has remembered.
 fn remember() {
-  if @round.knocks_used() == 0 and @last_try is none { return }
+  if not has_moves() { return }
   memory.keep(Unfinished {
     hall: @hall,
     round: @round,
@@ -199,10 +213,30 @@ fn save_outcome() {
   @saved_text.read_again()
   (swept, played, text) = (@hall, @round, @saved_text.value)
   @saved.change(it => {
-    // In place of damaged text, the slot gives its default.
-    if it == Progress() { it = salvage(text) else Progress() }
+    mend(edit it, text)
     it.record(swept, played)
   })
 
+  @spare.set(@progress)
   remember()
+}
+
+// Another tab's save also changes the spare, but then there's nothing to recover.
+fn recover_results() {
+  @saved.read_again()
+  @saved_text.read_again()
+  if @spare.value == @progress { return }
+  (recovered, text, opened_in) = (@spare.value, @saved_text.value, @opening_hall)
+  @saved.change(it => {
+    mend(edit it, text)
+    it.take_in(recovered)
+  })
+
+  // The page may have opened in a hall that turns out to have been cleared.
+  if @hall == opened_in and @hall != @opening_hall and not has_moves() { start(@opening_hall) }
+}
+
+// In place of damaged text, the slot gives its default.
+fn mend(edit found: Progress, text: Str) {
+  if found == Progress() { found = salvage(text) else Progress() }
 }

@@ -136,6 +136,29 @@ pub fn Progress.record(edit self, hall: Hall, round: Round) {
   @rounds[hall.name] = link.write(hall, round)
 }
 
+// Records each round that `other` has kept.
+pub fn Progress.take_in(edit self, other: Progress) {
+  // No hall ends up worse than it was in either.
+  claim every hall: Hall { is_as_good(@best(hall), (old self).best(hall)) }
+  claim every hall: Hall {
+    other.best_round(hall) is none or is_as_good(@best(hall), other.best(hall))
+  }
+
+  // Nor does it have a result that neither had.
+  claim every hall: Hall {
+    @best(hall) == (old self).best(hall) or @best(hall) == other.best(hall)
+  }
+
+  for hall in Hall.all {
+    if other.best_round(hall) is some(round) { @record(hall, round) }
+  }
+}
+
+spec fn is_as_good(result: Outcome?, rival: Outcome?) -> Bool {
+  theirs = rival else return true
+  result is some(mine) and mine.left <= theirs.left and mine.stars() >= theirs.stars()
+}
+
 pub fn Progress.stars(self, hall: Hall) -> Int { @best(hall)?.stars() else 0 }
 
 // The first hall that hasn't been cleared, if there is one.

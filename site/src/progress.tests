@@ -40,6 +40,27 @@ test "each hall keeps the first of its best rounds, through saving and reading b
   }
 }
 
+test "taking in a later copy of the results gives that copy, and an earlier one changes nothing" {
+  rounds: List<(Hall, List<(Int, Int, Int)>)> = [
+    (:charms, misses),
+    (:charms, winning_knocks(:charms)),
+    (:patience, misses),
+    (:charms, [perfect_knock(:charms)]),
+  ]
+
+  var earlier = Progress(), later = Progress()
+  kept = each(0..=rounds.size)
+  for index, (hall, knocks) in rounds {
+    if index < kept { earlier.record(hall, played(hall, knocks)) }
+    later.record(hall, played(hall, knocks))
+  }
+
+  var merged = copy later
+  merged.take_in(earlier)
+  earlier.take_in(later)
+  expect merged == later and earlier == later
+}
+
 const two_stars = "charms-db125e3f_602.1410.-680_1076.2310.-1170"
 
 fn saved_with(round: Str) -> Text {

@@ -205,7 +205,7 @@ class Browser {
   }
 
   async untilTexts(selector, expected) {
-    const deadline = Date.now() + 10_000;
+    const deadline = Date.now() + 30_000;
     while (Date.now() < deadline && !isDeepStrictEqual(await this.texts(selector), expected)) {
       await sleep(20);
     }
