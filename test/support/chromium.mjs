@@ -164,6 +164,12 @@ class Browser {
     return this.#leave(() => this.tellTab("Page.reload"));
   }
 
+  // Goes Back or Forward. Returns whether that woke a page that the browser had kept.
+  async go(steps) {
+    await this.#leave(() => this.ask(steps => void setTimeout(() => history.go(steps)), steps));
+    return this.ask(() => !!window.left);
+  }
+
   async pass(ticks) {
     await this.ask(ticks => (clock.limit += ticks * 20), ticks);
     while (await this.ask(() => clock.now < clock.limit)) await sleep(50);
