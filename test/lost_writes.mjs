@@ -37,12 +37,7 @@ for (const [name, beginning] of Object.entries(beginnings)) {
     const noteMoment = async () => moments.push(await browser.ask(() => ({ ...localStorage })));
     await reopenWith(browser, beginning);
     for (const [title, knocks] of session) {
-      await browser.click("Halls");
-      await browser.ask(title => {
-        [...document.querySelectorAll(".hall strong")].find(it => it.textContent == title).click();
-      }, title);
-
-      await browser.frames(2);
+      await browser.choose(title);
       let now = 0;
       for (const [tick, x, y] of knocks) {
         await browser.pass(tick - now);

@@ -202,6 +202,15 @@ class Browser {
     await this.frames(2);
   }
 
+  async choose(title) {
+    await this.click("Halls");
+    await this.ask(title => {
+      [...document.querySelectorAll(".hall strong")].find(it => it.textContent == title).click();
+    }, title);
+
+    await this.frames(2);
+  }
+
   // Each match's label, or else its text.
   texts(selector) {
     return this.ask(
