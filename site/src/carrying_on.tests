@@ -146,6 +146,24 @@ test "a reload never goes back before the latest knock, nor brings back one that
   expect last_try(tab) == "Last try: +0" and next_knock(tab) == "10.4450.0"
 }
 
+test "a paused round comes back at the tick that it was wound to, either way" {
+  set_time_limit(120s)
+  tab = open_page()
+  click_at(tab, Point { x: -1000, y: -2000 })
+  (paused_at, button) = each((240, "Later"), (260, "Earlier"))
+  pass_ticks(tab, paused_at)
+  tab.press("p")
+  for _ in 0..2 { tab.click(button) }
+  tab.reload()
+  for _ in 0..2 {
+    click_at(tab, Point { x: 4450 })
+    wait(1s)
+  }
+
+  wait(3s)
+  expect copied_sweep(tab) == "charms-d015c8f9_0.-1000.-2000_250.4450.0_300.4450.0"
+}
+
 test "a round with no knock and no last try isn't remembered, even if it's paused and wound" {
   tab = open_page()
   choose(tab, :exams)
