@@ -102,6 +102,9 @@ and struck through.
   broom is at the mark, or else in the middle. A borrowed round comes back borrowed.
 - If the hall was paused, it's at the very same tick. Otherwise it's up to 50 ticks earlier, but never
   before the latest knock. A chain that was running goes on when play does.
+- If Back or Forward returns to a round in play, the remembered round takes its place, paused, just as
+  after a reload. If the round has been ended since, its hall starts over. A review, a hall with no
+  standing knock or "Last try", and a round that there was no room to remember are as they were left.
 - A link opens in its place, and watching that leaves what's remembered alone. Retrying the link makes
   that the round in play. If the link is damaged, the page says so and brings the round back.
 - If what's remembered is damaged, the page says so once, drops it and opens as usual. So it does if
@@ -251,7 +254,8 @@ hall's scraps, and that another round has another checksum. Look back relies on 
 - **Carrying on.** A round is written and read back after each of some generated moves, and at every
   tick of one chain. One text is cut, shortened and changed at each character. The page is reloaded
   paused, running, in a chain, after a win, borrowed, after a link, with two tabs, and with storage
-  that's damaged, full or nearly full.
+  that's damaged, full or nearly full. In a whole Chromium, Back and Forward wake pages that were left
+  running, paused or about to win, after each of five moves in a newer page.
 - **The pace.** The page is played at 4, 7, 30, 60 and 144 frames a second, with Pause and Hurry, and
   gives the same knocks and score. A page test's frames fall on whole milliseconds, so finer ones are
   given to the page through a port at 144 a second, and tried without it at each rate from 4 to 360.

@@ -86,7 +86,10 @@ fn take_up(chosen: Hall, take own: Round) {
 
 // Brings back the round that was left unfinished, if there is one.
 pub fn carry_on() {
-  left = memory.recall() else return
+  if memory.recall() is some(left) { bring_back(left) }
+}
+
+fn bring_back(take left: Unfinished) {
   @hall = left.hall
   @round = left.round
   @origin = if left.is_borrowed { :borrowed } else { :own }
@@ -99,17 +102,32 @@ pub fn carry_on() {
   if is_decided() and @origin == :own { save_outcome() }
 }
 
+// Back and Forward can wake a page as it was left, after another has taken up its round. If this
+// one played on, it would remember its own over that, so it goes by what's remembered, as a reload
+// does.
+task catch_up {
+  loop {
+    await Window.wait_for(["pagehide"])
+    was_remembered = memory.has_round()
+    await Window.wait_for(["pageshow"])
+    if review.report is not none or not has_moves() { continue }
+    match memory.recall() {
+      some(left) => if left != in_play() or not @is_paused { bring_back(left) }
+      // It has been ended since, unless there had been no room for it.
+      none => if was_remembered { start(@hall) }
+    }
+  }
+}
+
 fn has_moves() -> Bool { @round.knocks_used() > 0 or @last_try is not none }
 
 // With nothing to lose, this leaves alone whatever another tab has remembered.
 fn remember() {
-  if not has_moves() { return }
-  memory.keep(Unfinished {
-    hall: @hall,
-    round: @round,
-    last_try: @last_try,
-    is_borrowed: @origin != :own,
-  })
+  if has_moves() { memory.keep(in_play()) }
+}
+
+fn in_play() -> Unfinished {
+  Unfinished { hall: @hall, round: @round, last_try: @last_try, is_borrowed: @origin != :own }
 }
 
 // Goes back from a review to just before a knock, counting from 1.

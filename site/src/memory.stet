@@ -1,6 +1,6 @@
 // Where the browser keeps the unfinished round. It has a key to itself, apart from the results, and
-// is always written whole, so that two tabs can't mix their rounds. Each function here claims that
-// it never writes to the results.
+// is always written whole, so that two tabs can't mix their rounds. Each function that writes
+// claims that it leaves the results alone.
 import widgets/toasts
 import ./unfinished { Unfinished, Writer }
 
@@ -23,6 +23,8 @@ pub fn forget() {
 
   _ = Storage.set(:local, storage_key, none)
 }
+
+pub fn has_round() -> Bool { Storage.get(:local, storage_key) is not none }
 
 // A round that can't be read is reported and dropped, so that it's only reported once.
 pub fn recall() -> Unfinished? {
