@@ -1,7 +1,10 @@
 // What's in sight on a phone that's held upright.
 import test_tabs { BrowserTab, css, open_blank_tab, wait }
 import ./geometry { Point }
-import ./tabs { click_at, notices, pass_ticks, play, status }
+import ./hall { Hall }
+import ./helpers { played }
+import ./link
+import ./tabs { click_at, next_knock, notices, pass_ticks, play, status }
 
 with test_tabs
 
@@ -74,4 +77,61 @@ test "the six buttons for play are in sight, and clear of the notice after a rel
   wait(400ms)
   expect notices(tab) == ["Carrying on where you left off. ×"]
   expect_play_in_sight(tab, phones)
+}
+
+// The others are larger phones, and those on both sides of the change of layout in style.css.
+const more_phones =
+  phones[..] + [(360, 799), (360, 800), (412, 732), (430, 799), (430, 800), (639, 800)]
+
+test "so does any review, whoever's round it is and however it's shown, on any of these phones" {
+  set_time_limit(5m)
+  round = played(:charms, each(won_in_three, lost_in_three))
+  tab = open_phone(address: "/?sweep={link.write(:charms, round)}", has_touch: each(true, false))
+  expect_review_in_sight(tab, more_phones, ["Try it yourself"])
+  tab.click("Retry from knock 3")
+  _ = next_knock(tab)
+  wait(6s)
+  expect tab.count(css(".borrowed")) == 1
+  for mode in ["Family tree", "On the floor", "Slow replay"] {
+    tab.click(mode)
+    expect_review_in_sight(tab, more_phones, ["Try again"])
+  }
+}
+
+test "no hall's title or description pushes any of that out of sight" {
+  set_time_limit(5m)
+  tab = open_phone()
+  for hall in Hall.all {
+    tab.visit(
+      "/?sweep={link.write(hall, played(hall, [(0, 4450, 0), (80, 4450, 0), (160, 4450, 0)]))}"
+    )
+    expect_review_in_sight(tab, phones, ["Try it yourself"])
+    tab.click("Try it yourself")
+    expect_play_in_sight(tab, phones)
+  }
+}
+
+test "a review opens in sight even if the page was scrolled during the last chain" {
+  set_time_limit(120s)
+  tab = open_phone()
+  for _ in 0..3 {
+    wait(1s)
+    click_at(tab, Point { x: 4450 })
+  }
+
+  tab.scroll_by(css("h1"), 0.0, 300.0)
+  expect tab.bounding_box(css("#hall")).y < 0.0
+  wait(3s)
+  expect_review_in_sight(tab, [(360, 640)], ["Try again"])
+}
+
+test "no pile of notices covers a button for play" {
+  set_time_limit(120s)
+  tab = open_phone(has_touch: each(true, false))
+  tab.press("space")
+  tab.store(:local, "progress", "oops")
+  tab.visit("/?sweep=damaged")
+  wait(400ms)
+  expect notices(tab).size == 3
+  expect_play_in_sight(tab, more_phones)
 }
