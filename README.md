@@ -93,6 +93,10 @@ and struck through.
   Knocks that would hide each other stand side by side, with a dotted line to where each fell.
 - On a phone that's held sideways, a review leaves out the hall's description, and puts the verdict
   and its buttons above the tabs.
+- On one that's held upright, a review opens at the top of the page, with the tree, the verdict's first
+  line, its buttons and then the tabs. The tree shrinks only if those wouldn't fit, and not below 280
+  pixels. Notices are at the top. In a window under 800 pixels tall, the figures and the hall's
+  description go under the buttons, in play too.
 
 ### Carrying on after a reload
 
@@ -264,10 +268,12 @@ hall's scraps, and that another round has another checksum. Look back relies on 
   damaged, or if a change to the rules or the hall would make it play out differently.
 - **Which presses knock.** Double clicks and taps are tried across both dialogs, and so is each order
   in which up to three fingers can overlap, and a tap after a lift that was never reported.
-- **The layout.** In 154 sizes of window, the whole hall can be seen and nothing overlaps. In six, with
+- **The layout.** In 168 sizes of window, the whole hall can be seen and nothing overlaps. In six, with
   and without a touch screen, so can all its buttons for play, with no scrolling. On a phone that's
   held sideways they're beside the hall. At 844 by 390, so can the verdict's buttons and the tabs, for
-  a win and a loss, whether it's the player's own, shared or borrowed.
+  a win and a loss, whether it's the player's own, shared or borrowed. So can they and the tree on upright
+  phones of 360 by 640, 375 by 667, 390 by 664 and 390 by 844, where the buttons for play are also clear
+  of up to three notices.
 - **The rest of the page:** the keys, the hints, the figures, the replay, where crowded knocks stand
   on the floor, and sample pixels of the other drawings.
 

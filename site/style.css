@@ -248,3 +248,53 @@ dialog h2 {
     margin-top: 0.5rem;
   }
 }
+
+/* On a phone that's held upright, the buttons have first call on the room under the hall. */
+@media (width < 40rem) and (orientation: portrait) {
+  main {
+    --above-hall: 13rem;
+    display: grid;
+    grid-template: none / minmax(0, 1fr);
+  }
+
+  .middle,
+  .panel {
+    grid-area: auto;
+  }
+
+  /* At the bottom, a notice would cover them. */
+  .app .toasts {
+    --toasts-inset: 2.5rem 1rem auto auto;
+  }
+
+  /* The verdict comes before the tabs, so that no way of looking back can push it out of sight. */
+  main:has(.verdict) {
+    .middle {
+      display: contents;
+    }
+
+    /* The tree shrinks only if the verdict and the tabs wouldn't fit under it. */
+    .stage {
+      order: 1;
+      justify-self: stretch;
+      margin-inline: max(-0.75rem, (100% - max(17.5rem, 100dvh - var(--above-hall) - 12rem)) / 2);
+    }
+
+    .bar {
+      order: 3;
+      align-content: start;
+      margin: 0;
+    }
+
+    > .panel {
+      order: 5;
+    }
+  }
+}
+
+/* On a short one, only the hall's title stays above it. */
+@media (width < 40rem) and (height < 50rem) and (orientation: portrait) {
+  main {
+    --above-hall: 5.25rem;
+  }
+}

@@ -6,6 +6,9 @@ import ./sound
 
 const unfolding_seconds = 0.9
 
+// This matches the layout in style.css in which a review is only all in sight from the page's top.
+const upright_phone = "(width < 40rem) and (orientation: portrait)"
+
 pub table Mode | label: Str {
   family       | "Family tree"
   floor        | "On the floor"
@@ -41,6 +44,7 @@ pub fn open(round: Round) {
   @replay = Replay(round)
   @report = finished
   @openings += 1
+  if Window.matches_media(upright_phone) { Window.scroll("html", 0, 0) }
 }
 
 pub fn close() { @report = none }

@@ -173,3 +173,89 @@ progress {
     padding-inline: 0.4rem;
   }
 }
+
+/* On a phone that's held upright, a review closes up too. Its stars share the headline's row. */
+@media (width < 40rem) and (orientation: portrait) {
+  .score:has(.verdict) {
+    [role="status"] {
+      justify-self: start;
+      font-size: 1.2rem;
+    }
+
+    .longest,
+    .borrowed {
+      order: 4;
+    }
+  }
+
+  .verdict {
+    display: contents;
+  }
+
+  .verdict :global(.stars) {
+    order: 2;
+    justify-self: end;
+    margin-top: -1.8rem;
+    font-size: 1.2rem;
+  }
+
+  .verdict .row {
+    --gap: 0.375rem;
+    order: 2;
+  }
+
+  .verdict button {
+    padding-inline: 0.6rem;
+  }
+
+  /* Three of these fit in a row, on two lines each. */
+  .retries {
+    flex-wrap: nowrap;
+  }
+
+  .retries button {
+    flex: 0 1 auto;
+    line-height: 1.15;
+    white-space: normal;
+  }
+}
+
+/* On a short one, the title and its eyebrow share a row, and the rest goes under the buttons. */
+@media (width < 40rem) and (height < 50rem) and (orientation: portrait) {
+  hgroup {
+    display: contents;
+  }
+
+  h2,
+  .eyebrow {
+    grid-area: 1 / 1;
+    align-self: center;
+  }
+
+  h2 {
+    justify-self: start;
+    font-size: 1.2rem;
+    line-height: 1.75rem;
+  }
+
+  .eyebrow {
+    justify-self: end;
+    max-width: calc(100% - 10.5rem);
+    margin: 0;
+    letter-spacing: 0.05em;
+    line-height: 1.1;
+    text-align: end;
+  }
+
+  .figures {
+    order: 2;
+  }
+
+  .blurb {
+    order: 3;
+  }
+
+  .score:has(.verdict) :is(.figures, .blurb) {
+    order: 4;
+  }
+}

@@ -58,7 +58,7 @@ view Verdict(longest_chain: Int) {
     if game.round.is_clear() and game.origin != :borrowed {
       <Stars count={outcome_of(game.round).stars()}/>
     }
-    <p class="muted">"Longest chain: {longest_chain.with_noun("scrap", "scraps")}"</p>
+    <p class="longest muted">"Longest chain: {longest_chain.with_noun("scrap", "scraps")}"</p>
     <div class="row">
       if @next is some(hall) {
         <button class="primary" on.click={game.start(hall)}>

@@ -94,7 +94,10 @@ test "the sentence about faint scraps doesn't move the hall" {
 
 // These lie on both sides of each change of layout in style.css.
 const widths = [320, 390, 568, 639, 640, 671, 672, 844, 1151, 1152, 1247, 1248, 1280, 1920]
-const heights = [280, 320, 375, 480, 511, 512, 664, 751, 752, 800, 1180]
+const heights = [280, 320, 375, 480, 511, 512, 664, 751, 752, 799, 800, 1180]
+
+const score_parts = "hgroup > *, .score > :not(hgroup, .verdict), .verdict > *"
+const other_parts = "h1, #hall, .bar > :not(.group), .group > *, .panel"
 
 test "in any window, the hall can be seen whole, and no part of the page covers another" {
   set_time_limit(5m)
@@ -107,8 +110,7 @@ test "in any window, the hall can be seen whole, and no part of the page covers 
       hall = tab.bounding_box(css("#hall"))
       if not (200.0 <= hall.height <= F64(height)) { faults.push("{width}×{height}: hall") }
       if tab.overflows_horizontally(css("html")) { faults.push("{width}×{height}: too wide") }
-      parts =
-        tab.bounding_boxes(css("h1, .score > *, #hall, .bar > :not(.group), .group > *, .panel"))
+      parts = tab.bounding_boxes(css(score_parts + ", " + other_parts))
       if parts.any(part => parts.count(other => other.overlaps(part)) > 1) {
         faults.push("{width}×{height}: overlap")
       }

@@ -80,21 +80,20 @@ test "the six buttons for play are in sight, and clear of the notice after a rel
 }
 
 // The others are larger phones, and those on both sides of the change of layout in style.css.
-const more_phones =
-  phones[..] + [(360, 799), (360, 800), (412, 732), (430, 799), (430, 800), (639, 800)]
+const more_phones = phones[..] + [(360, 799), (360, 800), (412, 732), (430, 799), (430, 800)]
 
 test "so does any review, whoever's round it is and however it's shown, on any of these phones" {
   set_time_limit(5m)
   round = played(:charms, each(won_in_three, lost_in_three))
   tab = open_phone(address: "/?sweep={link.write(:charms, round)}", has_touch: each(true, false))
-  expect_review_in_sight(tab, more_phones, ["Try it yourself"])
+  expect_review_in_sight(tab, more_phones + [(639, 800)], ["Try it yourself"])
   tab.click("Retry from knock 3")
   _ = next_knock(tab)
   wait(6s)
   expect tab.count(css(".borrowed")) == 1
   for mode in ["Family tree", "On the floor", "Slow replay"] {
     tab.click(mode)
-    expect_review_in_sight(tab, more_phones, ["Try again"])
+    expect_review_in_sight(tab, more_phones + [(639, 800)], ["Try again"])
   }
 }
 
