@@ -1,5 +1,5 @@
 import test_tabs { BrowserTab, css, wait }
-import ./tabs { knocks, open_page }
+import ./tabs { is_paused, knocks, open_page }
 
 with test_tabs
 
@@ -88,6 +88,38 @@ test "a pinch on the hall uses no knock" {
   tab.finger_up(finger: 2)
   tab.finger_up()
   expect knocks(tab) == unused
+}
+
+test "nor does one with a finger just outside the hall, and a later tap still knocks" {
+  set_time_limit(120s)
+  (width, height, on_floor, off_hall, spread) = each(
+    (390, 844, (195.0, 280.0), (195.0, 185.0), (0.0, 60.0)),
+    (844, 390, (290.0, 170.0), (400.0, 150.0), (-60.0, 0.0)),
+  )
+
+  tab = test_tabs.open_blank_tab()
+  tab.add_touch_screen()
+  tab.set_frame_rate(5)
+  tab.resize(width, height)
+  tab.visit("/")
+  tab.click("Pause")
+  (page, places) = (css("html"), [on_floor, off_hall])
+  for first_down in 0..2 {
+    for first_up in 0..2 {
+      for i in [first_down, 1 - first_down] {
+        tab.finger_down(page, places[i].0, places[i].1, finger: i + 1)
+      }
+
+      tab.finger_move(page, on_floor.0 + spread.0, on_floor.1 + spread.1)
+      tab.finger_move(page, off_hall.0 - spread.0, off_hall.1 - spread.1, finger: 2)
+      for i in [first_up, 1 - first_up] { tab.finger_up(finger: i + 1) }
+      expect is_paused(tab) and knocks(tab) == unused
+      wait(1s)
+    }
+  }
+
+  tab.tap(css("#hall"))
+  expect knocks_used(tab) == 1
 }
 
 // Each order in which up to three fingers can come down and be lifted, with no gap in which the
