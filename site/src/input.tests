@@ -153,6 +153,49 @@ test "a touch knocks just when its finger was alone, and the next tap always doe
   }
 }
 
+// A notice and a disabled button may each keep a press from the elements round them.
+fn other_parts() -> List<Text> {
+  [css("h1"), css("html"), css(".panel"), css(".toast span"), "Hurry", "Take back"]
+}
+
+test "a finger on the floor never knocks if others overlap it, whatever they touch and in any order" {
+  set_time_limit(5m)
+  part = each(other_parts())
+  tab = open_page(address: "/?sweep=damaged")
+  for steps in touches([1]).filter(it => it.size > 2) {
+    for on_floor in 1..=steps.size / 2 {
+      for i, finger in steps {
+        if steps[..i].has(finger) {
+          tab.finger_up(finger: finger)
+        } else if finger == on_floor {
+          tab.finger_down(css("#hall"), 300.0, 330.0, finger: finger)
+        } else {
+          tab.finger_down(part, 8.0 * F64(finger), 10.0, finger: finger)
+        }
+      }
+
+      expect knocks(tab) == unused
+    }
+  }
+
+  tab.tap(css("#hall"))
+  expect knocks_used(tab) == 1
+}
+
+// The browser takes over a finger that scrolls, and reports it as canceled though it's still down.
+test "nor does it if the other is scrolling the page" {
+  tab = open_page()
+  tab.resize(390, 844)
+  tab.finger_down(css(".blurb"), 100.0, 10.0)
+  tab.finger_move(css(".blurb"), 100.0, -50.0)
+  expect tab.bounding_box(css(".app")).y < 0.0
+  tab.finger_down(css("#hall"), 190.0, 190.0, finger: 2)
+  for finger in each([1, 2], [2, 1]) { tab.finger_up(finger: finger) }
+  expect knocks(tab) == unused
+  tab.tap(css("#hall"))
+  expect knocks_used(tab) == 1
+}
+
 test "fingers that were interrupted, or lifted behind a dialog, don't hold up the next tap" {
   tab = open_page()
   for finger in 1..=each(1, 2) {
