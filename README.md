@@ -35,7 +35,8 @@ These are choices that the brief left open.
 - The broom waits until a chain has ended. A knock that touches nothing still counts.
 - A double click or tap that begins on a button or a dialog never knocks, even if its second half
   lands on the floor. That's any press within half a second and 30 pixels of the first.
-- A finger knocks only if no other touched the hall while it was down, so a pinch costs nothing.
+- A finger knocks only if no other touched any part of the page while it was down, so a pinch costs
+  nothing.
 - A clear hall earns a star, and one more for each knock to spare. The best result in each hall is
   kept in the browser. A win is saved when the last scrap bursts, and a loss when the third chain
   has faded. Watching a shared link earns nothing.
@@ -267,7 +268,8 @@ hall's scraps, and that another round has another checksum. Look back relies on 
 - **Links.** A link gives back the same bursts. It has a checksum of them, so it's refused if it's
   damaged, or if a change to the rules or the hall would make it play out differently.
 - **Which presses knock.** Double clicks and taps are tried across both dialogs, and so is each order
-  in which up to three fingers can overlap, and a tap after a lift that was never reported.
+  in which up to three fingers can overlap, on the hall or on six other parts of the page. So is a tap
+  while another finger scrolls, and one after a lift that was never reported.
 - **The layout.** In 168 sizes of window, the whole hall can be seen and nothing overlaps. In six, with
   and without a touch screen, so can all its buttons for play, with no scrolling. On a phone that's
   held sideways they're beside the hall. At 844 by 390, so can the verdict's buttons and the tabs, for

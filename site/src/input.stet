@@ -22,19 +22,19 @@ data Press { x: F64, y: F64, time: F64 }
 
 var outside: Press? = none
 
-// The fingers that are on the canvas, and the one that will act when it's lifted. That one has been
-// alone all along, so a pinch or a stray palm does nothing.
-var fingers = List<Int>()
+// The finger that will act when it's lifted. It has been alone on the whole page all along, so a
+// pinch or a stray palm does nothing.
 var lone_finger: Int? = none
 
-// This listens on the document, since a press in a dialog doesn't reach the views round it.
-pub fn watch_outside(canvas: HTMLCanvasElement) {
-  document.on_pointerdown(
-    event => if event.target != canvas {
+// This listens on the document, since a press in a dialog doesn't reach the views round it. It
+// hears each press before `press` does.
+pub fn watch_page(canvas: HTMLCanvasElement) {
+  document.on_pointerdown(event => {
+    if event.pointer_type == "touch" { forget_finger() }
+    if event.target != canvas {
       @outside = Press { x: event.client_x, y: event.client_y, time: window.performance.now() }
-    },
-    capture: true,
-  )
+    }
+  }, capture: true)
 }
 
 // The first half of a double click may close a dialog or scroll the page, and so leave the floor
@@ -56,17 +56,14 @@ pub fn point(event: PointerEvent) {
 // A finger can't hover, so it aims while it's down, and acts when it's lifted.
 pub fn press(event: PointerEvent) {
   if event.touch {
-    if is_first_finger(event) { @fingers.clear() }
-    @lone_finger = if @fingers.is_empty() and not is_second_half(event) { event.id } else { none }
-    @fingers.push(event.id)
+    if is_first_finger(event) and not is_second_half(event) { @lone_finger = event.id }
     point(event)
   } else if event.button == 0 and not is_second_half(event) {
     act(event)
   }
 }
 
-// The browser knows when the screen was free. Without this, one lift that went unreported would
-// stop every later tap.
+// The browser knows when the screen was free, even if a lift went unreported.
 fn is_first_finger(event: PointerEvent) -> Bool {
   browser.event_of(event.handle)?.as<browser.PointerEvent>()?.is_primary else false
 }
@@ -74,13 +71,10 @@ fn is_first_finger(event: PointerEvent) -> Bool {
 pub fn lift(event: PointerEvent) {
   if Lifts.is_lost() { return }
   if @lone_finger == event.id { act(event) }
-  forget(event)
+  forget_finger()
 }
 
-pub fn forget(event: PointerEvent) {
-  @fingers.retain(finger => finger != event.id)
-  @lone_finger = none
-}
+pub fn forget_finger() { @lone_finger = none }
 
 fn act(event: PointerEvent) {
   if review.report is some(report) {

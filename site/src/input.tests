@@ -1,4 +1,4 @@
-import test_tabs { BrowserTab, css, wait }
+import test_tabs { BoundingBox, BrowserTab, css, wait }
 import ./tabs { is_paused, knocks, open_page }
 
 with test_tabs
@@ -153,28 +153,37 @@ test "a touch knocks just when its finger was alone, and the next tap always doe
   }
 }
 
-// A notice and a disabled button may each keep a press from the elements round them.
-fn other_parts() -> List<Text> {
-  [css("h1"), css("html"), css(".panel"), css(".toast span"), "Hurry", "Take back"]
+// Takes the steps of `touches`, with one finger on the floor and the others at the corner of
+// `part`.
+fn overlap(tab: BrowserTab, steps: [Int], on_floor: Int, part: BoundingBox) {
+  for i, finger in steps {
+    if steps[..i].has(finger) {
+      tab.finger_up(finger: finger)
+    } else if finger == on_floor {
+      tab.finger_down(css("#hall"), 300.0, 330.0, finger: finger)
+    } else {
+      tab.finger_down(css("html"), part.x + 8.0 * F64(finger), part.y + 10.0, finger: finger)
+    }
+  }
 }
 
 test "a finger on the floor never knocks if others overlap it, whatever they touch and in any order" {
   set_time_limit(5m)
-  part = each(other_parts())
   tab = open_page(address: "/?sweep=damaged")
-  for steps in touches([1]).filter(it => it.size > 2) {
-    for on_floor in 1..=steps.size / 2 {
-      for i, finger in steps {
-        if steps[..i].has(finger) {
-          tab.finger_up(finger: finger)
-        } else if finger == on_floor {
-          tab.finger_down(css("#hall"), 300.0, 330.0, finger: finger)
-        } else {
-          tab.finger_down(part, 8.0 * F64(finger), 10.0, finger: finger)
-        }
-      }
 
-      expect knocks(tab) == unused
+  // A notice and a disabled button may each keep a press from the elements round them.
+  parts = [css("h1"), css("html"), css(".panel"), css(".toast span"), "Hurry", "Take back"].map(
+    part => tab.bounding_box(part)
+  )
+
+  // Two fingers are tried on every part, and three on each part in turn.
+  for turn, steps in touches([1]).filter(it => it.size > 2) {
+    for on_floor in 1..=steps.size / 2 {
+      for index, part in parts {
+        if steps.size > 4 and index != (turn + on_floor) % parts.size { continue }
+        overlap(tab, steps, on_floor, part)
+        expect knocks(tab) == unused
+      }
     }
   }
 

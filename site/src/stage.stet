@@ -41,14 +41,14 @@ pub view Stage() {
       tabindex="0"
       autofocus
       on.mount={
-        input.watch_outside(element)
+        input.watch_page(element)
         await animate(element)
       }
       on.keydown={input.steer(event)}
       on.pointermove={input.point(event)}
       on.pointerdown={input.press(event)}
       on.pointerup={input.lift(event)}
-      on.pointercancel={input.forget(event)}
+      on.pointercancel={input.forget_finger()}
       on.pointerleave={review.hover(none)}
     ></canvas>
   </div>
