@@ -9,37 +9,51 @@ const flags = [
   "--use-angle=swiftshader", "--enable-unsafe-swiftshader",
 ];
 
-// A checksum of each canvas that matches. It's read from a copy, since Chromium takes a canvas off the
-// GPU if its own pixels are read.
-function picturesOf(selector) {
-  return [...document.querySelectorAll(selector)].map(canvas => {
+// A checksum of each canvas, which is 0 if it's blank. It's read from a copy, since Chromium takes a
+// canvas off the GPU if its own pixels are read.
+function pictures() {
+  return [...document.querySelectorAll("canvas")].map(canvas => {
     const pen = new OffscreenCanvas(64, 64).getContext("2d", { willReadFrequently: true });
     pen.drawImage(canvas, 0, 0, 64, 64);
     return pen.getImageData(0, 0, 64, 64).data.reduce((sum, byte) => (sum * 31 + byte) | 0, 0);
   });
 }
 
-async function expectRedrawn(browser, selector) {
-  const before = await browser.ask(picturesOf, selector);
-  assert(before.length > 0 && !before.includes(0), "A canvas was blank to begin with.");
-  await browser.ask(selector => {
-    window.lost = new Set(document.querySelectorAll(selector));
+async function restartGraphics(browser) {
+  await browser.ask(() => {
+    window.lost = new Set(document.querySelectorAll("canvas"));
     for (const canvas of lost) canvas.addEventListener("contextrestored", () => lost.delete(canvas));
-  }, selector);
+  });
 
   await browser.tell("Browser.crashGpuProcess");
   await browser.until(() => lost.size == 0);
-  await browser.frames(2);
-  assert.deepEqual(await browser.ask(picturesOf, selector), before);
 }
 
-await withBrowser("the floor comes back in a pause", async browser => {
-  await browser.click("Pause");
-  await expectRedrawn(browser, ".floor");
-}, flags);
-
-await withBrowser("the floor comes back in a review", async browser => {
+async function review(browser, mode) {
   await browser.visit("/?sweep=charms-d6978237_0.2000.3000");
-  await browser.click("On the floor");
-  await expectRedrawn(browser, ".floor");
-}, flags);
+  await browser.click(mode);
+  await browser.pass(50);
+}
+
+const scenes = {
+  play: async browser => (await browser.knock(2000, 3000), browser.pass(50)),
+  "a pause": browser => browser.click("Pause"),
+  "Family tree": browser => review(browser, "Family tree"),
+  "On the floor": browser => review(browser, "On the floor"),
+  "Slow replay": browser => review(browser, "Slow replay"),
+};
+
+// The page's time stands still meanwhile, so every picture should be just as it was.
+for (const [name, show] of Object.entries(scenes)) {
+  await withBrowser(`every canvas is back within two frames of each restart, in ${name}`, async browser => {
+    await show(browser);
+    await browser.frames(2);
+    const before = await browser.ask(pictures);
+    assert(before.length > 0 && !before.includes(0), "A canvas was blank to begin with.");
+    for (let restart = 0; restart < 2; restart++) {
+      await restartGraphics(browser);
+      await browser.frames(2);
+      assert.deepEqual(await browser.ask(pictures), before);
+    }
+  }, flags);
+}
