@@ -50,6 +50,7 @@ These are choices that the brief left open.
 - The hall runs at 50 ticks a second, or 200 in a hurry. It stands still when it's paused, hidden or
   behind a dialog. A frame counts for at most a quarter of a second, so it slows down on a screen
   that draws fewer than four a second.
+- If the browser's graphics restart, everything is drawn again as soon as they're back.
 
 | Quirk | What it does to the burst so far | Why the order matters |
 |-|-|-|
@@ -276,6 +277,8 @@ hall's scraps, and that another round has another checksum. Look back relies on 
   a win and a loss, whether it's the player's own, shared or borrowed. So can they and the tree on upright
   phones of 360 by 640, 375 by 667, 390 by 664 and 390 by 844, where the buttons for play are also clear
   of up to three notices.
+- **A restart of the graphics.** Chromium's GPU process is crashed in play, in a pause and in each way
+  of looking back, and every canvas has to come back as it was.
 - **The rest of the page:** the keys, the hints, the figures, the replay, where crowded knocks stand
   on the floor, and sample pixels of the other drawings.
 

@@ -56,14 +56,18 @@ pub view Stage() {
 
 fn keep_floor_painted(canvas: HTMLCanvasElement) {
   pen = canvas.get_context("2d") else return
-  loop {
-    if fit(canvas) {
-      begin(pen)
-      floor.paint(pen)
-    }
 
+  // A canvas comes back blank after the browser's graphics restart.
+  canvas.on_contextrestored(_ => paint_floor(pen))
+  loop {
+    if fit(canvas) { paint_floor(pen) }
     _ = await Window.next_frame()
   }
+}
+
+fn paint_floor(pen: Pen) {
+  begin(pen)
+  floor.paint(pen)
 }
 
 fn animate(canvas: HTMLCanvasElement) {
