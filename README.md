@@ -121,10 +121,10 @@ and struck through.
 
 ## Limits
 
-Only each hall's best round is kept, and one unfinished round. **Start over**, **Look back** or a
-change of hall ends the round in play without asking, and its tree is gone unless it was a best or its
-link was copied. A reload closes a review. A knock that's undone can't be redone, except by knocking
-again.
+Only each hall's best round is kept, and one unfinished round. **Start over**, **Look back** or picking
+a hall ends the round in play without asking, and its tree is gone unless it was a best or its link was
+copied. Picking the hall that's in play starts it over. A reload closes a review. A knock that's undone
+can't be redone, except by knocking again, and only a keyboard can repeat it exactly.
 
 After a forced quit, the unfinished round may come back as it was a minute or so earlier, since a browser
 takes that long to write it to disk. So it may lack its latest knocks, be missing, or be a round that had
@@ -284,6 +284,10 @@ hall's scraps, and that another round has another checksum. Look back relies on 
 
 The limits on an outcome's counts and on a path's arms are checked at run time, and so is that a
 frame's length isn't negative.
+
+A page test's browser can't be killed, keep a page for Back, or lose its graphics. Those were tried in a
+whole, headless Chromium, by the scripts in test/ and slow/. Touch was emulated, and no real phone or
+graphics driver has been tried.
 
 The sound is run by the tests, but nobody has listened to it.
 

@@ -1,5 +1,8 @@
 # Reviews
 
+Bugs 1 to 4 below have since been fixed, and so has question 5. The owner has settled the other questions:
+the page stays as it is.
+
 ## 2027-01-09, of 55325da
 
 Two bugs, both in carrying on after a reload. They were seen on the site from `stet build`, served on
