@@ -149,7 +149,11 @@ pub fn Progress.take_in(edit self, other: Progress) {
     @best(hall) == (old self).best(hall) or @best(hall) == other.best(hall)
   }
 
-  for hall in Hall.all {
+  for index, hall in Hall.all {
+    invariant every done in Hall.all[..index] {
+      other.best_round(done) is none or is_as_good(@best(done), other.best(done))
+    }
+
     if other.best_round(hall) is some(round) { @record(hall, round) }
   }
 }
