@@ -41,7 +41,7 @@ These are choices that the brief left open.
   kept in the browser. A win is saved when the last scrap bursts, and a loss when the third chain
   has faded. Watching a shared link earns nothing.
 - A result and its Look back survive a forced quit that comes ten seconds or more after they're saved.
-  They're back a moment after the page opens.
+  They come back from a spare copy, a moment after the page opens.
 - A saved result that's damaged costs only its own hall, which counts as not swept. If the saved text
   can't be made out as JSON, as when it's cut short, no hall is swept. Either way the page says so
   once as it opens, and the next save keeps the old text aside under `progress.unread`.
@@ -208,15 +208,16 @@ Measuring a frame is only tested.
   other hall's result or round, and adds no other result.
 - A better result is recorded with its own round's link, and so is an equal one if no round is kept.
   Otherwise nothing changes.
-- Recovering the spare copy after a forced quit makes no hall's best worse. It leaves each at least as
-  good as the copy's, if that has a good round, and adds no result that neither had.
+- Taking in the spare copy makes no hall's best worse. It leaves each at least as good as the copy's, if
+  that has a good round, and adds no result that neither had. That a forced quit leads to this is only
+  tested.
 - Look back is only given a finished round whose link names that hall, and whose result is that hall's
   best. That's checked on every call, by playing it again.
 - The page saves a result only while the round is marked as the player's own.
 
 It isn't proved that results last: writing them and their spare to the browser, reading them back, and
-keeping the good ones when some are damaged are only tested. It's also only tested that a borrowed round stays marked as
-one, and that Look back is offered just when a good round is kept.
+keeping the good ones when some are damaged are only tested. It's also only tested that a borrowed round
+stays marked as one, and that Look back is offered just when a good round is kept.
 
 **Carrying on**
 - If a round that was written down is read back at all, it's that very round: the same hall, tick,

@@ -1,11 +1,12 @@
 // Results are played on the page, and read back from the dialog of halls after a reload.
+import json
 import random
 import test_tabs { BrowserTab, css, wait }
 import ./geometry { Point }
 import ./hall { Hall }
 import ./helpers { perfect_knock, played, winning_knocks }
 import ./link
-import ./progress { read_whole, salvage }
+import ./progress { Progress, read_whole, salvage }
 import ./tabs {
   bests, choose, click_at, copied_sweep, kept_rounds, look_back, notices, open_page, play, win,
 }
@@ -240,4 +241,19 @@ test "when storage is full too, the readable results still show beside the new o
   choose(tab, :copying)
   play(tab, :copying, [perfect_knock(:copying)])
   expect bests(tab) == starred([3, 2, 3]) and tab.stored(:local, "progress") == partly_damaged
+}
+
+// What a forced quit took comes back as an outside change. test/lost_writes.mjs tries the real
+// thing.
+test "all nine results are recovered from their spare, and a round that's under way goes on" {
+  set_time_limit(120s)
+  var spare = Progress()
+  for hall in Hall.all { spare.record(hall, played(hall, winning_knocks(hall))) }
+  tab = open_page()
+  reopen_with(tab, `{"bests":{"charms":{"left":0,"knocks":1}}}`)
+  click_at(tab, Point { x: 4450 })
+  tab.store(:unsent, "progress", json.encode(spare))
+  expect tab.texts(css(".score h2")) == ["Applied Patience"] and tabs.knocks(tab)[0] == "+0"
+  tab.reload()
+  expect bests(tab) == starred([3, 1, 2, 2, 1, 1, 1, 2, 1]) and kept_rounds(tab) == Hall.all[1..]
 }
