@@ -140,6 +140,9 @@ if someone writes in the name of another hall where they'd miss too. A link can'
 comes after more than about 16 months of the hall's time, and a round that has run for longer can't be
 brought back.
 
+A lucky knock can earn three stars. In some windows, such as 639 by 800, the buttons for play need a
+scroll. On a short upright phone, so does the slow replay's slider.
+
 ## What's proved
 
 These hold for any scraps and any knocks, unless the code panics or never finishes. They're about the
