@@ -309,7 +309,7 @@ a page test's browser can't do.
 | device | Ports by which a test adds what only a real device does |
 | paint/ | The canvas. A round can be drawn at any time, so play and replay share their drawing |
 | app, and the rest | The views |
-| helpers.tests, tabs.tests, kin.tests | What the tests share: known rounds, steps on the page, and the plain model of a tree |
+| samples.tests, page_steps.tests, kin.tests | What the tests share: known rounds, steps on the page, and the plain model of a tree |
 
 The page uses Stet's look, icons, dialog, tabs, toasts, tooltips, shortcuts and tree_view. It leaves
 out extra/zoomable, since the tree is fitted to the canvas and a drag there aims the broom. It leaves

@@ -1,8 +1,8 @@
 import test_tabs { css, role, wait }
 import ./geometry { Point }
 import ./hall { Hall }
-import ./helpers { played }
-import ./tabs { click_at, color_at, knocks, lose, open_page, point_at, status }
+import ./page_steps { click_at, color_at, knocks, lose, open_page, point_at, status }
+import ./samples { played }
 
 with test_tabs
 

@@ -2,7 +2,7 @@
 import test_tabs { BrowserTab, css, role, wait }
 import ./geometry { Point }
 import ./hall { Hall }
-import ./tabs {
+import ./page_steps {
   bests, choose, cleared, click_at, color_at, copied_sweep, is_paused, kept_rounds, knocks,
   last_try, look_back, lose, next_knock, notices, open_page, pass_ticks, point_at, win,
 }

@@ -1,7 +1,7 @@
 import test_tabs { BrowserTab, wait }
 import ./geometry { Point }
 import ./hall { Hall }
-import ./tabs { click_at, color_at, knocks, open_page, status }
+import ./page_steps { click_at, color_at, knocks, open_page, status }
 
 with test_tabs
 

@@ -1,9 +1,9 @@
 import test_tabs { BrowserTab, css, role, wait }
 import ./hall { Hall }
-import ./helpers { played, winning_knocks }
 import ./kin { grid_of, kin_of, large_sweeps }
 import ./link
-import ./tabs { choose, click_at, knocks, lose, open_page, play, status, win }
+import ./page_steps { choose, click_at, knocks, lose, open_page, play, status, win }
+import ./samples { played, winning_knocks }
 
 with test_tabs
 

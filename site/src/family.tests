@@ -1,5 +1,5 @@
 import ./hall { Hall }
-import ./helpers { knock_and_settle, played, still, winning_knocks }
+import ./samples { knock_and_settle, played, still, winning_knocks }
 
 // The first knock sets off scraps 2 and 0, and 0 sets off 3 and 4. The second knock misses, the
 // third sets off scrap 5, and scrap 1 is left.

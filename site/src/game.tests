@@ -1,6 +1,6 @@
 import test_tabs { wait }
 import ./geometry { Point }
-import ./tabs { click_at, copied_sweep, knocks, open_page, status }
+import ./page_steps { click_at, copied_sweep, knocks, open_page, status }
 
 with test_tabs
 

@@ -1,9 +1,9 @@
 // Second tries, as they're played on the page.
 import test_tabs { BrowserTab, css, role, wait }
 import ./geometry { Point }
-import ./tabs {
-  bests, kept_rounds, look_back, choose, lose, play, cleared, click_at, color_at, copied_sweep,
-  is_paused, knocks, last_try, next_knock, open_page, pass_ticks, point_at, win,
+import ./page_steps {
+  bests, choose, cleared, click_at, color_at, copied_sweep, is_paused, kept_rounds, knocks,
+  last_try, lose, next_knock, open_page, pass_ticks, play, point_at, status, win,
 }
 import ./words
 
@@ -27,10 +27,10 @@ test "a knock is taken back during its chain and after it, and leaves no trace i
   tab.press("space")
   expect last_try(tab) is none
   wait(4s)
-  expect tabs.status(tab) == "The broom waits until the last burst has faded."
+  expect status(tab) == "The broom waits until the last burst has faded."
   tab.set_frame_rate(50)
   wait(20ms)
-  expect tabs.status(tab) == "That knock cleared 8. You have 2 knocks for 22 scraps."
+  expect status(tab) == "That knock cleared 8. You have 2 knocks for 22 scraps."
   tab.set_frame_rate(5)
   tab.press("z")
   expect last_try(tab) == "Last try: +8"

@@ -1,5 +1,5 @@
-import ./helpers { perfect_knock, played, winning_knocks }
 import ./progress { outcome_of }
+import ./samples { perfect_knock, played, winning_knocks }
 
 test "every hall can be cleared in three knocks" {
   for hall in Hall.all { expect played(hall, winning_knocks(hall)).is_clear() }

@@ -1,5 +1,5 @@
 import test_tabs { BoundingBox, BrowserTab, css, wait }
-import ./tabs { is_paused, knocks, open_page }
+import ./page_steps { is_paused, knocks, open_page }
 
 with test_tabs
 

@@ -2,8 +2,8 @@
 // the bursts, and shares no code with family.stet or report.stet.
 import ./geometry { Point }
 import ./hall { Hall }
-import ./helpers { knock_and_settle, perfect_knock, played, winning_knocks }
 import ./round { Round }
+import ./samples { knock_and_settle, perfect_knock, played, winning_knocks }
 import ./words
 
 // `node` and `parent` are positions in the round's bursts. Each leaf has a column to itself.

@@ -1,5 +1,5 @@
 import test_tabs { css, wait }
-import ./tabs { open_page }
+import ./page_steps { open_page }
 
 with test_tabs
 

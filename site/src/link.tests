@@ -1,5 +1,5 @@
-import ./helpers { knock_and_settle, played, winning_knocks }
 import ./kin { Swing, swept }
+import ./samples { knock_and_settle, played, winning_knocks }
 
 test "a link gives back the very same bursts" {
   for hall in Hall.all {

@@ -1,12 +1,12 @@
 // Best rounds, as they're kept and opened on the page.
 import test_tabs { BrowserTab, css, role, wait }
 import ./geometry { Point }
-import ./helpers { winning_knocks }
 import ./kin { kin_of }
-import ./tabs {
+import ./page_steps {
   bests, choose, cleared, click_at, copied_sweep, kept_rounds, knocks, last_try, look_back, lose,
-  next_knock, open_page, play, status, win,
+  lost_round, next_knock, open_page, play, status, win,
 }
+import ./samples { winning_knocks }
 
 with test_tabs
 
@@ -101,7 +101,7 @@ test "Look back from another review shows its own whole tree" {
   tab.visit("/?sweep={exams_win}")
   for key in ["home", "left"] { tab.press_in(css("[role=tree]"), key) }
   look_back(tab, :charms)
-  expect tab.texts(role(:treeitem)) == kin_of(tabs.lost_round()).map(kin => kin.row_text())
+  expect tab.texts(role(:treeitem)) == kin_of(lost_round()).map(kin => kin.row_text())
   expect tab.texts(css("[role=tab][aria-selected=true]")) == ["Family tree"]
   expect tab.is_visible("Hall 1 of 9") and tab.is_visible("Try again")
 }

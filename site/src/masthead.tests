@@ -1,5 +1,5 @@
 import test_tabs { role }
-import ./tabs { open_page, win }
+import ./page_steps { open_page, win }
 
 with test_tabs
 

@@ -1,6 +1,6 @@
 import ./geometry { Point }
 import ./hall { Hall }
-import ./helpers { perfect_knock, played }
+import ./samples { perfect_knock, played }
 
 expect frame_between(1000.0, 61_000.0) == 250ms and frame_between(1000.0, 999.9) == 0s
 

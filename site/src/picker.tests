@@ -1,6 +1,6 @@
 import test_tabs { becomes_true, css, wait }
 import ./geometry { Point }
-import ./tabs { choose, click_at, knocks, lose, open_page, win }
+import ./page_steps { choose, click_at, knocks, lose, open_page, status, win }
 
 with test_tabs
 
@@ -56,7 +56,7 @@ test "a win is kept even if the player leaves while the last rings are fading" {
   tab = open_page()
   click_at(tab, Point { x: 2000, y: 3000 })
   expect becomes_true(10s, () => tab.texts(css(".cleared")) == ["30 of 30 cleared"])
-  expect tabs.status(tab) == "The broom waits until the last burst has faded."
+  expect status(tab) == "The broom waits until the last burst has faded."
   tab.click("Start over")
   tab.click("Halls")
   expect tab.name_of(css(".halls .stars")) == "3 of 3 stars"

@@ -1,5 +1,5 @@
-import ./helpers { perfect_knock, played, winning_knocks }
 import ./kin { Swing, swept }
+import ./samples { perfect_knock, played, winning_knocks }
 
 expect [1, 2, 3].map(knocks => Outcome { left: 0, knocks }.stars()) == [3, 2, 1]
 expect Outcome { left: 1, knocks: 3 }.stars() == 0

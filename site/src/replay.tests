@@ -1,9 +1,9 @@
 import test_tabs { BrowserTab, wait }
 import ./geometry { Point }
 import ./hall { Hall }
-import ./helpers { played, winning_knocks }
 import ./kin { Swing, swept }
-import ./tabs { cleared, color_at, knocks, lose, lost_round, open_page }
+import ./page_steps { cleared, color_at, knocks, lose, lost_round, open_page }
+import ./samples { played, winning_knocks }
 
 // Two knocks that miss, far apart. A knock lasts for 48 ticks.
 fn sample() -> Replay { Replay(played(:charms, [(5, 4450, 0), (1000, 0, 4450)])) }

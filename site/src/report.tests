@@ -1,4 +1,4 @@
-import ./helpers { knock_and_settle, still }
+import ./samples { knock_and_settle, still }
 
 // The first knock misses. The second sets off scrap 2, which sets off 0, which sets off 1.
 fn sample() -> Report {

@@ -1,6 +1,6 @@
 import test_tabs { BrowserTab, css, wait }
 import ./geometry { Point }
-import ./tabs { click_at, color_at, knocks, lose, open_page }
+import ./page_steps { click_at, color_at, knocks, look_back, lose, lost_round, open_page, win }
 
 with test_tabs
 
@@ -48,7 +48,7 @@ test "on the floor, each scrap is where it burst" {
 
 test "a click in the review of a clear hall uses no knock" {
   tab = open_page()
-  tabs.win(tab)
+  win(tab)
   click_at(tab, Point {})
   tab.press("space")
   expect knocks(tab) == ["+30", "Unused", "Unused"]
@@ -85,7 +85,7 @@ test "on the floor, the faint scraps are explained, and lie where the last chain
   set_time_limit(120s)
   tab = open_page()
   lose(tab)
-  if each(true, false) { tabs.look_back(tab, :charms) }
+  if each(true, false) { look_back(tab, :charms) }
   expect tab.texts(css(".leftovers")) == []
   tab.click("On the floor")
   wait(2s)
@@ -93,7 +93,7 @@ test "on the floor, the faint scraps are explained, and lie where the last chain
     == ["The 22 faint scraps were left over, and are shown where the round ended."]
 
   // The third knock fades at tick 348.
-  round = tabs.lost_round()
+  round = lost_round()
   for number, scrap in round.scraps {
     if round.burst_of[number] is none { expect color_at(tab, scrap.drift.at(348)).a > 50 }
   }

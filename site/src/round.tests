@@ -1,7 +1,7 @@
 import ./drift { Arm, Drift }
 import ./geometry { degree }
 import ./hall { Hall }
-import ./helpers { knock_and_settle, still }
+import ./samples { knock_and_settle, still }
 
 fn burst_of(round: Round, scrap: Int) -> Burst {
   round.bursts[round.burst_of[scrap] else panic("scrap {scrap} hasn't burst")]

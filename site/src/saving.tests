@@ -4,12 +4,13 @@ import random
 import test_tabs { BrowserTab, css, wait }
 import ./geometry { Point }
 import ./hall { Hall }
-import ./helpers { perfect_knock, played, winning_knocks }
 import ./link
-import ./progress { Progress, read_whole, salvage }
-import ./tabs {
-  bests, choose, click_at, copied_sweep, kept_rounds, look_back, notices, open_page, play, win,
+import ./page_steps {
+  bests, choose, click_at, copied_sweep, kept_rounds, knocks, look_back, notices, open_page, play,
+  win,
 }
+import ./progress { Progress, read_whole, salvage }
+import ./samples { perfect_knock, played, winning_knocks }
 
 with test_tabs
 
@@ -253,7 +254,7 @@ test "all nine results are recovered from their spare, and a round that's under 
   reopen_with(tab, `{"bests":{"charms":{"left":0,"knocks":1}}}`)
   click_at(tab, Point { x: 4450 })
   tab.store(:unsent, "progress", json.encode(spare))
-  expect tab.texts(css(".score h2")) == ["Applied Patience"] and tabs.knocks(tab)[0] == "+0"
+  expect tab.texts(css(".score h2")) == ["Applied Patience"] and knocks(tab)[0] == "+0"
   tab.reload()
   expect bests(tab) == starred([3, 1, 2, 2, 1, 1, 1, 2, 1]) and kept_rounds(tab) == Hall.all[1..]
 }

@@ -1,6 +1,6 @@
 import test_tabs { css, open_tab, role }
-import ./helpers { winning_knocks }
-import ./tabs { choose, copied_sweep, knocks, look_back, lose, open_page, play, status, win }
+import ./page_steps { choose, copied_sweep, knocks, look_back, lose, open_page, play, status, win }
+import ./samples { winning_knocks }
 
 with test_tabs
 

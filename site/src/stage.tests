@@ -1,9 +1,9 @@
 import test_tabs { BrowserTab, css, open_blank_tab, wait }
 import ./geometry { Point }
 import ./hall { Hall }
-import ./helpers { played }
 import ./link
-import ./tabs { click_at, copied_sweep, open_page, play }
+import ./page_steps { click_at, copied_sweep, next_knock, open_page, play }
+import ./samples { played }
 
 with test_tabs
 
@@ -77,7 +77,7 @@ test "so are they for a shared round, and for a borrowed one" {
   tab = open_sideways("/?sweep={link.write(:charms, round)}", each(true, false))
   expect_review_in_sight(tab, ["Try it yourself"])
   tab.click("Retry from knock 3")
-  _ = tabs.next_knock(tab)
+  _ = next_knock(tab)
   expect tab.count(css(".borrowed")) == 1
   expect_review_in_sight(tab, ["Try again"])
 }

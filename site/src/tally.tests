@@ -1,6 +1,6 @@
 import ./hall { Hall }
-import ./helpers { knock_and_settle, still }
 import ./kin { Swing, kin_of, swept }
+import ./samples { knock_and_settle, still }
 
 test "each knock is credited with its own chain" {
   var round = Round([still(:wider, 900), still(:wider, 1800), still(:wider, -3000)])

@@ -1,4 +1,4 @@
-import ./helpers { played, winning_knocks }
+import ./samples { played, winning_knocks }
 import ./shape { Quirk }
 
 fn own(hall: Hall, round: Round) -> Unfinished {

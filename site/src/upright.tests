@@ -2,9 +2,9 @@
 import test_tabs { BrowserTab, css, open_blank_tab, wait }
 import ./geometry { Point }
 import ./hall { Hall }
-import ./helpers { played }
 import ./link
-import ./tabs { click_at, next_knock, notices, pass_ticks, play, status }
+import ./page_steps { click_at, next_knock, notices, pass_ticks, play, status }
+import ./samples { played }
 
 with test_tabs
 

@@ -1,12 +1,12 @@
 import test_tabs { BrowserTab, TestColor, css, wait }
 import ../geometry { Point }
 import ../hall { Hall }
-import ../helpers { played, winning_knocks }
 import ../kin { Swing, grid_of, kin_of, large_sweeps, swept }
 import ../link
+import ../page_steps { click_at, color_at, open_page }
 import ../round { Round }
 import ../shape { Quirk }
-import ../tabs { click_at, color_at, open_page }
+import ../samples { played, winning_knocks }
 
 test "any round's nodes stand apart in their own places, and a click on one finds it" (
   hall: Hall,

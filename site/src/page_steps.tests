@@ -1,9 +1,9 @@
-// Helpers for the tests that open the page.
+// Steps and questions that the page tests share.
 import test_tabs { BrowserTab, TestColor, css, open_blank_tab, wait }
 import ./geometry { Point }
 import ./hall { Hall }
-import ./helpers { played }
 import ./round { Round }
+import ./samples { played }
 
 // At five frames a second, each is ten ticks, so `wait(1s)` moves the hall on by exactly 50.
 pub fn open_page(address: Str = "/", frame_rate: Int = 5) -> BrowserTab {

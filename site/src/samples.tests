@@ -1,4 +1,4 @@
-// Rounds for tests to start from.
+// Sample rounds for tests to start from.
 import ./burst { Scrap }
 import ./drift { Drift }
 import ./geometry { Point }
