@@ -4,6 +4,7 @@
 import assert from "node:assert/strict";
 import { setTimeout as sleep } from "node:timers/promises";
 import { withBrowser } from "../test/support/chromium.mjs";
+import { quickWin } from "../test/support/samples.mjs";
 
 async function quitAndExpect(browser, best, sweep) {
   await browser.passToReview();
@@ -24,7 +25,7 @@ const wins = [30, 130].map(seconds =>
     await browser.pass(seconds * 50);
     await browser.click("Start over");
     await browser.knock(2000, 3000);
-    await quitAndExpect(browser, "3 of 3 stars", "charms-d6978237_0.2000.3000");
+    await quitAndExpect(browser, "3 of 3 stars", quickWin);
   }),
 );
 

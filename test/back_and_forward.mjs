@@ -3,8 +3,9 @@
 // and Forward. A page test's browser loads them afresh.
 import assert from "node:assert/strict";
 import { withBrowser } from "./support/chromium.mjs";
+import { loss, potionsWin } from "./support/samples.mjs";
 
-const sharedWin = "/?sweep=potions-dd186006_154.-1420.-950";
+const sharedWin = `/?sweep=${potionsWin}`;
 
 await withBrowser("Back and Forward keep the latest knock and the paused tick", async browser => {
   await browser.knock(-1000, -2000);
@@ -24,7 +25,7 @@ await withBrowser("Back and Forward keep the latest knock and the paused tick", 
   assert.deepEqual(await browser.texts(".knocks li"), ["+8", "+0", "Unused"]);
   await browser.knock(4450, 0);
   await browser.passToReview();
-  assert.equal(await browser.copiedSweep(), "charms-d015c8f9_0.-1000.-2000_250.4450.0_300.4450.0");
+  assert.equal(await browser.copiedSweep(), loss);
 });
 
 // How the older page is left, after a knock that clears eight scraps or all of them.

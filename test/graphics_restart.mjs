@@ -2,6 +2,7 @@
 // Restarts the browser's graphics, as a driver's reset would, which wipes every canvas.
 import assert from "node:assert/strict";
 import { withBrowser } from "./support/chromium.mjs";
+import { quickWin } from "./support/samples.mjs";
 
 // These have canvases drawn through the GPU process, on a GPU that's made in software.
 const flags = [
@@ -35,7 +36,7 @@ async function restartGraphics(browser) {
 }
 
 async function review(browser, mode) {
-  await browser.visit("/?sweep=charms-d6978237_0.2000.3000");
+  await browser.visit(`/?sweep=${quickWin}`);
   await browser.click(mode);
   await browser.pass(50);
 }

@@ -2,7 +2,7 @@ import test_tabs { css, role, wait }
 import ./geometry { Point }
 import ./hall { Hall }
 import ./page_steps { click_at, color_at, knocks, lose, open_page, point_at, status }
-import ./samples { played }
+import ./samples { clears_eight, played, quick_win }
 
 with test_tabs
 
@@ -16,7 +16,7 @@ test "the scraps are drawn where their paths have taken them" {
 test "a knock starts a chain, and the score follows it" {
   tab = open_page()
   expect knocks(tab) == ["Unused", "Unused", "Unused"]
-  click_at(tab, Point { x: -1000, y: -2000 })
+  click_at(tab, clears_eight)
   expect status(tab) == "The broom waits until the last burst has faded."
   wait(5s)
   expect tab.texts(css(".cleared")) == ["8 of 30 cleared"]
@@ -26,7 +26,7 @@ test "a knock starts a chain, and the score follows it" {
 
 test "a cleared scrap is no longer drawn, and the rest still are" {
   tab = open_page()
-  click_at(tab, Point { x: -1000, y: -2000 })
+  click_at(tab, clears_eight)
   wait(5s)
   round = played(:charms, [(0, -1000, -2000)])
   drawn = round.scraps.filter(scrap => color_at(tab, scrap.drift.at(250)).a == 255)
@@ -92,14 +92,14 @@ test "the page fits a phone, a tablet and a laptop, and the hall stays put" {
 
 test "nothing that a person might do at random breaks the page" {
   set_time_limit(120s)
-  tab = open_page(address: each("/", "/?sweep=charms-d6978237_0.2000.3000"))
+  tab = open_page(address: each("/", quick_win.address()))
   tab.run_random_steps(40)
 }
 
 test "the scraps that a knock would reach are circled" {
   tab = open_page()
   tab.click("Pause")
-  point_at(tab, Point { x: -1000, y: -2000 })
+  point_at(tab, clears_eight)
   wait(200ms)
   circled = [2, 4, 21, 25].filter(number => {
     color = color_at(tab, Hall.charms.scraps()[number].drift.at(0).plus(Point { y: 255 }))
@@ -112,7 +112,7 @@ test "the scraps that a knock would reach are circled" {
 
 test "a scrap's ring starts after its fuse, and a thread leads back to its parent" {
   tab = open_page()
-  click_at(tab, Point { x: -1000, y: -2000 })
+  click_at(tab, clears_eight)
   wait(2800ms)
 
   // Scrap 25 was touched here at tick 91. Its ring is slow, so by tick 140 its radius is 734.
@@ -134,7 +134,7 @@ test "dots lead the way that each scrap is going" {
 }
 
 test "each hint that a mouse can bring up, Tab brings up too" {
-  tab = open_page(address: "/?sweep=charms-d6978237_0.2000.3000")
+  tab = open_page(address: quick_win.address())
   var hints = Set<Text>()
   for _ in 0..16 {
     tab.press("tab")

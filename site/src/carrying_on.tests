@@ -6,6 +6,7 @@ import ./page_steps {
   bests, choose, cleared, click_at, color_at, copied_sweep, is_paused, kept_rounds, knocks,
   last_try, look_back, lose, next_knock, notices, open_page, pass_ticks, point_at, win,
 }
+import ./samples { clears_all, clears_eight, exams_win, loss, potions_win, quick_win }
 import ./words
 
 with test_tabs
@@ -48,7 +49,7 @@ test "a paused round comes back at its very tick, and is forgotten once its revi
   click_at(tab, Point { x: 2580, y: 770 })
   wait(5s)
   expect tab.name_of(css(".score .stars")) == "1 of 3 stars" and notices(tab) == []
-  expect copied_sweep(tab) == "exams-9ba6591f_602.-1520.-1320_1255.-1320.1490_1706.2580.770"
+  expect copied_sweep(tab) == exams_win.link
   tab.reload()
   expect notices(tab) == []
   expect_fresh(tab, :charms)
@@ -58,7 +59,7 @@ test "a paused round comes back at its very tick, and is forgotten once its revi
 test "a chain that was running waits through two reloads, and then goes on to the same win" {
   set_time_limit(120s)
   tab = open_page()
-  click_at(tab, Point { x: 2000, y: 3000 })
+  click_at(tab, clears_all)
   wait(2s)
   tab.press("p")
   for _ in 0..2 {
@@ -74,7 +75,7 @@ test "a chain that was running waits through two reloads, and then goes on to th
   names = tab.texts(role(:treeitem)).map(row => Text(row.cut_text(" +").0))
   expect names[0] == "Knock 1"
   expect names[1..].sorted() == List.filled_by(30, number => words.scrap_name(number)).sorted()
-  expect copied_sweep(tab) == "charms-d6978237_0.2000.3000"
+  expect copied_sweep(tab) == quick_win.link
 }
 
 test "a last try comes back with its mark, and the broom is there" {
@@ -98,7 +99,7 @@ test "a last try comes back with its mark, and the broom is there" {
 test "a running round comes back paused, can be wound and taken back, and is ended by Start over" {
   set_time_limit(120s)
   tab = open_page()
-  click_at(tab, Point { x: -1000, y: -2000 })
+  click_at(tab, clears_eight)
   wait(8s)
   tab.reload()
   expect is_paused(tab) and knocks(tab) == ["+8", "Unused", "Unused"]
@@ -126,7 +127,7 @@ test "a running round comes back paused, can be wound and taken back, and is end
 test "a reload at tick 400, or just before, goes back 50 ticks at most" {
   set_time_limit(120s)
   tab = open_page()
-  click_at(tab, Point { x: -1000, y: -2000 })
+  click_at(tab, clears_eight)
   left_at = each(399, 400)
   pass_ticks(tab, left_at)
   tab.reload()
@@ -149,7 +150,7 @@ test "a reload never goes back before the latest knock, nor brings back one that
 test "a paused round comes back at the tick that it was wound to, either way" {
   set_time_limit(120s)
   tab = open_page()
-  click_at(tab, Point { x: -1000, y: -2000 })
+  click_at(tab, clears_eight)
   (paused_at, button) = each((240, "Later"), (260, "Earlier"))
   pass_ticks(tab, paused_at)
   tab.press("p")
@@ -161,7 +162,7 @@ test "a paused round comes back at the tick that it was wound to, either way" {
   }
 
   wait(3s)
-  expect copied_sweep(tab) == "charms-d015c8f9_0.-1000.-2000_250.4450.0_300.4450.0"
+  expect copied_sweep(tab) == loss.link
 }
 
 test "a round with no knock and no last try isn't remembered, even if it's paused and wound" {
@@ -198,13 +199,11 @@ test "a round that's retried from its review is remembered again, until it's lef
   }
 }
 
-const shared_win = "/?sweep=potions-dd186006_154.-1420.-950"
-
 test "watching a link to its end leaves the remembered round alone" {
   set_time_limit(120s)
   tab = open_page()
   leave_exams(tab)
-  tab.visit(shared_win)
+  tab.visit(potions_win.address())
   expect title(tab) == "Advanced Stirring" and notices(tab) == []
   expect tab.texts(css("[role=tab][aria-selected=true]")) == ["Slow replay"]
   expect test_tabs.becomes_true(2m, () => tab.is_visible("Play"))
@@ -227,7 +226,7 @@ test "a damaged link doesn't cost the remembered round" {
 test "Try it yourself begins another round, and so forgets the remembered one" {
   tab = open_page()
   tab.press("space")
-  tab.visit(shared_win)
+  tab.visit(potions_win.address())
   tab.click("Try it yourself")
   tab.reload()
   expect notices(tab) == []
@@ -238,7 +237,7 @@ test "a borrowed round comes back borrowed, and still earns nothing" {
   set_time_limit(120s)
   tab = open_page()
   tab.press("space")
-  tab.visit(shared_win)
+  tab.visit(potions_win.address())
   tab.click("Retry from knock 1")
   tab.reload()
   expect tab.is_visible("A borrowed sweep of hall 6") and last_try(tab) == "Last try: +44"
@@ -279,13 +278,13 @@ test "a damaged round is reported once, and costs no result and no Look back" {
   expect notices(tab) == [] and tab.stored(:local, "progress") == results
   expect_fresh(tab, :patience)
   look_back(tab, :charms)
-  expect copied_sweep(tab) == "charms-d6978237_0.2000.3000"
+  expect copied_sweep(tab) == quick_win.link
 }
 
 test "a link leaves even a damaged round alone, until the page is opened without one" {
   tab = open_page()
   tab.store(:local, "unfinished", "oops")
-  tab.visit(shared_win)
+  tab.visit(potions_win.address())
   expect notices(tab) == []
   tab.reload()
   expect notices(tab) == not_brought_back
@@ -303,7 +302,7 @@ test "damaged results don't cost the unfinished round" {
 test "when storage is full, play goes on quietly, and no round comes back without its latest knock" {
   set_time_limit(120s)
   tab = open_page()
-  click_at(tab, Point { x: -1000, y: -2000 })
+  click_at(tab, clears_eight)
   wait(5s)
   tab.set_storage_full(true)
   click_at(tab, Point { x: 4450 })
@@ -328,7 +327,7 @@ test "when there's room for the round or its result but not both, the result is 
   set_time_limit(120s)
   tab = open_page()
   tab.store(:local, "filler", "x".repeat(storage_room - 250))
-  click_at(tab, Point { x: 2000, y: 3000 })
+  click_at(tab, clears_all)
   wait(1s)
   expect tab.stored_keys(:local) == ["filler", "unfinished"]
   expect test_tabs.becomes_true(10s, () => cleared(tab) == "30 of 30 cleared")
@@ -342,7 +341,7 @@ test "a win comes back while its rings fade, and is saved then if it couldn't be
   tab = open_page()
   was_full = each(false, true)
   tab.set_storage_full(was_full)
-  click_at(tab, Point { x: 2000, y: 3000 })
+  click_at(tab, clears_all)
   expect test_tabs.becomes_true(10s, () => cleared(tab) == "30 of 30 cleared")
   if was_full {
     tab.set_storage_full(false)
@@ -354,14 +353,14 @@ test "a win comes back while its rings fade, and is saved then if it couldn't be
   expect bests(tab)[0] == "3 of 3 stars" and kept_rounds(tab) == [:charms]
   tab.click("Pause")
   wait(8s)
-  expect copied_sweep(tab) == "charms-d6978237_0.2000.3000"
+  expect copied_sweep(tab) == quick_win.link
 }
 
 test "of two tabs that play at once, one's round comes back whole" {
   set_time_limit(120s)
   (first, second) = (open_page(), open_page())
   choose(second, :patience)
-  click_at(first, Point { x: -1000, y: -2000 })
+  click_at(first, clears_eight)
   for _ in 0..2 {
     click_at(second, Point { x: 4450 })
     wait(3s)

@@ -2,6 +2,7 @@ import test_tabs { BrowserTab, wait }
 import ./geometry { Point }
 import ./hall { Hall }
 import ./page_steps { click_at, color_at, knocks, open_page, status }
+import ./samples { clears_eight }
 
 with test_tabs
 
@@ -15,7 +16,7 @@ test "Pause holds the scraps still, and a knock sets them going" {
   wait(3s)
   expect shows_tick(tab, 0) and tab.attribute("Pause", "aria-pressed") == "true"
   expect status(tab) == "Paused. Knock whenever you like, or press Pause to go on."
-  click_at(tab, Point { x: -1000, y: -2000 })
+  click_at(tab, clears_eight)
   wait(5s)
   expect knocks(tab)[0] == "+8" and tab.attribute("Pause", "aria-pressed") == "false"
 }
@@ -33,7 +34,7 @@ test "Hurry runs four times as fast, until a knock" {
 
 test "Start over in the middle of a chain brings back every scrap and knock" {
   tab = open_page()
-  click_at(tab, Point { x: -1000, y: -2000 })
+  click_at(tab, clears_eight)
   wait(1s)
   tab.click("Start over")
   wait(1s)

@@ -3,7 +3,7 @@ import ./hall { Hall }
 import ./kin { grid_of, kin_of, large_sweeps }
 import ./link
 import ./page_steps { choose, click_at, knocks, lose, open_page, play, status, win }
-import ./samples { played, winning_knocks }
+import ./samples { exams_win }
 
 with test_tabs
 
@@ -52,9 +52,8 @@ test "on a phone, every row of the largest tree can be picked, and tells its own
   tab = open_page()
   tab.resize(390, 800)
   choose(tab, :exams)
-  play(tab, :exams, winning_knocks(:exams))
-  round = played(:exams, winning_knocks(:exams))
-  model = kin_of(round)
+  play(tab, :exams, exams_win.knocks)
+  model = kin_of(exams_win.round())
   for kin in model {
     tab.click(css("[role=treeitem]", text: kin.row_text()))
     parent = model.first_where(other => some(other.node) == kin.parent)
@@ -115,11 +114,10 @@ type Move = pick_in_list | pick_another | close_branch | scroll_list
 test "after any two moves, a pick on the canvas shows in the list, or on a phone stays in sight" {
   set_time_limit(120s)
   (width, is_list_in_sight) = each((390, false), (1280, true))
-  round = played(:exams, winning_knocks(:exams))
-  model = kin_of(round)
+  model = kin_of(exams_win.round())
   picked = model.max_by(kin => kin.depth) else panic("the tree has nodes")
   (tree, row) = (css("[role=tree]"), css("[role=treeitem][aria-selected=true]"))
-  tab = open_page(address: "/?sweep={link.write(:exams, round)}")
+  tab = open_page(address: exams_win.address())
   tab.resize(width, 700)
   tab.click("Family tree")
   wait(1400ms)
@@ -157,7 +155,7 @@ fn spent_badges(tab: BrowserTab) -> List<Int> {
 }
 
 test "a story says how many doublings changed nothing, and strikes out just those" {
-  tab = open_page(address: "/?sweep=exams-9ba6591f_602.-1520.-1320_1255.-1320.1490_1706.2580.770")
+  tab = open_page(address: exams_win.address())
   tab.click(css("[role=treeitem]", showing: "Singed Ward"))
   expect story(tab)[3..] == ["Doubling stops at eight rings, so 1 doubling changed nothing."]
   expect tab.count(css(".caught svg")) == 8 and spent_badges(tab) == [7]

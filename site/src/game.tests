@@ -1,6 +1,7 @@
 import test_tabs { wait }
 import ./geometry { Point }
 import ./page_steps { click_at, copied_sweep, knocks, open_page, status }
+import ./samples { clears_eight }
 
 with test_tabs
 
@@ -17,7 +18,7 @@ test "the pace and the chains are the same at any frame rate, through Pause and 
   wait(1s)
   tab.press("p")
   wait(1s)
-  click_at(tab, Point { x: -1000, y: -2000 })
+  click_at(tab, clears_eight)
   tab.press("h")
   wait(2s)
   expect copied_sweep(tab) == "charms-0e6136d0_50.4450.0_250.4450.0_300.-1000.-2000"
@@ -26,7 +27,7 @@ test "the pace and the chains are the same at any frame rate, through Pause and 
 
 test "a pause holds a chain, and a click that's refused doesn't end the pause" {
   tab = open_page()
-  click_at(tab, Point { x: -1000, y: -2000 })
+  click_at(tab, clears_eight)
   wait(1s)
   tab.press("p")
   held = knocks(tab)

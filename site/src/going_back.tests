@@ -5,6 +5,7 @@ import ./page_steps {
   bests, choose, cleared, click_at, color_at, copied_sweep, is_paused, kept_rounds, knocks,
   last_try, lose, next_knock, open_page, pass_ticks, play, point_at, status, win,
 }
+import ./samples { clears_all, clears_eight, loss, potions_win, quick_win }
 import ./words
 
 with test_tabs
@@ -15,7 +16,7 @@ test "a knock is taken back during its chain and after it, and leaves no trace i
   set_time_limit(120s)
   tab = open_page()
   expect tab.is_disabled("Take back") and last_try(tab) is none
-  click_at(tab, Point { x: -1000, y: -2000 })
+  click_at(tab, clears_eight)
   wait(1200ms)
   expect cleared(tab) == "7 of 30 cleared"
   point_at(tab, Point { x: 3000 })
@@ -40,7 +41,7 @@ test "a knock is taken back during its chain and after it, and leaves no trace i
   names = tab.texts(role(:treeitem)).map(row => Text(row.cut_text(" +").0))
   expect names[0] == "Knock 1"
   expect names[1..].sorted() == List.filled_by(30, number => words.scrap_name(number)).sorted()
-  expect copied_sweep(tab) == "charms-d6978237_0.2000.3000"
+  expect copied_sweep(tab) == quick_win.link
 }
 
 test "the floor marks an undone knock's place, until the next knock or a fresh start" {
@@ -73,7 +74,7 @@ test "Z takes back one knock at a press, however long it's held" {
 
 test "a win that's taken back while its rings fade is still saved" {
   tab = open_page()
-  click_at(tab, Point { x: 2000, y: 3000 })
+  click_at(tab, clears_all)
   expect test_tabs.becomes_true(10s, () => cleared(tab) == "30 of 30 cleared")
   tab.press("z")
   expect last_try(tab) == "Last try: +30"
@@ -241,11 +242,10 @@ test "a retry undoes the later knocks too, and Space repeats its own, even if th
 }
 
 const borrowed = "This round is borrowed, and earns nothing."
-const shared_win = "potions-dd186006_154.-1420.-950"
 
 test "a shared round that's retried is borrowed, and earns nothing however far back it's taken" {
   set_time_limit(120s)
-  tab = open_page(address: "/?sweep={shared_win}")
+  tab = open_page(address: potions_win.address())
   expect not tab.is_visible(borrowed)
   tab.click("Retry from knock 1")
   expect cleared(tab) == "0 of 44 cleared" and tab.is_visible(borrowed)
@@ -258,26 +258,26 @@ test "a shared round that's retried is borrowed, and earns nothing however far b
   hold(tab, "Earlier", 3s)
   expect tab.is_disabled("Earlier")
   tab.press("p")
-  play(tab, :potions, [(154, -1420, -950)])
-  expect copied_sweep(tab) == shared_win and tab.is_visible(borrowed)
+  play(tab, :potions, potions_win.knocks)
+  expect copied_sweep(tab) == potions_win.link and tab.is_visible(borrowed)
   expect bests(tab)[5] == "Not swept yet" and tab.stored_keys(:local) == []
 
   tab.click("Try again")
-  play(tab, :potions, [(154, -1420, -950)])
+  play(tab, :potions, potions_win.knocks)
   expect bests(tab)[5] == "3 of 3 stars" and not tab.is_visible(borrowed)
   expect tab.count(css(".score .stars")) == 1 and tab.is_visible("Next hall")
   expect kept_rounds(tab) == [:potions]
 }
 
 test "a borrowed loss saves nothing either" {
-  tab = open_page(address: "/?sweep=charms-d015c8f9_0.-1000.-2000_250.4450.0_300.4450.0")
+  tab = open_page(address: loss.address())
   tab.click("Retry from knock 3")
   expect next_knock(tab) == "300.4450.0" and tab.stored_keys(:local) == []
 }
 
 test "starting over or choosing a hall ends the borrowing" {
   set_time_limit(120s)
-  tab = open_page(address: "/?sweep=charms-d6978237_0.2000.3000")
+  tab = open_page(address: quick_win.address())
   tab.click("Retry from knock 1")
   if each(true, false) { tab.click("Start over") } else { choose(tab, :charms) }
   expect not tab.is_visible(borrowed) and last_try(tab) is none

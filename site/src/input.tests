@@ -1,5 +1,6 @@
 import test_tabs { BoundingBox, BrowserTab, css, wait }
 import ./page_steps { is_paused, knocks, open_page }
+import ./samples { quick_win }
 
 with test_tabs
 
@@ -60,7 +61,7 @@ test "no double press anywhere on a dialog, or on the shade round it, uses a kno
 
 test "nor does one on a button that scrolls the hall to where it was" {
   pointer = each(Pointer.all)
-  tab = open_page(address: "/?sweep=charms-d6978237_0.2000.3000")
+  tab = open_page(address: quick_win.address())
   tab.resize(390, 664)
   tab.scroll_by(css("h1"), 0.0, tab.bounding_box("Try it yourself").y - 200.0)
   button = tab.bounding_box("Try it yourself")

@@ -1,5 +1,8 @@
 import ./kin { Swing, swept }
-import ./samples { knock_and_settle, played, winning_knocks }
+import ./samples {
+  astronomy_win, copying_win, exams_loss, exams_win, knock_and_settle, loss, played, potions_win,
+  quick_win, winning_knocks, won_in_three, won_in_two,
+}
 
 test "a link gives back the very same bursts" {
   for hall in Hall.all {
@@ -32,6 +35,22 @@ test "a link to a sweep in one knock still clears its hall" {
   sweep = read(text) else panic("the link couldn't be read")
   expect sweep.hall == hall and sweep.round.is_clear() and sweep.round.knocks_used() == 1
   expect write(hall, sweep.round) == text and read(older) is none
+}
+
+test "each sample's link is the one that its knocks give" {
+  samples = [
+    quick_win,
+    won_in_two,
+    won_in_three,
+    loss,
+    copying_win,
+    potions_win,
+    astronomy_win,
+    exams_win,
+    exams_loss,
+  ]
+
+  for sample in samples { expect write(sample.hall, sample.round()) == sample.link }
 }
 
 // Adds the checksum of whichever knocks can be played, so that it's not the checksum that has the
@@ -70,7 +89,7 @@ test "a link is refused if it's damaged, or its knocks break the rules" {
 }
 
 test "a win's link that has lost its last digit isn't shown as a loss" {
-  text = write(:astronomy, played(:astronomy, winning_knocks(:astronomy)))
+  text = write(:astronomy, astronomy_win.round())
   expect read(text[..text.size - 1]).map(sweep => sweep.round.is_clear()) is none
 }
 
@@ -106,7 +125,7 @@ test "a link is refused wherever it's cut" {
 test "a link is refused if its hall has changed since, even though its knock still wins" {
   var earlier = Round(Hall.charms.scraps().reversed())
   knock_and_settle(edit earlier, 2000, y: 3000)
-  expect earlier.is_clear() and read("charms-d6978237_0.2000.3000") is not none
+  expect earlier.is_clear() and read(quick_win.link) is not none
   expect read(write(:charms, earlier)) is none
 }
 

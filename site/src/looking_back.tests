@@ -4,9 +4,9 @@ import ./geometry { Point }
 import ./kin { kin_of }
 import ./page_steps {
   bests, choose, cleared, click_at, copied_sweep, kept_rounds, knocks, last_try, look_back, lose,
-  lost_round, next_knock, open_page, play, status, win,
+  next_knock, open_page, play, status, win,
 }
-import ./samples { winning_knocks }
+import ./samples { exams_loss, exams_win, loss, potions_win, quick_win, won_in_two }
 
 with test_tabs
 
@@ -20,25 +20,23 @@ test "a loss can be looked back at after all its knocks have been taken back" {
   for _ in 0..2 { tab.click("Take back") }
   look_back(tab, :charms)
   expect status(tab) == "Out of knocks, with 22 scraps left." and last_try(tab) is none
-  expect copied_sweep(tab) == "charms-d015c8f9_0.-1000.-2000_250.4450.0_300.4450.0"
+  expect copied_sweep(tab) == loss.link
 }
-
-const exams_win = "exams-9ba6591f_602.-1520.-1320_1255.-1320.1490_1706.2580.770"
 
 test "a retry that does worse leaves the best round, which can be retried as the player's own" {
   set_time_limit(120s)
   tab = open_page()
   choose(tab, :exams)
-  play(tab, :exams, winning_knocks(:exams))
+  play(tab, :exams, exams_win.knocks)
   tab.click("Retry from knock 3")
   click_at(tab, Point { x: 4450 })
   wait(3s)
   expect status(tab) == "Out of knocks, with 1 scrap left."
-  expect copied_sweep(tab) == "exams-0b630d9f_602.-1520.-1320_1255.-1320.1490_1706.4450.0"
+  expect copied_sweep(tab) == exams_loss.link
   tab.reload()
   expect bests(tab)[8] == "1 of 3 stars"
   look_back(tab, :exams)
-  expect knocks(tab) == ["+39", "+8", "+1"] and copied_sweep(tab) == exams_win
+  expect knocks(tab) == ["+39", "+8", "+1"] and copied_sweep(tab) == exams_win.link
   tab.click("Retry from knock 2")
   expect cleared(tab) == "39 of 48 cleared" and last_try(tab) == "Last try: +8"
   expect tab.is_visible("Hall 9 of 9") and tab.count(css(".borrowed")) == 0
@@ -51,7 +49,7 @@ test "an older result gains a round from an equal win, and damage to that costs 
   tab.store(:local, "progress", `{"bests":{"charms":{"left":0,"knocks":2}}}`)
   tab.reload()
   expect notices(tab) == [] and bests(tab)[0] == "2 of 3 stars" and kept_rounds(tab) == []
-  kept = "charms-db125e3f_602.1410.-680_1076.2310.-1170"
+  kept = won_in_two.link
   for tick in [1076, 1081] {
     choose(tab, :charms)
     play(tab, :charms, [(602, 1410, -680), (tick, 2310, -1170)])
@@ -61,7 +59,7 @@ test "an older result gains a round from an equal win, and damage to that costs 
   }
 
   choose(tab, :potions)
-  play(tab, :potions, [(154, -1420, -950)])
+  play(tab, :potions, potions_win.knocks)
   damaged = (tab.stored(:local, "progress") else "").replace(kept, kept[..kept.size - 1])
   tab.store(:local, "progress", damaged)
   tab.reload()
@@ -78,30 +76,30 @@ test "an older result gains a round from an equal win, and damage to that costs 
   look_back(tab, :charms)
   expect copied_sweep(tab) == replacement
   look_back(tab, :potions)
-  expect copied_sweep(tab) == "potions-dd186006_154.-1420.-950"
+  expect copied_sweep(tab) == potions_win.link
 }
 
 test "a better round that's found from Look back replaces it, even after a borrowed one" {
   set_time_limit(120s)
   tab = open_page()
   lose(tab)
-  tab.visit("/?sweep={exams_win}")
+  tab.visit(exams_win.address())
   tab.click("Retry from knock 2")
   look_back(tab, :charms)
   tab.click("Retry from knock 1")
   win(tab)
   look_back(tab, :charms)
-  expect copied_sweep(tab) == "charms-d6978237_0.2000.3000" and bests(tab)[0] == "3 of 3 stars"
+  expect copied_sweep(tab) == quick_win.link and bests(tab)[0] == "3 of 3 stars"
 }
 
 test "Look back from another review shows its own whole tree" {
   set_time_limit(120s)
   tab = open_page()
   lose(tab)
-  tab.visit("/?sweep={exams_win}")
+  tab.visit(exams_win.address())
   for key in ["home", "left"] { tab.press_in(css("[role=tree]"), key) }
   look_back(tab, :charms)
-  expect tab.texts(role(:treeitem)) == kin_of(lost_round()).map(kin => kin.row_text())
+  expect tab.texts(role(:treeitem)) == kin_of(loss.round()).map(kin => kin.row_text())
   expect tab.texts(css("[role=tab][aria-selected=true]")) == ["Family tree"]
   expect tab.is_visible("Hall 1 of 9") and tab.is_visible("Try again")
 }

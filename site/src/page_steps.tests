@@ -2,8 +2,7 @@
 import test_tabs { BrowserTab, TestColor, css, open_blank_tab, wait }
 import ./geometry { Point }
 import ./hall { Hall }
-import ./round { Round }
-import ./samples { played }
+import ./samples { clears_all, clears_eight, played }
 
 // At five frames a second, each is ten ticks, so `wait(1s)` moves the hall on by exactly 50.
 pub fn open_page(address: Str = "/", frame_rate: Int = 5) -> BrowserTab {
@@ -118,9 +117,9 @@ pub fn pass_ticks(tab: BrowserTab, ticks: Int) {
   wait(200ms * (ticks / 40))
 }
 
-// Plays the first hall to its review. One knock clears 8 scraps, and the other two miss.
+// Plays the sample `loss` in the first hall, and waits for its review.
 pub fn lose(tab: BrowserTab) {
-  click_at(tab, Point { x: -1000, y: -2000 })
+  click_at(tab, clears_eight)
   wait(5s)
   for _ in 0..2 {
     click_at(tab, Point { x: 4450 })
@@ -130,13 +129,8 @@ pub fn lose(tab: BrowserTab) {
   wait(3s)
 }
 
-// Clears the first hall with one knock, and waits for its review.
+// Plays the sample `quick_win` in the first hall, and waits for its review.
 pub fn win(tab: BrowserTab) {
-  click_at(tab, Point { x: 2000, y: 3000 })
+  click_at(tab, clears_all)
   wait(10s)
-}
-
-// The round that `lose` plays.
-pub fn lost_round() -> Round {
-  played(:charms, [(0, -1000, -2000), (250, 4450, 0), (300, 4450, 0)])
 }

@@ -1,12 +1,12 @@
 import test_tabs { becomes_true, css, wait }
-import ./geometry { Point }
 import ./page_steps { choose, click_at, knocks, lose, open_page, status, win }
+import ./samples { clears_all, clears_eight }
 
 with test_tabs
 
 test "any hall can be chosen, even in the middle of a chain" {
   tab = open_page()
-  click_at(tab, Point { x: 2000, y: 3000 })
+  click_at(tab, clears_all)
   wait(1s)
   choose(tab, :exams)
   expect tab.texts(css(".score .eyebrow, .score h2, .cleared"))
@@ -20,7 +20,7 @@ test "the hall stands still behind a dialog" {
   tab.click("Halls")
   wait(3s)
   tab.click("Close")
-  click_at(tab, Point { x: -1000, y: -2000 })
+  click_at(tab, clears_eight)
   wait(5s)
   expect knocks(tab)[0] == "+8"
 }
@@ -54,7 +54,7 @@ test "the game goes on when its storage is damaged or full" {
 
 test "a win is kept even if the player leaves while the last rings are fading" {
   tab = open_page()
-  click_at(tab, Point { x: 2000, y: 3000 })
+  click_at(tab, clears_all)
   expect becomes_true(10s, () => tab.texts(css(".cleared")) == ["30 of 30 cleared"])
   expect status(tab) == "The broom waits until the last burst has faded."
   tab.click("Start over")

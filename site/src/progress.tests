@@ -1,14 +1,14 @@
 import ./kin { Swing, swept }
-import ./samples { perfect_knock, played, winning_knocks }
+import ./samples {
+  copying_win, loss, misses, perfect_knock, played, quick_win, winning_knocks, won_in_two,
+}
 
 expect [1, 2, 3].map(knocks => Outcome { left: 0, knocks }.stars()) == [3, 2, 1]
 expect Outcome { left: 1, knocks: 3 }.stars() == 0
 
-const misses = [(0, 4450, 0), (80, 4450, 0), (160, 4450, 0)]
-
 test "the next hall is the first that hasn't been cleared" {
   var progress = Progress()
-  progress.record(:charms, played(:charms, winning_knocks(:charms)))
+  progress.record(:charms, won_in_two.round())
   progress.record(:patience, played(:patience, misses))
   progress.record(:copying, played(:copying, [perfect_knock(:copying)]))
   expect progress.next_hall() == Hall.patience
@@ -61,8 +61,6 @@ test "taking in a later copy of the results gives that copy, and an earlier one 
   expect merged == later and earlier == later
 }
 
-const two_stars = "charms-db125e3f_602.1410.-680_1076.2310.-1170"
-
 fn saved_with(round: Str) -> Text {
   bests = `"charms":{"left":0,"knocks":2},"potions":{"left":0,"knocks":1}`
   rounds = "{round}\"potions\":\"potions-dd186006_154.-1420.-950\""
@@ -70,7 +68,7 @@ fn saved_with(round: Str) -> Text {
 }
 
 test "a round that's damaged, or gives another result, costs nothing but itself" {
-  expect read_whole(saved_with("\"charms\":\"{two_stars}\","))?.has_round(:charms) == true
+  expect read_whole(saved_with("\"charms\":\"{won_in_two.link}\","))?.has_round(:charms) == true
   damaged = each(
     `null`,
     `7`,
@@ -81,9 +79,9 @@ test "a round that's damaged, or gives another result, costs nothing but itself"
     `"charms-db125e3f_602.1410.-680_1076.2310.-117"`,
     `"charms_602.1410.-680_1076.2310.-1170"`,
     // These are good links, to three stars, to a loss, and to two stars in another hall.
-    `"charms-d6978237_0.2000.3000"`,
-    `"charms-d015c8f9_0.-1000.-2000_250.4450.0_300.4450.0"`,
-    `"copying-42e96e7b_1201.-700.560_1947.870.-600"`,
+    "\"{quick_win.link}\"",
+    "\"{loss.link}\"",
+    "\"{copying_win.link}\"",
   )
 
   saved = saved_with("\"charms\":{damaged},")
@@ -101,7 +99,7 @@ test "damage to all the rounds at once costs no result, and isn't taken for an o
 }
 
 test "a round whose result is damaged isn't kept" {
-  saved = saved_with("\"charms\":\"{two_stars}\",").replace(`"knocks":2`, `"knocks":9`)
+  saved = saved_with("\"charms\":\"{won_in_two.link}\",").replace(`"knocks":2`, `"knocks":9`)
   progress = salvage(saved) else panic("the text can be made out")
   expect not progress.has_round(:charms) and progress.has_round(:potions)
 }

@@ -2,8 +2,8 @@ import test_tabs { BrowserTab, wait }
 import ./geometry { Point }
 import ./hall { Hall }
 import ./kin { Swing, swept }
-import ./page_steps { cleared, color_at, knocks, lose, lost_round, open_page }
-import ./samples { played, winning_knocks }
+import ./page_steps { cleared, color_at, knocks, lose, open_page }
+import ./samples { astronomy_win, loss, played }
 
 // Two knocks that miss, far apart. A knock lasts for 48 ticks.
 fn sample() -> Replay { Replay(played(:charms, [(5, 4450, 0), (1000, 0, 4450)])) }
@@ -51,7 +51,7 @@ test "it plays at half speed at any frame rate" {
 
 // Dusty Wish is scrap 25, and it bursts at tick 91.
 fn shows_dusty_wish(tab: BrowserTab, tick: Int) -> Bool {
-  color = color_at(tab, lost_round().scraps[25].drift.at(tick).plus(Point { x: -85, y: -85 }))
+  color = color_at(tab, loss.round().scraps[25].drift.at(tick).plus(Point { x: -85, y: -85 }))
   (color.r, color.g, color.b, color.a) == (111, 207, 255, 255)
 }
 
@@ -76,14 +76,12 @@ test "the page's replay plays, and its slider goes back and forth" with test_tab
 
 // Where the slider has this tick of the win in Astronomy Club.
 fn step_of(tick: Int) -> Text {
-  step = Replay(played(:astronomy, winning_knocks(:astronomy))).ticks.find(tick)
+  step = Replay(astronomy_win.round()).ticks.find(tick)
   "{step else panic("tick {tick} is cut out")}"
 }
 
 test "the figures follow the moment that the replay shows" with test_tabs {
-  tab = open_page(
-    address: "/?sweep=astronomy-2b3690ac_963.-1460.-2750_2080.1120.1700_2317.-1970.2460"
-  )
+  tab = open_page(address: astronomy_win.address())
 
   expect cleared(tab) == "0 of 48 cleared" and knocks(tab) == ["Unused", "Unused", "Unused"]
   wait(1s)

@@ -1,6 +1,7 @@
 import test_tabs { BrowserTab, css, wait }
 import ./geometry { Point }
-import ./page_steps { click_at, color_at, knocks, look_back, lose, lost_round, open_page, win }
+import ./page_steps { click_at, color_at, knocks, look_back, lose, open_page, win }
+import ./samples { exams_loss, loss, quick_win }
 
 with test_tabs
 
@@ -69,7 +70,7 @@ test "a branch joins each scrap to its parent, in the color of the quirk that wa
 }
 
 test "picking the selected scrap again on the canvas reopens its branch in the list" {
-  tab = open_page(address: "/?sweep=charms-d015c8f9_0.-1000.-2000_250.4450.0_300.4450.0")
+  tab = open_page(address: loss.address())
   tab.click("Family tree")
   wait(1400ms)
 
@@ -93,19 +94,15 @@ test "on the floor, the faint scraps are explained, and lie where the last chain
     == ["The 22 faint scraps were left over, and are shown where the round ended."]
 
   // The third knock fades at tick 348.
-  round = lost_round()
+  round = loss.round()
   for number, scrap in round.scraps {
     if round.burst_of[number] is none { expect color_at(tab, scrap.drift.at(348)).a > 50 }
   }
 }
 
 test "one faint scrap is explained too, and a clear hall has no such sentence" {
-  (sweep, sentences) = each(
-    ("exams-0b630d9f_602.-1520.-1320_1255.-1320.1490_1706.4450.0", 1),
-    ("charms-d6978237_0.2000.3000", 0),
-  )
-
-  tab = open_page(address: "/?sweep={sweep}")
+  (sample, sentences) = each((exams_loss, 1), (quick_win, 0))
+  tab = open_page(address: sample.address())
   tab.click("On the floor")
   sentence: Text = "The faint scrap was left over, and is shown where the round ended."
   expect tab.texts(css(".leftovers")) == List.filled(sentences, sentence)
@@ -113,7 +110,7 @@ test "one faint scrap is explained too, and a clear hall has no such sentence" {
 
 test "on the floor, two knocks at one place can each be seen and picked" {
   set_time_limit(120s)
-  tab = open_page(address: "/?sweep=charms-d015c8f9_0.-1000.-2000_250.4450.0_300.4450.0")
+  tab = open_page(address: loss.address())
   (width, beside) = each((1280, 4039), (390, 3874))
   tab.resize(width, 800)
   tab.click("On the floor")

@@ -10,7 +10,9 @@ import ./page_steps {
   win,
 }
 import ./progress { Progress, read_whole, salvage }
-import ./samples { perfect_knock, played, winning_knocks }
+import ./samples {
+  clears_all, misses, perfect_knock, played, potions_win, quick_win, winning_knocks,
+}
 
 with test_tabs
 
@@ -23,9 +25,8 @@ test "a loss and then a win are each saved under the hall that was played, and n
   hall = each(Hall.all)
   tab = open_page()
   choose(tab, hall)
-  losing = [(0, 4450, 0), (80, 4450, 0), (160, 4450, 0)]
-  left = played(hall, losing).burst_of.count(found => found is none)
-  play(tab, hall, losing)
+  left = played(hall, misses).burst_of.count(found => found is none)
+  play(tab, hall, misses)
   expect bests(tab) == only_in(hall, "Best: {left} left")
   tab.click("Try again")
   play(tab, hall, [perfect_knock(hall)])
@@ -51,17 +52,17 @@ test "going from each hall to the next keeps the stars and rounds of all nine" {
 
 test "a hall that's tried after watching its link is saved under that hall" {
   set_time_limit(120s)
-  tab = open_page(address: "/?sweep=potions-dd186006_154.-1420.-950")
+  tab = open_page(address: potions_win.address())
   wait(1s)
   tab.click("Try it yourself")
   expect tab.stored(:local, "progress") is none
-  play(tab, :potions, [perfect_knock(:potions)])
+  play(tab, :potions, potions_win.knocks)
   expect bests(tab) == only_in(:potions, "3 of 3 stars")
 }
 
 test "a chain that's left before it's decided saves nothing, in either hall" {
   tab = open_page()
-  click_at(tab, Point { x: 2000, y: 3000 })
+  click_at(tab, clears_all)
   wait(1s)
   choose(tab, :exams)
   wait(10s)
@@ -72,7 +73,7 @@ test "two tabs that play at once keep each other's results" {
   set_time_limit(120s)
   (first, second) = (open_page(), open_page())
   choose(second, :patience)
-  click_at(first, Point { x: 2000, y: 3000 })
+  click_at(first, clears_all)
   play(second, :patience, [(0, 4450, 0), (50, 4450, 0), (100, 4450, 0)])
   wait(10s)
   for tab in [first, second] {
@@ -204,7 +205,7 @@ test "on the page too, each hall shows its own result among damaged ones, and a 
   reopen_with(tab, saved)
   expect bests(tab) == shown and notices(tab) == notice
   choose(tab, :charms)
-  play(tab, :charms, [(0, 2000, 3000)])
+  play(tab, :charms, quick_win.knocks)
   shown[0] = "3 of 3 stars"
   tab.reload()
   expect bests(tab) == shown and notices(tab) == []
@@ -227,7 +228,7 @@ test "two tabs that opened on damaged results keep the readable ones, and each o
   reopen_with(first, partly_damaged)
   second = open_page()
   choose(second, :copying)
-  click_at(first, Point { x: 2000, y: 3000 })
+  click_at(first, clears_all)
   play(second, :copying, [perfect_knock(:copying)])
   wait(5s)
   for tab in [first, second] { expect bests(tab) == starred([3, 2, 3]) }

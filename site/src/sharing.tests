@@ -1,6 +1,6 @@
 import test_tabs { css, open_tab, role }
 import ./page_steps { choose, copied_sweep, knocks, look_back, lose, open_page, play, status, win }
-import ./samples { winning_knocks }
+import ./samples { copying_win, quick_win }
 
 with test_tabs
 
@@ -21,13 +21,13 @@ test "a later hall that's started over is still that hall, and so is its link" {
   choose(tab, :copying)
   tab.press("space")
   tab.press("r")
-  play(tab, :copying, winning_knocks(:copying))
-  expect copied_sweep(tab) == "copying-42e96e7b_1201.-700.560_1947.870.-600"
+  play(tab, :copying, copying_win.knocks)
+  expect copied_sweep(tab) == copying_win.link
   expect status(tab) == "Swept clean in 2 knocks!"
 }
 
 test "watching a win earns no stars, and the hall can then be tried" {
-  tab = open_page(address: "/?sweep=charms-d6978237_0.2000.3000")
+  tab = open_page(address: quick_win.address())
   expect status(tab) == "Swept clean in 1 knock!" and tab.is_visible("A shared sweep of hall 1")
   tab.click("Try it yourself")
   expect knocks(tab) == ["Unused", "Unused", "Unused"] and tab.is_visible("Hall 1 of 9")
@@ -82,7 +82,7 @@ test "the address has a round's link only while that round is shown" with Copier
   win(tab)
   tab.click("Copy link")
   expect tab.has_text(css(".toast"), "it’s in the address bar")
-  expect tab.address() == "/?sweep=charms-d6978237_0.2000.3000"
+  expect tab.address() == quick_win.address()
   match each(Restart.all) {
     :try_again => tab.click("Try again")
     :next_hall => tab.click("Next hall")

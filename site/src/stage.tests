@@ -1,9 +1,7 @@
 import test_tabs { BrowserTab, css, open_blank_tab, wait }
 import ./geometry { Point }
-import ./hall { Hall }
-import ./link
 import ./page_steps { click_at, copied_sweep, next_knock, open_page, play }
-import ./samples { played }
+import ./samples { loss, quick_win, won_in_three }
 
 with test_tabs
 
@@ -23,7 +21,7 @@ test "the hall and its six buttons are wholly in sight on a phone, either way up
   tab.resize(width, height)
 
   // A borrowed round that has been taken back has the most to say.
-  tab.visit("/?sweep=charms-d6978237_0.2000.3000")
+  tab.visit(quick_win.address())
   tab.click("Retry from knock 1")
   tab.scroll_by(css("#hall"), 0.0, -2000.0)
   expect tab.bounding_box(css(".app")).y == 0.0
@@ -57,14 +55,11 @@ fn expect_review_in_sight(tab: BrowserTab, leading: [Text]) {
   }
 }
 
-const lost_in_three = [(0, -1000, -2000), (250, 4450, 0), (300, 4450, 0)]
-const won_in_three = [(0, 4450, 0), (602, 1410, -680), (1076, 2310, -1170)]
-
 test "at 844 by 390, all the buttons under the verdict are in sight, however the round is shown" {
   set_time_limit(5m)
   tab = open_sideways("/", each(true, false))
   is_won = each(true, false)
-  play(tab, :charms, if is_won { won_in_three } else { lost_in_three })
+  play(tab, :charms, if is_won { won_in_three.knocks } else { loss.knocks })
   for mode in ["Family tree", "On the floor", "Slow replay"] {
     tab.click(mode)
     expect_review_in_sight(tab, if is_won { ["Next hall", "Try again"] } else { ["Try again"] })
@@ -73,8 +68,7 @@ test "at 844 by 390, all the buttons under the verdict are in sight, however the
 
 test "so are they for a shared round, and for a borrowed one" {
   set_time_limit(5m)
-  round = played(Hall.charms, each(won_in_three, lost_in_three))
-  tab = open_sideways("/?sweep={link.write(:charms, round)}", each(true, false))
+  tab = open_sideways(each(won_in_three, loss).address(), each(true, false))
   expect_review_in_sight(tab, ["Try it yourself"])
   tab.click("Retry from knock 3")
   _ = next_knock(tab)
@@ -83,7 +77,7 @@ test "so are they for a shared round, and for a borrowed one" {
 }
 
 test "the sentence about faint scraps doesn't move the hall" {
-  tab = open_page(address: "/?sweep=charms-d015c8f9_0.-1000.-2000_250.4450.0_300.4450.0")
+  tab = open_page(address: loss.address())
   (width, height) = each((844, 390), (390, 800), (1152, 512), (1280, 800))
   tab.resize(width, height)
   tab.click("Family tree")

@@ -1,4 +1,4 @@
-import ./samples { played, winning_knocks }
+import ./samples { clears_all, exams_win, played }
 import ./shape { Quirk }
 
 fn own(hall: Hall, round: Round) -> Unfinished {
@@ -13,7 +13,7 @@ fn write(unfinished: Unfinished) -> Text {
 test "a round comes back at any tick of a chain, and as it fades" {
   set_time_limit(120s)
   var round = Round(Hall.charms.scraps())
-  expect round.knock(Point { x: 2000, y: 3000 })
+  expect round.knock(clears_all)
   while round.now <= round.faded_at() + 40 {
     expect read(write(own(:charms, round))) == own(:charms, round)
     round.advance()
@@ -55,7 +55,7 @@ test "one writer serves for the same knock in each hall in turn" {
 
 // It has every field: two knocks that stand, and one that was taken back.
 fn sample() -> Unfinished {
-  var round = played(:exams, winning_knocks(:exams))
+  var round = exams_win.round()
   last_try = round.take_back()
   Unfinished { hall: :exams, round, last_try, is_borrowed: true }
 }
@@ -98,7 +98,7 @@ test "a round is refused if a scrap has changed since, even one that no chain ha
 // The second round stands in for a change of the rules, by which the same moves end differently.
 test "a round is refused if the chain that's running would end differently" {
   var round = Round(Hall.charms.scraps())
-  expect round.knock(Point { x: 2000, y: 3000 })
+  expect round.knock(clears_all)
   moves = moves_of(own(:charms, round))
   for (x, y) in [(2000, 3000), (-1000, -2000)] {
     sealed = seal(moves, outlook_of(:charms, played(:charms, [(0, x, y)])))

@@ -4,14 +4,11 @@ import ./geometry { Point }
 import ./hall { Hall }
 import ./link
 import ./page_steps { click_at, next_knock, notices, pass_ticks, play, status }
-import ./samples { played }
+import ./samples { clears_all, loss, misses, played, won_in_three }
 
 with test_tabs
 
 const phones = [(390, 664), (375, 667), (360, 640), (390, 844)]
-
-const lost_in_three = [(0, -1000, -2000), (250, 4450, 0), (300, 4450, 0)]
-const won_in_three = [(0, 4450, 0), (602, 1410, -680), (1076, 2310, -1170)]
 
 fn open_phone(address: Str = "/", has_touch: Bool = true) -> BrowserTab {
   tab = open_blank_tab()
@@ -57,7 +54,7 @@ test "a review opens with the tree, the tabs, the verdict and all its buttons in
   set_time_limit(5m)
   tab = open_phone()
   is_won = each(true, false)
-  play(tab, :charms, if is_won { won_in_three } else { lost_in_three })
+  play(tab, :charms, if is_won { won_in_three.knocks } else { loss.knocks })
   expect status(tab)
     == if is_won { "Swept clean in 3 knocks!" } else { "Out of knocks, with 22 scraps left." }
   expect_review_in_sight(
@@ -70,7 +67,7 @@ test "a review opens with the tree, the tabs, the verdict and all its buttons in
 test "the six buttons for play are in sight, and clear of the notice after a reload" {
   set_time_limit(120s)
   tab = open_phone()
-  click_at(tab, Point { x: 2000, y: 3000 })
+  click_at(tab, clears_all)
   pass_ticks(tab, 100)
   tab.press("p")
   tab.reload()
@@ -84,8 +81,7 @@ const more_phones = phones[..] + [(360, 799), (360, 800), (412, 732), (430, 799)
 
 test "so does any review, whoever's round it is and however it's shown, on any of these phones" {
   set_time_limit(5m)
-  round = played(:charms, each(won_in_three, lost_in_three))
-  tab = open_phone(address: "/?sweep={link.write(:charms, round)}", has_touch: each(true, false))
+  tab = open_phone(address: each(won_in_three, loss).address(), has_touch: each(true, false))
   expect_review_in_sight(tab, more_phones + [(639, 800)], ["Try it yourself"])
   tab.click("Retry from knock 3")
   _ = next_knock(tab)
@@ -101,9 +97,7 @@ test "no hall's title or description pushes any of that out of sight" {
   set_time_limit(5m)
   tab = open_phone()
   for hall in Hall.all {
-    tab.visit(
-      "/?sweep={link.write(hall, played(hall, [(0, 4450, 0), (80, 4450, 0), (160, 4450, 0)]))}"
-    )
+    tab.visit("/?sweep={link.write(hall, played(hall, misses))}")
     expect_review_in_sight(tab, phones, ["Try it yourself"])
     tab.click("Try it yourself")
     expect_play_in_sight(tab, phones)

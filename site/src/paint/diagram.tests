@@ -5,8 +5,8 @@ import ../kin { Swing, grid_of, kin_of, large_sweeps, swept }
 import ../link
 import ../page_steps { click_at, color_at, open_page }
 import ../round { Round }
+import ../samples { exams_win, played }
 import ../shape { Quirk }
-import ../samples { played, winning_knocks }
 
 test "any round's nodes stand apart in their own places, and a click on one finds it" (
   hall: Hall,
@@ -149,7 +149,7 @@ test "on the floor, a large loss shows each scrap that was cleared, and the last
 
 test "each node of the largest tree can be picked on the canvas" with test_tabs {
   set_time_limit(120s)
-  round = played(:exams, winning_knocks(:exams))
+  round = exams_win.round()
   tab = open_page()
   show(tab, :exams, round, "Family tree")
   model = kin_of(round)
