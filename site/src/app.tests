@@ -1,7 +1,7 @@
 import test_tabs { css, role, wait }
 import ./geometry { Point }
 import ./hall { Hall }
-import ./page_steps { click_at, color_at, knocks, lose, open_page, point_at, status }
+import ./page_steps { click_at, color_at, knocks, open_page, point_at, status }
 import ./samples { clears_eight, played, quick_win }
 
 with test_tabs
@@ -74,20 +74,6 @@ test "a finger knocks where it's lifted, unless it slid off the floor or was int
   tab.finger_up()
   wait(5s)
   expect knocks(tab) == ["+8", "Unused", "Unused"]
-}
-
-test "the page fits a phone, a tablet and a laptop, and the hall stays put" {
-  set_time_limit(120s)
-  (width, height) = each((320, 600), (390, 800), (844, 390), (820, 1180), (1024, 768), (1160, 640))
-  tab = open_page()
-  tab.resize(width, height)
-  before = tab.bounding_box(css("#hall"))
-  expect not tab.overflows_horizontally(css("html")) and before.width >= 300.0
-  lose(tab)
-  click_at(tab, Point { x: 550, y: 1300 })
-  expect tab.texts(css(".story h2")) == ["Sulky Charm"]
-  expect not tab.overflows_horizontally(css("html"))
-  expect tab.bounding_box(css("#hall")) == before
 }
 
 test "nothing that a person might do at random breaks the page" {

@@ -98,11 +98,7 @@ test "nor does one with a finger just outside the hall, and a later tap still kn
     (844, 390, (290.0, 170.0), (400.0, 150.0), (-60.0, 0.0)),
   )
 
-  tab = test_tabs.open_blank_tab()
-  tab.add_touch_screen()
-  tab.set_frame_rate(5)
-  tab.resize(width, height)
-  tab.visit("/")
+  tab = open_page(window: (width, height), has_touch: true)
   tab.click("Pause")
   (page, places) = (css("html"), [on_floor, off_hall])
   for first_down in 0..2 {

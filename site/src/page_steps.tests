@@ -5,9 +5,16 @@ import ./hall { Hall }
 import ./samples { clears_all, clears_eight, played }
 
 // At five frames a second, each is ten ticks, so `wait(1s)` moves the hall on by exactly 50.
-pub fn open_page(address: Str = "/", frame_rate: Int = 5) -> BrowserTab {
+pub fn open_page(
+  address: Str = "/",
+  frame_rate: Int = 5,
+  window: (Int, Int) = (1280, 800),
+  has_touch: Bool = false,
+) -> BrowserTab {
   tab = open_blank_tab()
+  if has_touch { tab.add_touch_screen() }
   tab.set_frame_rate(frame_rate)
+  tab.resize(window.0, window.1)
   tab.visit(address)
   tab
 }
