@@ -1,7 +1,7 @@
 import test_tabs { css, role, wait }
 import ./geometry { Point }
 import ./hall { Hall }
-import ./page_steps { click_at, color_at, knocks, open_page, point_at, status }
+import ./page_steps { cleared, click_at, color_at, knocks, open_page, point_at, status, unused }
 import ./samples { clears_eight, played, quick_win }
 
 with test_tabs
@@ -15,11 +15,11 @@ test "the scraps are drawn where their paths have taken them" {
 
 test "a knock starts a chain, and the score follows it" {
   tab = open_page()
-  expect knocks(tab) == ["Unused", "Unused", "Unused"]
+  expect knocks(tab) == unused
   click_at(tab, clears_eight)
   expect status(tab) == "The broom waits until the last burst has faded."
   wait(5s)
-  expect tab.texts(css(".cleared")) == ["8 of 30 cleared"]
+  expect cleared(tab) == "8 of 30 cleared"
   expect knocks(tab) == ["+8", "Unused", "Unused"]
   expect status(tab) == "That knock cleared 8. You have 2 knocks for 22 scraps."
 }
@@ -52,7 +52,7 @@ test "a double click, a right click and a click on the wall waste no knocks" {
   click_at(tab, Point { x: 3400, y: 3400 })
   point_at(tab, Point {})
   tab.right_click(css("#hall"))
-  expect knocks(tab) == ["Unused", "Unused", "Unused"]
+  expect knocks(tab) == unused
   tab.double_click(css("#hall"))
   wait(1s)
   expect knocks(tab) == ["+0", "Unused", "Unused"]
@@ -67,7 +67,7 @@ test "a finger knocks where it's lifted, unless it slid off the floor or was int
   tab.finger_down(css("#hall"), side / 2.0, side / 2.0)
   tab.finger_move(css("#hall"), side + 40.0, side / 2.0)
   tab.finger_up()
-  expect knocks(tab) == ["Unused", "Unused", "Unused"]
+  expect knocks(tab) == unused
 
   tab.finger_down(css("#hall"), side / 2.0, side / 2.0)
   tab.finger_move(css("#hall"), side * 0.4, side * 0.3)

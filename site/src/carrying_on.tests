@@ -1,19 +1,16 @@
 // Unfinished rounds, as the page remembers them and brings them back.
-import test_tabs { BrowserTab, css, role, wait }
+import test_tabs { BrowserTab, css, wait }
 import ./geometry { Point }
 import ./hall { Hall }
 import ./page_steps {
-  bests, choose, cleared, click_at, color_at, copied_sweep, is_paused, kept_rounds, knocks,
-  last_try, look_back, lose, next_knock, notices, open_page, pass_ticks, point_at, win,
+  bests, carrying_on_notice, choose, cleared, click_at, color_at, copied_sweep,
+  expect_each_scrap_listed, hold, is_paused, kept_rounds, knocks, last_try, look_back, lose,
+  next_knock, notices, open_page, pass_ticks, point_at, shown_mode, title, unreadable_notice,
+  unused, win,
 }
 import ./samples { clears_all, clears_eight, exams_win, loss, potions_win, quick_win }
-import ./words
 
 with test_tabs
-
-const carrying_on: List<Text> = ["Carrying on where you left off. ×"]
-
-fn title(tab: BrowserTab) -> Text { tab.texts(css(".score h2")).join("") }
 
 // Leaves Final Exams paused at tick 1255, after one knock.
 fn leave_exams(tab: BrowserTab) {
@@ -32,7 +29,7 @@ fn expect_exams(tab: BrowserTab) {
 // The page has just opened, and after a second its hall should be at tick 50.
 fn expect_fresh(tab: BrowserTab, hall: Hall) {
   expect title(tab) == hall.title and not is_paused(tab) and last_try(tab) is none
-  expect knocks(tab) == ["Unused", "Unused", "Unused"]
+  expect knocks(tab) == unused
   wait(1s)
   expect next_knock(tab) == "50.0.0"
 }
@@ -42,7 +39,7 @@ test "a paused round comes back at its very tick, and is forgotten once its revi
   tab = open_page()
   leave_exams(tab)
   tab.reload()
-  expect notices(tab) == carrying_on
+  expect notices(tab) == carrying_on_notice
   expect_exams(tab)
   click_at(tab, Point { x: -1320, y: 1490 })
   pass_ticks(tab, 1706 - 1255)
@@ -65,16 +62,16 @@ test "a chain that was running waits through two reloads, and then goes on to th
   for _ in 0..2 {
     tab.reload()
     wait(1s)
-    expect is_paused(tab) and cleared(tab) == "8 of 30 cleared" and notices(tab) == carrying_on
+    expect is_paused(tab)
+      and cleared(tab) == "8 of 30 cleared"
+      and notices(tab) == carrying_on_notice
     expect bests(tab)[0] == "Not swept yet"
   }
 
   tab.click(each("Pause", "Hurry"))
   wait(8s)
   expect cleared(tab) == "30 of 30 cleared" and bests(tab)[0] == "3 of 3 stars"
-  names = tab.texts(role(:treeitem)).map(row => Text(row.cut_text(" +").0))
-  expect names[0] == "Knock 1"
-  expect names[1..].sorted() == List.filled_by(30, number => words.scrap_name(number)).sorted()
+  expect_each_scrap_listed(tab)
   expect copied_sweep(tab) == quick_win.link
 }
 
@@ -103,10 +100,7 @@ test "a running round comes back paused, can be wound and taken back, and is end
   wait(8s)
   tab.reload()
   expect is_paused(tab) and knocks(tab) == ["+8", "Unused", "Unused"]
-  tab.hover("Earlier")
-  tab.pointer_down()
-  wait(3s)
-  tab.pointer_up()
+  hold(tab, "Earlier", 3s)
   expect tab.is_disabled("Earlier")
   steps = each(0..=2)
   if steps >= 1 {
@@ -205,12 +199,12 @@ test "watching a link to its end leaves the remembered round alone" {
   leave_exams(tab)
   tab.visit(potions_win.address())
   expect title(tab) == "Advanced Stirring" and notices(tab) == []
-  expect tab.texts(css("[role=tab][aria-selected=true]")) == ["Slow replay"]
+  expect shown_mode(tab) == "Slow replay"
   expect test_tabs.becomes_true(2m, () => tab.is_visible("Play"))
   expect cleared(tab) == "44 of 44 cleared"
   tab.reload()
   expect_exams(tab)
-  expect notices(tab) == carrying_on and next_knock(tab) == "1255.0.0"
+  expect notices(tab) == carrying_on_notice and next_knock(tab) == "1255.0.0"
 }
 
 test "a damaged link doesn't cost the remembered round" {
@@ -220,7 +214,7 @@ test "a damaged link doesn't cost the remembered round" {
   tab.visit("/?sweep=charms-d6978237_0.20")
   expect_exams(tab)
   expect notices(tab)
-    == carrying_on + ["That link is damaged, so here is a hall to sweep instead. ×"]
+    == carrying_on_notice + ["That link is damaged, so here is a hall to sweep instead. ×"]
 }
 
 test "Try it yourself begins another round, and so forgets the remembered one" {
@@ -295,7 +289,7 @@ test "damaged results don't cost the unfinished round" {
   tab.press("space")
   tab.store(:local, "progress", "oops")
   tab.reload()
-  expect notices(tab).sorted() == carrying_on + ["Some saved results couldn’t be read. ×"]
+  expect notices(tab).sorted() == carrying_on_notice + unreadable_notice
   expect knocks(tab) == ["+0", "Unused", "Unused"]
 }
 
@@ -386,5 +380,5 @@ test "a tab that's left running with no knock leaves another's round alone" {
   wait(2s)
   for key in ["p", "."] { idle.press(key) }
   busy.reload()
-  expect notices(busy) == carrying_on and knocks(busy) == ["+0", "Unused", "Unused"]
+  expect notices(busy) == carrying_on_notice and knocks(busy) == ["+0", "Unused", "Unused"]
 }

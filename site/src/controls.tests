@@ -1,7 +1,7 @@
 import test_tabs { BrowserTab, wait }
 import ./geometry { Point }
 import ./hall { Hall }
-import ./page_steps { click_at, color_at, knocks, open_page, status }
+import ./page_steps { click_at, color_at, knocks, open_page, status, unused }
 import ./samples { clears_eight }
 
 with test_tabs
@@ -38,7 +38,7 @@ test "Start over in the middle of a chain brings back every scrap and knock" {
   wait(1s)
   tab.click("Start over")
   wait(1s)
-  expect shows_tick(tab, 50) and knocks(tab) == ["Unused", "Unused", "Unused"]
+  expect shows_tick(tab, 50) and knocks(tab) == unused
 }
 
 test "the arrow keys aim and Space knocks, even just after a button was clicked" {

@@ -2,7 +2,9 @@ import test_tabs { BrowserTab, css, role, wait }
 import ./hall { Hall }
 import ./kin { grid_of, kin_of, large_sweeps }
 import ./link
-import ./page_steps { choose, click_at, knocks, lose, open_page, play, status, win }
+import ./page_steps {
+  choose, click_at, expect_each_scrap_listed, knocks, lose, open_page, play, status, unused, win,
+}
 import ./samples { exams_win }
 
 with test_tabs
@@ -85,12 +87,11 @@ test "a clear hall's tree has every scrap once, and the next hall follows" {
   tab = open_page()
   win(tab)
   expect status(tab) == "Swept clean in 1 knock!"
-  names = tab.texts(role(:treeitem)).map(row => Text(row.cut_text(" +").0))
-  expect names[1..].sorted() == List.filled_by(30, number => words.scrap_name(number)).sorted()
+  expect_each_scrap_listed(tab)
   expect tab.name_of(css(".caught"))
     == "Wider, then wider, then wider, then wider, then doubled, then wider, then doubled, then slower"
   tab.click("Next hall")
-  expect tab.is_visible(Hall.patience.title) and knocks(tab) == ["Unused", "Unused", "Unused"]
+  expect tab.is_visible(Hall.patience.title) and knocks(tab) == unused
   expect tab.count(role(:treeitem)) == 0
 }
 

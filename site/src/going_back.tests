@@ -1,16 +1,14 @@
 // Second tries, as they're played on the page.
-import test_tabs { BrowserTab, css, role, wait }
+import test_tabs { css, wait }
 import ./geometry { Point }
 import ./page_steps {
-  bests, choose, cleared, click_at, color_at, copied_sweep, is_paused, kept_rounds, knocks,
-  last_try, lose, next_knock, open_page, pass_ticks, play, point_at, status, win,
+  bests, choose, cleared, click_at, color_at, copied_sweep, expect_each_scrap_listed, hold,
+  is_paused, kept_rounds, knocks, last_try, lose, next_knock, open_page, pass_ticks, play, point_at,
+  status, unused, win,
 }
 import ./samples { clears_all, clears_eight, loss, potions_win, quick_win }
-import ./words
 
 with test_tabs
-
-const unused: List<Text> = ["Unused", "Unused", "Unused"]
 
 test "a knock is taken back during its chain and after it, and leaves no trace in the win" {
   set_time_limit(120s)
@@ -38,9 +36,7 @@ test "a knock is taken back during its chain and after it, and leaves no trace i
 
   win(tab)
   expect tab.name_of(css(".score .stars")) == "3 of 3 stars"
-  names = tab.texts(role(:treeitem)).map(row => Text(row.cut_text(" +").0))
-  expect names[0] == "Knock 1"
-  expect names[1..].sorted() == List.filled_by(30, number => words.scrap_name(number)).sorted()
+  expect_each_scrap_listed(tab)
   expect copied_sweep(tab) == quick_win.link
 }
 
@@ -127,13 +123,6 @@ test "a key that's held goes on winding" {
   }
 
   expect next_knock(tab) == "15.0.0"
-}
-
-fn hold(tab: BrowserTab, button: Str, time: Duration) {
-  tab.hover(button)
-  tab.pointer_down()
-  wait(time)
-  tab.pointer_up()
 }
 
 type Release = on_button | elsewhere | lifted | interrupted

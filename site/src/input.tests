@@ -1,18 +1,14 @@
 import test_tabs { BoundingBox, BrowserTab, css, wait }
-import ./page_steps { is_paused, knocks, open_page }
+import ./page_steps { is_paused, knocks, knocks_used, open_page, title, unused }
 import ./samples { quick_win }
 
 with test_tabs
-
-const unused: List<Text> = ["Unused", "Unused", "Unused"]
-
-fn knocks_used(tab: BrowserTab) -> Int { knocks(tab).count(knock => knock != "Unused") }
 
 test "a double click on a hall's card starts it with all three knocks" {
   tab = open_page()
   tab.click("Halls")
   tab.double_click(css(".halls button", showing: "Dueling Practice"))
-  expect tab.texts(css(".score h2")) == ["Dueling Practice"]
+  expect title(tab) == "Dueling Practice"
   expect knocks(tab) == unused
 }
 

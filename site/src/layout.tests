@@ -3,7 +3,9 @@ import test_tabs { BrowserTab, css, wait }
 import ./geometry { Point }
 import ./hall { Hall }
 import ./link
-import ./page_steps { click_at, lose, next_knock, notices, open_page, pass_ticks, play, status }
+import ./page_steps {
+  carrying_on_notice, click_at, lose, next_knock, notices, open_page, pass_ticks, play, status,
+}
 import ./samples { clears_all, loss, misses, played, quick_win, won_in_three }
 
 with test_tabs
@@ -181,7 +183,7 @@ test "the six buttons for play are in sight, and clear of the notice after a rel
   tab.press("p")
   tab.reload()
   wait(400ms)
-  expect notices(tab) == ["Carrying on where you left off. ×"]
+  expect notices(tab) == carrying_on_notice
   expect_play_in_sight(tab, upright_phones)
 }
 

@@ -1,16 +1,14 @@
 // Best rounds, as they're kept and opened on the page.
-import test_tabs { BrowserTab, css, role, wait }
+import test_tabs { css, role, wait }
 import ./geometry { Point }
 import ./kin { kin_of }
 import ./page_steps {
   bests, choose, cleared, click_at, copied_sweep, kept_rounds, knocks, last_try, look_back, lose,
-  next_knock, open_page, play, status, win,
+  next_knock, notices, open_page, play, shown_mode, status, unreadable_notice, win,
 }
 import ./samples { exams_loss, exams_win, loss, potions_win, quick_win, won_in_two }
 
 with test_tabs
-
-fn notices(tab: BrowserTab) -> List<Text> { tab.texts(css(".toast", showing: "saved results")) }
 
 test "a loss can be looked back at after all its knocks have been taken back" {
   set_time_limit(120s)
@@ -63,7 +61,7 @@ test "an older result gains a round from an equal win, and damage to that costs 
   damaged = (tab.stored(:local, "progress") else "").replace(kept, kept[..kept.size - 1])
   tab.store(:local, "progress", damaged)
   tab.reload()
-  expect notices(tab) == ["Some saved results couldn’t be read. ×"]
+  expect notices(tab) == unreadable_notice
   expect bests(tab)[0] == "2 of 3 stars" and bests(tab)[5] == "3 of 3 stars"
   expect kept_rounds(tab) == [:potions]
 
@@ -100,6 +98,6 @@ test "Look back from another review shows its own whole tree" {
   for key in ["home", "left"] { tab.press_in(css("[role=tree]"), key) }
   look_back(tab, :charms)
   expect tab.texts(role(:treeitem)) == kin_of(loss.round()).map(kin => kin.row_text())
-  expect tab.texts(css("[role=tab][aria-selected=true]")) == ["Family tree"]
+  expect shown_mode(tab) == "Family tree"
   expect tab.is_visible("Hall 1 of 9") and tab.is_visible("Try again")
 }

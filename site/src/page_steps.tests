@@ -1,8 +1,9 @@
 // Steps and questions that the page tests share.
-import test_tabs { BrowserTab, TestColor, css, open_blank_tab, wait }
+import test_tabs { BrowserTab, TestColor, css, open_blank_tab, role, wait }
 import ./geometry { Point }
 import ./hall { Hall }
 import ./samples { clears_all, clears_eight, played }
+import ./words
 
 // At five frames a second, each is ten ticks, so `wait(1s)` moves the hall on by exactly 50.
 pub fn open_page(
@@ -36,14 +37,27 @@ pub fn click_at(tab: BrowserTab, place: Point) {
   tab.pointer_up()
 }
 
+pub fn hold(tab: BrowserTab, button: Str, time: Duration) {
+  tab.hover(button)
+  tab.pointer_down()
+  wait(time)
+  tab.pointer_up()
+}
+
 pub fn color_at(tab: BrowserTab, place: Point) -> TestColor {
   (x, y) = pixel_of(tab, place)
   tab.color_at(css("#hall"), x, y)
 }
 
+pub fn title(tab: BrowserTab) -> Text { tab.texts(css(".score h2")).join("") }
+
 pub fn status(tab: BrowserTab) -> Text { tab.texts(css(".score [role=status]")).join("") }
 
 pub fn knocks(tab: BrowserTab) -> List<Text> { tab.texts(css(".knocks li")) }
+
+pub const unused: List<Text> = ["Unused", "Unused", "Unused"]
+
+pub fn knocks_used(tab: BrowserTab) -> Int { knocks(tab).count(knock => knock != "Unused") }
 
 pub fn cleared(tab: BrowserTab) -> Text { tab.texts(css(".cleared")).join("") }
 
@@ -52,7 +66,22 @@ pub fn last_try(tab: BrowserTab) -> Text? { tab.texts(css(".last-try")).first() 
 // A toast ends with the button that dismisses it.
 pub fn notices(tab: BrowserTab) -> List<Text> { tab.texts(css(".toast")) }
 
+pub const carrying_on_notice: List<Text> = ["Carrying on where you left off. ×"]
+pub const unreadable_notice: List<Text> = ["Some saved results couldn’t be read. ×"]
+
 pub fn is_paused(tab: BrowserTab) -> Bool { tab.attribute("Pause", "aria-pressed") == "true" }
+
+// The way of looking back that a review shows.
+pub fn shown_mode(tab: BrowserTab) -> Text {
+  tab.texts(css("[role=tab][aria-selected=true]")).join("")
+}
+
+// The list of a round that cleared the first hall has its one knock, and then each scrap once.
+pub fn expect_each_scrap_listed(tab: BrowserTab) {
+  names = tab.texts(role(:treeitem)).map(row => Text(row.cut_text(" +").0))
+  expect names[0] == "Knock 1"
+  expect names[1..].sorted() == List.filled_by(30, number => words.scrap_name(number)).sorted()
+}
 
 // The link to the round that's being reviewed, which has the very tick of each knock.
 pub fn copied_sweep(tab: BrowserTab) -> Text {
@@ -62,7 +91,7 @@ pub fn copied_sweep(tab: BrowserTab) -> Text {
 
 // The tick and place at which Space knocks. This plays the round out, to read them from its link.
 pub fn next_knock(tab: BrowserTab) -> Text {
-  used = knocks(tab).count(knock => knock != "Unused")
+  used = knocks_used(tab)
   while tab.count(css(".verdict")) == 0 {
     tab.press("space")
     tab.press("h")

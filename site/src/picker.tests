@@ -1,5 +1,5 @@
 import test_tabs { becomes_true, css, wait }
-import ./page_steps { choose, click_at, knocks, lose, open_page, status, win }
+import ./page_steps { choose, cleared, click_at, knocks, lose, open_page, status, title, win }
 import ./samples { clears_all, clears_eight }
 
 with test_tabs
@@ -37,7 +37,7 @@ test "the best result is kept, and a reload goes on to the first hall that isn't
   tab.click("Try again")
   lose(tab)
   tab.reload()
-  expect tab.texts(css(".score h2")) == ["Applied Patience"]
+  expect title(tab) == "Applied Patience"
   tab.click("Halls")
   expect tab.name_of(css(".halls .stars")) == "3 of 3 stars"
 }
@@ -47,7 +47,7 @@ test "the game goes on when its storage is damaged or full" {
   tab.store(:local, "progress", `{"bests":{"charms":{"left":0,"knocks":-7}}}`)
   tab.set_storage_full(true)
   tab.reload()
-  expect tab.texts(css(".score h2")) == ["Beginners’ Charms"]
+  expect title(tab) == "Beginners’ Charms"
   win(tab)
   expect tab.is_visible("Next hall")
 }
@@ -55,7 +55,7 @@ test "the game goes on when its storage is damaged or full" {
 test "a win is kept even if the player leaves while the last rings are fading" {
   tab = open_page()
   click_at(tab, clears_all)
-  expect becomes_true(10s, () => tab.texts(css(".cleared")) == ["30 of 30 cleared"])
+  expect becomes_true(10s, () => cleared(tab) == "30 of 30 cleared")
   expect status(tab) == "The broom waits until the last burst has faded."
   tab.click("Start over")
   tab.click("Halls")

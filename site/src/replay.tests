@@ -2,7 +2,7 @@ import test_tabs { BrowserTab, wait }
 import ./geometry { Point }
 import ./hall { Hall }
 import ./kin { Swing, swept }
-import ./page_steps { cleared, color_at, knocks, lose, open_page }
+import ./page_steps { cleared, color_at, knocks, lose, open_page, unused }
 import ./samples { astronomy_win, loss, played }
 
 // Two knocks that miss, far apart. A knock lasts for 48 ticks.
@@ -83,7 +83,7 @@ fn step_of(tick: Int) -> Text {
 test "the figures follow the moment that the replay shows" with test_tabs {
   tab = open_page(address: astronomy_win.address())
 
-  expect cleared(tab) == "0 of 48 cleared" and knocks(tab) == ["Unused", "Unused", "Unused"]
+  expect cleared(tab) == "0 of 48 cleared" and knocks(tab) == unused
   wait(1s)
   expect knocks(tab)[0] != "Unused"
   tab.type("Moment", step_of(2100))

@@ -1,13 +1,13 @@
 // Results are played on the page, and read back from the dialog of halls after a reload.
 import json
 import random
-import test_tabs { BrowserTab, css, wait }
+import test_tabs { BrowserTab, wait }
 import ./geometry { Point }
 import ./hall { Hall }
 import ./link
 import ./page_steps {
   bests, choose, click_at, copied_sweep, kept_rounds, knocks, look_back, notices, open_page, play,
-  win,
+  title, unreadable_notice, win,
 }
 import ./progress { Progress, read_whole, salvage }
 import ./samples {
@@ -93,8 +93,6 @@ test "results that were saved by an earlier visit are still read" {
   expect bests(tab) == List.filled_by(9, i => "Best: {i + 1} left")
 }
 
-const notice: List<Text> = ["Some saved results couldn’t be read. ×"]
-
 fn reopen_with(tab: BrowserTab, saved: Str?) {
   tab.store(:local, "progress", saved)
   tab.reload()
@@ -113,7 +111,7 @@ test "one damaged result costs only its own hall, before and after the next save
   tab = open_page()
   reopen_with(tab, saved)
   expect bests(tab) == starred([3, 2])
-  expect tab.texts(css(".score h2")) == ["Copying Class"] and notices(tab) == notice
+  expect title(tab) == "Copying Class" and notices(tab) == unreadable_notice
   play(tab, :copying, [perfect_knock(:copying)])
   expect notices(tab) == []
   tab.reload()
@@ -126,7 +124,7 @@ test "saved text that can't be made out is reported and kept aside, and a win is
   saved = each(`{"bests":{"cha`, `{"bests":7}`, `{"bets":{"charms":{"left":0,"knocks":1}}}`)
   tab = open_page()
   reopen_with(tab, saved)
-  expect notices(tab) == notice and bests(tab) == starred([])
+  expect notices(tab) == unreadable_notice and bests(tab) == starred([])
   win(tab)
   tab.reload()
   expect notices(tab) == [] and bests(tab) == starred([3])
@@ -203,7 +201,7 @@ test "on the page too, each hall shows its own result among damaged ones, and a 
   var shown = entries.map(entry => entry.saved_and_shown().1)
   tab = open_page()
   reopen_with(tab, saved)
-  expect bests(tab) == shown and notices(tab) == notice
+  expect bests(tab) == shown and notices(tab) == unreadable_notice
   choose(tab, :charms)
   play(tab, :charms, quick_win.knocks)
   shown[0] = "3 of 3 stars"
@@ -255,7 +253,7 @@ test "all nine results are recovered from their spare, and a round that's under 
   reopen_with(tab, `{"bests":{"charms":{"left":0,"knocks":1}}}`)
   click_at(tab, Point { x: 4450 })
   tab.store(:unsent, "progress", json.encode(spare))
-  expect tab.texts(css(".score h2")) == ["Applied Patience"] and knocks(tab)[0] == "+0"
+  expect title(tab) == "Applied Patience" and knocks(tab)[0] == "+0"
   tab.reload()
   expect bests(tab) == starred([3, 1, 2, 2, 1, 1, 1, 2, 1]) and kept_rounds(tab) == Hall.all[1..]
 }

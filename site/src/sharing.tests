@@ -1,5 +1,8 @@
 import test_tabs { css, open_tab, role }
-import ./page_steps { choose, copied_sweep, knocks, look_back, lose, open_page, play, status, win }
+import ./page_steps {
+  choose, copied_sweep, knocks, look_back, lose, notices, open_page, play, shown_mode, status,
+  unused, win,
+}
 import ./samples { copying_win, quick_win }
 
 with test_tabs
@@ -11,7 +14,7 @@ test "a copied link shows a friend the same score and tree" {
   (_, query) = (tab.copied() else "").cut('?')
   friend = open_tab("/?{query else ""}", browser: "friend")
   expect friend.texts(role(:treeitem)) == tab.texts(role(:treeitem))
-  expect friend.texts(css("[role=tab][aria-selected=true]")) == ["Slow replay"]
+  expect shown_mode(friend) == "Slow replay"
   friend.click("Family tree")
   expect knocks(friend) == ["+8", "+0", "+0"]
 }
@@ -30,7 +33,7 @@ test "watching a win earns no stars, and the hall can then be tried" {
   tab = open_page(address: quick_win.address())
   expect status(tab) == "Swept clean in 1 knock!" and tab.is_visible("A shared sweep of hall 1")
   tab.click("Try it yourself")
-  expect knocks(tab) == ["Unused", "Unused", "Unused"] and tab.is_visible("Hall 1 of 9")
+  expect knocks(tab) == unused and tab.is_visible("Hall 1 of 9")
   tab.click("Halls")
   expect tab.texts(css(".halls small")) == List.filled(9, Text("Not swept yet"))
 }
@@ -38,7 +41,7 @@ test "watching a win earns no stars, and the hall can then be tried" {
 test "a damaged link is explained, and the game starts as usual" {
   tab = open_page(address: "/?sweep=charms-d6978237_0.20")
   expect tab.has_text(css(".toast"), "That link is damaged")
-  expect knocks(tab) == ["Unused", "Unused", "Unused"]
+  expect knocks(tab) == unused
 }
 
 test "a link without a checksum is refused, whether or not it has lost its last digit" {
@@ -46,8 +49,8 @@ test "a link without a checksum is refused, whether or not it has lost its last 
     address: "/?sweep=astronomy_963.-1460.-2750_2080.1120.1700_2317.-1970.246" + each("", "0")
   )
 
-  expect tab.texts(css(".toast")) == ["That link is damaged, so here is a hall to sweep instead. ×"]
-  expect knocks(tab) == ["Unused", "Unused", "Unused"] and tab.is_visible("Hall 1 of 9")
+  expect notices(tab) == ["That link is damaged, so here is a hall to sweep instead. ×"]
+  expect knocks(tab) == unused and tab.is_visible("Hall 1 of 9")
 }
 
 test "the same link opens with its checksum" {
