@@ -55,7 +55,7 @@ test "no double press anywhere on a dialog, or on the shade round it, uses a kno
   }
 }
 
-test "nor does one on a button that scrolls the hall to where it was" {
+test "a double press on a button uses no knock, even if it scrolls the hall to where it was" {
   pointer = each(Pointer.all)
   tab = open_page(address: quick_win.address())
   tab.resize(390, 664)
@@ -87,7 +87,7 @@ test "a pinch on the hall uses no knock" {
   expect knocks(tab) == unused
 }
 
-test "nor does one with a finger just outside the hall, and a later tap still knocks" {
+test "a pinch with a finger just outside the hall uses no knock, and a later tap still knocks" {
   set_time_limit(120s)
   (width, height, on_floor, off_hall, spread) = each(
     (390, 844, (195.0, 280.0), (195.0, 185.0), (0.0, 60.0)),
@@ -185,7 +185,7 @@ test "a finger on the floor never knocks if others overlap it, whatever they tou
 }
 
 // The browser takes over a finger that scrolls, and reports it as canceled though it's still down.
-test "nor does it if the other is scrolling the page" {
+test "a finger on the floor doesn't knock while another is scrolling the page" {
   tab = open_page()
   tab.resize(390, 844)
   tab.finger_down(css(".blurb"), 100.0, 10.0)
@@ -223,7 +223,8 @@ FirstLiftLost is Lifts {
   }
 }
 
-test "nor does a finger whose lift is never reported" with Lifts = FirstLiftLost {} {
+test "a finger whose lift is never reported doesn't hold up the next tap"
+    with Lifts = FirstLiftLost {} {
   tab = open_page()
   side = tab.bounding_box(css("#hall")).width
   tab.finger_down(css("#hall"), side / 2.0, side / 2.0)

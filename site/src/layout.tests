@@ -145,7 +145,7 @@ test "the whole hall shows on a small phone that's held sideways" {
   expect hall.y >= 0.0 and hall.y + hall.height <= 375.0
 }
 
-test "at 844 by 390, all the buttons under the verdict are in sight, however the round is shown" {
+test "on a sideways phone, the player's own review is in sight, however the round is shown" {
   set_time_limit(5m)
   tab = open_page(window: sideways_phone, has_touch: each(true, false))
   is_won = each(true, false)
@@ -156,7 +156,7 @@ test "at 844 by 390, all the buttons under the verdict are in sight, however the
   }
 }
 
-test "so are they for a shared round, and for a borrowed one" {
+test "on a sideways phone, the review of a shared or a borrowed round is in sight" {
   set_time_limit(5m)
   address = each(won_in_three, loss).address()
   tab = open_page(address: address, window: sideways_phone, has_touch: each(true, false))
@@ -165,7 +165,7 @@ test "so are they for a shared round, and for a borrowed one" {
   expect_review_in_sight(tab, [sideways_phone], ["Try again"])
 }
 
-test "a review opens with the tree, the tabs, the verdict and all its buttons in sight" {
+test "on an upright phone, a review opens with its tree, tabs, verdict and buttons in sight" {
   set_time_limit(5m)
   tab = open_page(window: smallest_phone, has_touch: true)
   is_won = each(true, false)
@@ -175,7 +175,7 @@ test "a review opens with the tree, the tabs, the verdict and all its buttons in
   expect_review_in_sight(tab, upright_phones, own_buttons(is_won))
 }
 
-test "the six buttons for play are in sight, and clear of the notice after a reload" {
+test "on an upright phone, the buttons for play are in sight, and clear of a reload's notice" {
   set_time_limit(120s)
   tab = open_page(window: smallest_phone, has_touch: true)
   click_at(tab, clears_all)
@@ -187,7 +187,7 @@ test "the six buttons for play are in sight, and clear of the notice after a rel
   expect_play_in_sight(tab, upright_phones)
 }
 
-test "so does any review, whoever's round it is and however it's shown, on any of these phones" {
+test "on an upright phone, a shared or a borrowed review is in sight, however it's shown" {
   set_time_limit(5m)
   address = each(won_in_three, loss).address()
   tab = open_page(address: address, window: smallest_phone, has_touch: each(true, false))
@@ -199,7 +199,7 @@ test "so does any review, whoever's round it is and however it's shown, on any o
   }
 }
 
-test "no hall's title or description pushes any of that out of sight" {
+test "on an upright phone, no hall's title or description pushes the buttons out of sight" {
   set_time_limit(5m)
   tab = open_page(window: smallest_phone, has_touch: true)
   for hall in Hall.all {
@@ -210,7 +210,7 @@ test "no hall's title or description pushes any of that out of sight" {
   }
 }
 
-test "a review opens in sight even if the page was scrolled during the last chain" {
+test "on an upright phone, a review opens in sight even if the page had been scrolled" {
   set_time_limit(120s)
   tab = open_page(window: smallest_phone, has_touch: true)
   for _ in 0..3 {
@@ -224,7 +224,7 @@ test "a review opens in sight even if the page was scrolled during the last chai
   expect_review_in_sight(tab, [smallest_phone], ["Try again"])
 }
 
-test "no pile of notices covers a button for play" {
+test "on an upright phone, no pile of notices covers a button for play" {
   set_time_limit(120s)
   tab = open_page(window: smallest_phone, has_touch: each(true, false))
   tab.press("space")

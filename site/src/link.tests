@@ -12,7 +12,10 @@ test "a link gives back the very same bursts" {
   }
 }
 
-test "so does the link to any round, won or lost" (hall: Hall, swings: (Swing, Swing, Swing)) {
+test "the link to any round, won or lost, gives that round back" (
+  hall: Hall,
+  swings: (Swing, Swing, Swing),
+) {
   round = swept(hall, swings)
   expect read(write(hall, round)) == Sweep { hall, round }
 }

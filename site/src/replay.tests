@@ -30,7 +30,7 @@ test "no moment of any chain is cut out or shown twice" (
   }
 }
 
-test "it plays at half speed, stops at the end, and starts again from the top" {
+test "a replay plays at half speed, stops at the end, and starts again from the top" {
   var replay = sample()
   replay.play()
   replay.pass(1.0)
@@ -41,7 +41,7 @@ test "it plays at half speed, stops at the end, and starts again from the top" {
   expect replay.time() == 0.0 and replay.is_playing
 }
 
-test "it plays at half speed at any frame rate" {
+test "a replay plays at half speed at any frame rate" {
   var replay = sample()
   rate = each(4, 7, 30, 60, 144)
   replay.play()

@@ -53,7 +53,7 @@ test "a link without a checksum is refused, whether or not it has lost its last 
   expect knocks(tab) == unused and tab.is_visible("Hall 1 of 9")
 }
 
-test "the same link opens with its checksum" {
+test "a link that has its checksum opens" {
   tab = open_page(
     address: "/?sweep=astronomy-2b3690ac_963.-1460.-2750_2080.1120.1700_2317.-1970.2460"
   )

@@ -69,7 +69,7 @@ test "on the floor, knocks at or near one place stand apart, and a click finds e
   for size in [1.0, 1.4] { expect_knocks_apart(round, size) }
 }
 
-test "so do three knocks at one place, at the wall or among the scraps" {
+test "on the floor, three knocks at one place stand apart, at the wall or among the scraps" {
   (x, y) = each((4500, 0), (-4500, 0), (0, 4500), (0, -4500), (3181, 3181), (0, 0), (-1000, -2000))
   round = played(:exams, [(0, x, y), (2000, x, y), (4000, x, y)])
   for size in [1.0, 1.4] { expect_knocks_apart(round, size) }
