@@ -98,3 +98,20 @@ await withBrowser("a round that couldn't be remembered is still there on Back", 
     assert.deepEqual(await browser.texts(".knocks li"), ["+8", "Unused", "Unused"]);
   }
 });
+
+await withBrowser("Back finds a review as it was left, and leaves a newer round alone", async browser => {
+  await browser.knock(2000, 3000);
+  await browser.passToReview();
+  await browser.click("On the floor");
+  await browser.visit(`/?sweep=${loss}`);
+  await browser.click("Try it yourself");
+  await browser.knock(4450, 0);
+  await browser.click("Pause");
+  assert(await browser.go(-1), "The browser didn't keep the page, so this has shown nothing.");
+  assert.deepEqual(await browser.texts(".score [role=status]"), ["Swept clean in 1 knock!"]);
+  assert.deepEqual(await browser.texts("[role=tab][aria-selected=true]"), ["On the floor"]);
+  assert.deepEqual(await browser.texts(".toast"), []);
+  await browser.reload();
+  assert.deepEqual(await browser.texts(".bar [aria-pressed=true]"), ["Pause"]);
+  assert.deepEqual(await browser.texts(".knocks li"), ["+0", "Unused", "Unused"]);
+});

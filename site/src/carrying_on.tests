@@ -382,3 +382,26 @@ test "a tab that's left running with no knock leaves another's round alone" {
   busy.reload()
   expect notices(busy) == carrying_on_notice and knocks(busy) == ["+0", "Unused", "Unused"]
 }
+
+// Browsers may hold these, so they're written out here just as they were saved.
+const earlier_visit = [
+  (
+    "progress",
+    `{"bests":{"charms":{"left":0,"knocks":1}},"rounds":{"charms":"charms-d6978237_0.2000.3000"}}`,
+  ),
+  (
+    "unfinished",
+    `{"moves":{"hall":"exams","knocks":[{"tick":602,"x":-1520,"y":-1320},{"tick":1255,"x":-1320,"y":1490}],"now":1706,"mark":{"x":2580,"y":770,"haul":1},"is_borrowed":true},"checksum":3744117991}`,
+  ),
+  ("muted", "true"),
+]
+
+test "an earlier visit's results, unfinished round and choice of sound all come back" {
+  tab = open_page()
+  for (key, text) in earlier_visit { tab.store(:local, key, text, is_heard: false) }
+  tab.reload()
+  expect is_paused(tab) and tab.is_visible("A borrowed sweep of hall 9")
+  expect knocks(tab) == ["+39", "+8", "Unused"] and last_try(tab) == "Last try: +1"
+  expect notices(tab) == carrying_on_notice and tab.attribute("Sound", "aria-pressed") == "false"
+  expect bests(tab)[0] == "3 of 3 stars" and kept_rounds(tab) == [:charms]
+}

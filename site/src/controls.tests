@@ -1,7 +1,9 @@
-import test_tabs { BrowserTab, wait }
+import test_tabs { BrowserTab, css, wait }
 import ./geometry { Point }
 import ./hall { Hall }
-import ./page_steps { click_at, color_at, knocks, open_page, status, unused }
+import ./page_steps {
+  click_at, color_at, copied_sweep, knocks, open_page, pass_ticks, status, unused,
+}
 import ./samples { clears_eight }
 
 with test_tabs
@@ -32,6 +34,14 @@ test "Hurry runs four times as fast, until a knock" {
   expect tab.attribute("Hurry", "aria-pressed") == "false"
 }
 
+test "a pause in a hurry shows as a pause alone, and the hurry goes on after it" {
+  tab = open_page()
+  for key in ["h", "p"] { tab.press(key) }
+  expect tab.texts(css(".bar [aria-pressed=true]")) == ["Pause"]
+  tab.press("p")
+  expect tab.texts(css(".bar [aria-pressed=true]")) == ["Hurry"]
+}
+
 test "Start over in the middle of a chain brings back every scrap and knock" {
   tab = open_page()
   click_at(tab, clears_eight)
@@ -50,6 +60,21 @@ test "the arrow keys aim and Space knocks, even just after a button was clicked"
   wait(5s)
   tab.key_repeat("space")
   expect knocks(tab) == ["+8", "Unused", "Unused"]
+}
+
+test "the broom stops at the wall, Shift takes a small step, Ctrl takes none, and Enter knocks" {
+  tab = open_page()
+  tab.press("p")
+  for _ in 0..20 { tab.press("right") }
+  for key in ["shift+left", "ctrl+left"] { tab.press(key) }
+  for _ in 0..3 {
+    tab.press("enter")
+    pass_ticks(tab, 48)
+  }
+
+  wait(1s)
+  expect status(tab) == "Out of knocks, with 30 scraps left."
+  expect copied_sweep(tab) == "charms-1a48f482_0.4450.0_48.4450.0_96.4450.0"
 }
 
 test "a hidden tab doesn't run on" {

@@ -1,10 +1,11 @@
 // Best rounds, as they're kept and opened on the page.
 import test_tabs { css, role, wait }
 import ./geometry { Point }
+import ./hall { Hall }
 import ./kin { kin_of }
 import ./page_steps {
   bests, choose, cleared, click_at, copied_sweep, kept_rounds, knocks, last_try, look_back, lose,
-  next_knock, notices, open_page, play, shown_mode, status, unreadable_notice, win,
+  next_knock, notices, open_page, play, shown_mode, status, title, unreadable_notice, win,
 }
 import ./samples { exams_loss, exams_win, loss, potions_win, quick_win, won_in_two }
 
@@ -100,4 +101,16 @@ test "Look back from another review shows its own whole tree" {
   expect tab.texts(role(:treeitem)) == kin_of(loss.round()).map(kin => kin.row_text())
   expect shown_mode(tab) == "Family tree"
   expect tab.is_visible("Hall 1 of 9") and tab.is_visible("Try again")
+}
+
+test "with every hall cleared the page opens in the first, and the last one's review has no next" {
+  results = Hall.all.map(hall => "\"{hall.name}\":\{\"left\":0,\"knocks\":1}").join(",")
+  rounds = `"exams":"exams-67b68808_219.-2890.540"`
+  tab = open_page()
+  tab.store(:local, "progress", "\{\"bests\":\{{results}},\"rounds\":\{{rounds}}}")
+  tab.reload()
+  expect title(tab) == "Beginners’ Charms" and notices(tab) == []
+  look_back(tab, :exams)
+  expect status(tab) == "Swept clean in 1 knock!"
+  expect tab.texts(css(".verdict button")) == ["Try again", "Copy link", "Retry from knock 1"]
 }

@@ -1,7 +1,7 @@
 import test_tabs { BrowserTab, css, wait }
 import ./geometry { Point }
-import ./page_steps { click_at, color_at, knocks, look_back, lose, open_page, win }
-import ./samples { exams_loss, loss, quick_win }
+import ./page_steps { click_at, color_at, knocks, look_back, lose, open_page, shown_mode, win }
+import ./samples { clears_eight, exams_loss, loss, quick_win }
 
 with test_tabs
 
@@ -80,6 +80,25 @@ test "picking the selected scrap again on the canvas reopens its branch in the l
   expect selected_name(tab) == ["Inky Wish"]
   click_at(tab, Point { x: -3850, y: 1300 })
   expect selected_name(tab) == ["Inky Wish", "Inky Wish"]
+}
+
+test "in the slow replay the canvas picks nothing, and a pick in the list shows the floor" {
+  tab = open_page(address: loss.address())
+  expect shown_mode(tab) == "Slow replay" and tab.texts(css(".story h2")) == ["Inky Wish"]
+  click_at(tab, clears_eight)
+  expect shown_mode(tab) == "Slow replay" and tab.texts(css(".story h2")) == ["Inky Wish"]
+  tab.click(css("[role=treeitem]", text: "Wonky Curse"))
+  expect shown_mode(tab) == "On the floor" and tab.texts(css(".story h2")) == ["Wonky Curse"]
+}
+
+test "with reduced motion, the family tree is in its rows at once" {
+  tab = open_page()
+  tab.set_reduced_motion(true)
+  tab.visit(loss.address())
+  tab.click("Family tree")
+  wait(200ms)
+  click_at(tab, Point { x: 550, y: 1300 })
+  expect selected_name(tab) == ["Sulky Charm", "Sulky Charm"]
 }
 
 test "on the floor, the faint scraps are explained, and lie where the last chain left them" {
