@@ -1,9 +1,8 @@
-// A finished round, written so that it can go in a link. The same knocks always give the same
-// chains, so a link holds only the hall, a checksum and the knocks, as in
-// "charms-1a2b3c4d_0.2000.3000_410.-50.900".
+// A finished round, written so that it can go in a link. It holds the hall, a checksum and the
+// knocks, as in "charms-1a2b3c4d_0.2000.3000_410.-50.900".
 import crc
-import ./geometry { Point }
 import ./hall { Hall }
+import ./knock_log { Knock, finish_chain, knocks_of }
 import ./round { Round }
 
 pub data Sweep { hall: Hall, round: Round }
@@ -11,9 +10,7 @@ pub data Sweep { hall: Hall, round: Round }
 pub fn write(hall: Hall, round: Round) -> Text {
   // The checksum comes before the knocks, so a link that's cut short can't lose it.
   var text = "{hall.name}-{checksum(round)}"
-  for burst in round.bursts {
-    if burst.is_knock() { text.add("_{burst.tick}.{burst.center.x}.{burst.center.y}") }
-  }
+  for knock in knocks_of(round) { text.add("_{knock.tick}.{knock.x}.{knock.y}") }
 
   text
 }
@@ -37,23 +34,18 @@ pub fn read(text: Str) -> Sweep? {
     sweep.round.is_over() and text.starts_with("{sweep.hall.name}-{checksum(sweep.round)}_")
   }
 
-  (heading, knocks) = text.cut('_')
+  (heading, some(written)) = text.cut('_') else return none
   (name, some(expected)) = heading.cut('-') else return none
   hall = try Hall.from_name(name)
-  var round = Round(hall.scraps())
-  for knock in (try knocks).split('_') {
-    (tick, place) = try read_knock(knock)
-    if not round.skip_to(tick) or not round.knock(place) { return none }
-    while not round.is_quiet() { round.advance() }
-  }
+  var knocks = List<Knock>()
+  for knock in written.split('_') { knocks.push(try read_knock(knock)) }
 
-  if expected != checksum(round) { return none }
-  if round.is_over() { Sweep { hall, round } } else { none }
+  var round = try knock_log.play(hall, knocks)
+  finish_chain(edit round)
+  if round.is_over() and expected == checksum(round) { Sweep { hall, round } } else { none }
 }
 
-// The small types keep out numbers that would overflow. An i32 holds over a year of ticks.
-fn read_knock(text: Str) -> (i32, Point)? {
+fn read_knock(text: Str) -> Knock? {
   [tick, x, y] = text.split('.').list() else return none
-  place = Point { x: try i16.of(try x.to_int()), y: try i16.of(try y.to_int()) }
-  (try i32.of(try tick.to_int()), place)
+  Knock { tick: try tick.to_int(), x: try x.to_int(), y: try y.to_int() }
 }

@@ -1,3 +1,4 @@
+import ./geometry { Point }
 import ./kin { Swing, swept }
 import ./samples {
   astronomy_win, copying_win, exams_loss, exams_win, knock_and_settle, loss, played, potions_win,
@@ -61,10 +62,12 @@ test "each sample's link is the one that its knocks give" {
 fn signed(text: Str) -> Text {
   (name, knocks) = text.cut('_')
   var round = Round((Hall.from_name(name) else Hall.charms).scraps())
-  for knock in (knocks else "").split('_') {
-    (tick, place) = read_knock(knock) else continue
+  for written in (knocks else "").split('_') {
+    knock = read_knock(written) else continue
+    (some(tick), some(x), some(y)) =
+      (i32.of(knock.tick), i16.of(knock.x), i16.of(knock.y)) else continue
     _ = round.skip_to(tick)
-    _ = round.knock(place)
+    _ = round.knock(Point { x, y })
     while not round.is_quiet() { round.advance() }
   }
 

@@ -2,15 +2,13 @@
 // knocks are kept, and they're played again.
 import crc
 import json { Json }
-import ./burst { Burst }
-import ./geometry { Point }
 import ./hall { Hall }
+import ./knock_log { Knock, finish_chain, floor_place, has_each_knock, knocks_of, run_to }
 import ./link
 import ./round { Round, Undone, settled_by_its_knocks }
 
 pub data Unfinished { hall: Hall, round: Round, last_try: Undone?, is_borrowed: Bool }
 
-data Knock is Json { tick: Int, x: Int, y: Int }
 data Mark is Json { x: Int, y: Int, haul: Int }
 data Moves is Json { hall: Text, knocks: List<Knock>, now: Int, mark: Mark?, is_borrowed: Bool }
 
@@ -41,24 +39,11 @@ fn moves_of(unfinished: Unfinished) -> Moves {
   Moves { hall: hall.name, knocks: knocks_of(round), now: round.now, mark, is_borrowed }
 }
 
-fn knocks_of(round: Round) -> List<Knock> {
-  claim every burst in round.bursts { not burst.is_knock() or result.has(knock_at(burst)) }
-  claim every knock in result {
-    any burst in round.bursts { burst.is_knock() and knock_at(burst) == knock }
-  }
-
-  round.bursts.filter(burst => burst.is_knock()).map(knock_at)
-}
-
-fn knock_at(burst: Burst) -> Knock {
-  Knock { tick: burst.tick, x: burst.center.x, y: burst.center.y }
-}
-
 // A checksum of the hall's scraps, and of each chain to its end. It shows if they have changed,
 // even where the round hadn't got far enough to tell.
 fn outlook_of(hall: Hall, round: Round) -> u32 {
   var settled = copy round
-  while not settled.is_quiet() { settled.advance() }
+  finish_chain(edit settled)
 
   var sum = crc.crc32(0, link.write(hall, settled))
   for scrap in round.scraps {
@@ -90,12 +75,7 @@ pub fn read(text: Str) -> Unfinished? {
 
 fn play_again(moves: Moves) -> Unfinished? {
   hall = try Hall.from_name(moves.hall)
-  var round = Round(hall.scraps())
-  for knock in moves.knocks {
-    if not run_to(edit round, knock.tick) { return none }
-    if not round.knock(try floor_place(knock.x, knock.y)) { return none }
-  }
-
+  var round = try knock_log.play(hall, moves.knocks)
   if not run_to(edit round, moves.now) { return none }
   last_try: Undone? = match moves.mark {
     some(mark) => Undone { place: try floor_place(mark.x, mark.y), haul: mark.haul }
@@ -103,21 +83,6 @@ fn play_again(moves: Moves) -> Unfinished? {
   }
 
   Unfinished { hall, round, last_try, is_borrowed: moves.is_borrowed }
-}
-
-// Only a chain is run tick by tick, so a long wait costs nothing. Returns false if `tick` has
-// passed, or is later than a link can hold.
-fn run_to(edit round: Round, tick: Int) -> Bool {
-  target = i32.of(tick) else return false
-  while round.now < tick and not round.is_quiet() { round.advance() }
-
-  round.now == tick or round.skip_to(target)
-}
-
-// The small type keeps out numbers that would overflow.
-fn floor_place(x: Int, y: Int) -> Point? {
-  place = Point { x: try i16.of(x), y: try i16.of(y) }
-  if place.is_on_floor() { place } else { none }
 }
 
 pub spec fn has_moves_of(text: Str, unfinished: Unfinished) -> Bool {
@@ -135,15 +100,5 @@ pub proof fn comes_back_as_it_was_left(left: Unfinished, text: Str) {
     has_each_knock(left.round, back.round)
     has_each_knock(back.round, left.round)
     settled_by_its_knocks(left.round, back.round)
-  }
-}
-
-proof fn has_each_knock(one: Round, other: Round) {
-  require knocks_of(one) == knocks_of(other)
-  claim every burst in one.bursts { not burst.is_knock() or other.bursts.has(burst) }
-
-  // A knock inherits nothing, so its tick and place are all there is to it.
-  prove every burst in one.bursts {
-    not burst.is_knock() or burst == Burst { tick: burst.tick, center: burst.center }
   }
 }

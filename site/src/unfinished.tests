@@ -1,3 +1,4 @@
+import ./geometry { Point }
 import ./samples { clears_all, exams_win, played }
 import ./shape { Quirk }
 
