@@ -93,26 +93,8 @@ pub fn Progress.has_round(self, hall: Hall) -> Bool { @rounds.has(hall.name) }
 pub fn Progress.record(edit self, hall: Hall, round: Round) {
   spec earned = outcome_of(round)
 
-  // The best is at least as good as this outcome, and playing never takes a star away.
-  claim @best(hall) is some(best) and best.left <= earned.left and best.stars() >= earned.stars()
-  claim every name, before in old @bests {
-    @bests.get(name) is some(after)
-      and after.left <= before.left
-      and after.stars() >= before.stars()
-  }
-
-  // Nor does it give what wasn't earned.
-  claim every name, after in @bests {
-    (old @bests).get(name) == some(after) or (name == hall.name and after == earned)
-  }
-
-  // What the other halls show stays as it was.
-  claim every other: Hall { other == hall or @best(other) == (old self).best(other) }
-  claim every other: Hall {
-    other == hall or @rounds.get(other.name) == (old @rounds).get(other.name)
-  }
-
-  // A better result brings its round with it, and an equal one does so only if none is kept.
+  // The rule: a better result brings its round with it, and an equal one does so only if none is
+  // kept.
   spec is_taken = match (old self).best(hall) {
     none => true
     some(best) if best.left != earned.left => earned.left < best.left
@@ -125,6 +107,17 @@ pub fn Progress.record(edit self, hall: Hall, round: Round) {
   } else {
     identical(self, old self)
   }
+
+  // The rule is only about this hall. Nothing under any other name is added, changed or lost.
+  claim every name: Text {
+    name == hall.name
+      or (@bests.get(name) == (old @bests).get(name)
+        and @rounds.get(name) == (old @rounds).get(name))
+  }
+
+  // Playing never costs a star. That follows from the rule, but is claimed without `is_taken`, so
+  // that a slip there can't hide the harm.
+  claim is_as_good(@best(hall), earned) and is_as_good(@best(hall), (old self).best(hall))
 
   outcome = outcome_of(round)
   if @best(hall) is some(best) {
@@ -158,6 +151,7 @@ pub fn Progress.take_in(edit self, other: Progress) {
   }
 }
 
+// It leaves no more scraps, and earns no fewer stars. Any result is as good as none.
 spec fn is_as_good(result: Outcome?, rival: Outcome?) -> Bool {
   theirs = rival else return true
   result is some(mine) and mine.left <= theirs.left and mine.stars() >= theirs.stars()
