@@ -6,7 +6,7 @@ import ./geometry { Point }
 import ./hall { Hall }
 import ./memory
 import ./pace { Pace }
-import ./progress { Progress, read_whole, salvage }
+import ./progress { Progress, read_if_intact, read_intact_parts }
 import ./review
 import ./round { Round, Undone }
 import ./sound
@@ -23,9 +23,9 @@ const remembering_ticks = 50
 
 // These read the same text. Only the first is saved to, since a slot keeps the old text aside just
 // when it couldn't read it. Salvaging plays every kept round, so it waits until it's needed.
-live saved = storage.slot("progress", Progress(), from_text: read_whole)
+live saved = storage.slot("progress", Progress(), from_text: read_if_intact)
 live saved_text = storage.slot("progress", Text(""), from_text: as_written)
-pub live progress = @saved.found else salvage(@saved_text.value) else Progress()
+pub live progress = @saved.found else read_intact_parts(@saved_text.value) else Progress()
 
 // A browser that's killed can undo a minute of saves, so the results have a copy in an area that
 // outlasts that. What was undone there comes back a moment after the page opens.
@@ -256,5 +256,5 @@ fn recover_results() {
 
 // In place of damaged text, the slot gives its default.
 fn mend(edit found: Progress, text: Str) {
-  if found == Progress() { found = salvage(text) else Progress() }
+  if found == Progress() { found = read_intact_parts(text) else Progress() }
 }

@@ -4,6 +4,8 @@ import ./hall { Hall }
 import ./link
 import ./round { Round, most_knocks }
 
+part progress_text
+
 // How a round ended: the scraps that were left, and the knocks that were used.
 pub data Outcome { left: Int, knocks: Int } where left >= 0 and 1 <= knocks <= most_knocks
 pub Outcome is Json
@@ -34,39 +36,6 @@ pub Progress is Json
 
 pub fn Progress.new() -> Progress { Progress {} }
 
-// This is none if any of the saved text is damaged.
-pub fn read_whole(text: Str) -> Progress? {
-  progress = try json.try_decode<Progress>(text)
-
-  // Damage to the name "bests" or "rounds" would otherwise pass for having none.
-  if progress.bests.is_empty() or progress.rounds.is_empty() {
-    _ = json.decode_strict<Progress>(text) catch _ { return none }
-  }
-
-  if progress.rounds.all((name, _) => progress.has_sound_round(name)) { progress } else { none }
-}
-
-// Each result and round that can be read by itself. This is none if the text can't be made out at
-// all.
-pub fn salvage(text: Str) -> Progress? {
-  // These faults should cost only the result that has them.
-  options = json.Options { allow_duplicates: true, keep_deeper_raw: true }
-  saved = json.parse_with(text, options) catch _ { return none }
-  entries = saved.at("bests").entries() catch _ { return none }
-  var progress = Progress()
-  for entry in entries {
-    outcome = entry.value.decode<Outcome>() catch _ { continue }
-    progress.bests[entry.name] = outcome
-  }
-
-  for hall in Hall.all {
-    progress.rounds[hall.name] = saved.at("rounds").at(hall.name).as_text() else continue
-    if progress.best_round(hall) is none { _ = progress.rounds.swap_remove(hall.name) }
-  }
-
-  progress
-}
-
 pub fn Progress.best(self, hall: Hall) -> Outcome? { @bests.get(hall.name) }
 
 // The kept round is played again. This is none unless that gives the hall's best result, in that
@@ -83,11 +52,7 @@ pub fn Progress.best_round(self, hall: Hall) -> Round? {
   if sweep.hall == hall and @best(hall) == outcome_of(sweep.round) { sweep.round } else { none }
 }
 
-fn Progress.has_sound_round(self, name: Str) -> Bool {
-  Hall.from_name(name) is some(hall) and @best_round(hall) is not none
-}
-
-// This is quick, and trusts the readers above to have left out any round that's damaged.
+// This is quick, and trusts progress_text.stet to have left out any round that's damaged.
 pub fn Progress.has_round(self, hall: Hall) -> Bool { @rounds.has(hall.name) }
 
 pub fn Progress.record(edit self, hall: Hall, round: Round) {

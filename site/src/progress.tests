@@ -1,7 +1,5 @@
 import ./kin { Swing, swept }
-import ./samples {
-  copying_win, loss, misses, perfect_knock, played, quick_win, winning_knocks, won_in_two,
-}
+import ./samples { misses, perfect_knock, played, winning_knocks, won_in_two }
 
 expect [1, 2, 3].map(knocks => Outcome { left: 0, knocks }.stars()) == [3, 2, 1]
 expect Outcome { left: 1, knocks: 3 }.stars() == 0
@@ -30,7 +28,7 @@ test "each hall keeps the first of its best rounds, through saving and reading b
 
   for (hall, round) in rounds {
     progress.record(hall, round)
-    progress = read_whole(json.encode(progress)) else panic("what was saved can be read")
+    progress = read_if_intact(json.encode(progress)) else panic("what was saved can be read")
   }
 
   for hall in Hall.all {
@@ -59,47 +57,4 @@ test "taking in a later copy of the results gives that copy, and an earlier one 
   merged.take_in(earlier)
   earlier.take_in(later)
   expect merged == later and earlier == later
-}
-
-fn saved_with(round: Str) -> Text {
-  bests = `"charms":{"left":0,"knocks":2},"potions":{"left":0,"knocks":1}`
-  rounds = "{round}\"potions\":\"potions-dd186006_154.-1420.-950\""
-  "\{\"bests\":\{{bests}},\"rounds\":\{{rounds}}}"
-}
-
-test "a round that's damaged, or gives another result, costs nothing but itself" {
-  expect read_whole(saved_with("\"charms\":\"{won_in_two.link}\","))?.has_round(:charms) == true
-  damaged = each(
-    `null`,
-    `7`,
-    `{}`,
-    `""`,
-    `"\ud800"`,
-    "[".repeat(500) + "]".repeat(500),
-    `"charms-db125e3f_602.1410.-680_1076.2310.-117"`,
-    `"charms_602.1410.-680_1076.2310.-1170"`,
-    // These are good links, to three stars, to a loss, and to two stars in another hall.
-    "\"{quick_win.link}\"",
-    "\"{loss.link}\"",
-    "\"{copying_win.link}\"",
-  )
-
-  saved = saved_with("\"charms\":{damaged},")
-  without = read_whole(saved_with("")) else panic("a result needs no round")
-  expect without.stars(:charms) == 2 and without.best_round(:potions) is not none
-  expect read_whole(saved) is none and salvage(saved) == without
-}
-
-test "damage to all the rounds at once costs no result, and isn't taken for an older save" {
-  older = `{"bests":{"charms":{"left":0,"knocks":2}}}`
-  rounds = each(`"rounds":null`, `"rounds":7`, `"rounds":{"attic":""}`, `"ronds":{}`)
-  saved = "{older[..older.size - 1]},{rounds}}"
-  expect read_whole(older) is not none
-  expect read_whole(saved) is none and salvage(saved) == read_whole(older)
-}
-
-test "a round whose result is damaged isn't kept" {
-  saved = saved_with("\"charms\":\"{won_in_two.link}\",").replace(`"knocks":2`, `"knocks":9`)
-  progress = salvage(saved) else panic("the text can be made out")
-  expect not progress.has_round(:charms) and progress.has_round(:potions)
 }

@@ -9,7 +9,7 @@ import ./page_steps {
   bests, choose, click_at, copied_sweep, kept_rounds, knocks, look_back, notices, open_page, play,
   title, unreadable_notice, win,
 }
-import ./progress { Progress, read_whole, salvage }
+import ./progress { Progress, read_if_intact, read_intact_parts }
 import ./samples {
   clears_all, misses, perfect_knock, played, potions_win, quick_win, winning_knocks,
 }
@@ -185,9 +185,9 @@ test "whatever is saved for the other halls, each one's result is read as if the
   entries: [Entry; 9],
 ) {
   good = entries.map(entry => if entry is :damaged(_) { Entry.absent } else { entry })
-  expected = read_whole(saved_text(good)) else panic("good results can be read")
-  expect salvage(saved_text(entries)) == expected
-  expect (read_whole(saved_text(entries)) is none) == entries.any(entry => entry is :damaged(_))
+  expected = read_if_intact(saved_text(good)) else panic("good results can be read")
+  expect read_intact_parts(saved_text(entries)) == expected
+  expect (read_if_intact(saved_text(entries)) is none) == entries.any(entry => entry is :damaged(_))
 }
 
 // A run of the page is slow, so each has four kinds of damage, in halls that are drawn at random.
