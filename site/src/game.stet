@@ -1,12 +1,11 @@
 // The round that's being played, and its clock.
 import router
-import storage
 import widgets/toasts
 import ./geometry { Point }
 import ./hall { Hall }
 import ./memory
 import ./pace { Pace }
-import ./progress { Progress, read_if_intact, read_intact_parts }
+import ./results_storage { stored_results }
 import ./review
 import ./round { Round, Undone }
 import ./sound
@@ -21,33 +20,10 @@ const winding_ticks = 5
 // A hall that's running is remembered this often.
 const remembering_ticks = 50
 
-// These read the same text. Only the first is saved to, since a slot keeps the old text aside just
-// when it couldn't read it. Salvaging plays every kept round, so it waits until it's needed.
-live saved = storage.slot("progress", Progress(), from_text: read_if_intact)
-live saved_text = storage.slot("progress", Text(""), from_text: as_written)
-pub live progress = @saved.found else read_intact_parts(@saved_text.value) else Progress()
+live results = stored_results(on.recover: leave_cleared_hall(value))
+pub live progress = @results.progress
 
-// A browser that's killed can undo a minute of saves, so the results have a copy in an area that
-// outlasts that. What was undone there comes back a moment after the page opens.
-live spare = storage.slot(
-  "progress",
-  Progress(),
-  area: :unsent,
-  shows_notice: false,
-  on.outside_change: recover_results(),
-)
-
-fn as_written(text: Str) -> Text? { text }
-
-task report_damage {
-  if @saved.is_unreadable {
-    toasts.show("Some saved results couldn’t be read.", kind: :warning)
-  }
-}
-
-live opening_hall = @progress.next_hall() else Hall.charms
-
-pub var hall = @opening_hall
+pub var hall = @results.opening_hall
 pub var round = Round(@hall.scraps())
 
 // Where the broom is held. It's always on the floor.
@@ -228,33 +204,12 @@ fn save_outcome() {
 
   // If storage is nearly full, the unfinished round mustn't take the room that the result needs.
   memory.forget()
-  @saved_text.read_again()
-  (swept, played, text) = (@hall, @round, @saved_text.value)
-  @saved.change(it => {
-    mend(edit it, text)
-    it.record(swept, played)
-  })
-
-  @spare.set(@progress)
+  @results.record(@hall, @round)
   remember()
 }
 
-// Another tab's save also changes the spare, but then there's nothing to recover.
-fn recover_results() {
-  @saved.read_again()
-  @saved_text.read_again()
-  if @spare.value == @progress { return }
-  (recovered, text, opened_in) = (@spare.value, @saved_text.value, @opening_hall)
-  @saved.change(it => {
-    mend(edit it, text)
-    it.take_in(recovered)
-  })
-
-  // The page may have opened in a hall that turns out to have been cleared.
-  if @hall == opened_in and @hall != @opening_hall and not has_moves() { start(@opening_hall) }
-}
-
-// In place of damaged text, the slot gives its default.
-fn mend(edit found: Progress, text: Str) {
-  if found == Progress() { found = read_intact_parts(text) else Progress() }
+// The page may have opened in a hall that the recovered results show to have been cleared.
+fn leave_cleared_hall(opened_in: Hall) {
+  next = @results.opening_hall
+  if @hall == opened_in and @hall != next and not has_moves() { start(next) }
 }
