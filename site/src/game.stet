@@ -3,7 +3,7 @@ import router
 import widgets/toasts
 import ./geometry { Point }
 import ./hall { Hall }
-import ./memory
+import ./unfinished_storage
 import ./pace { Pace }
 import ./results_storage { stored_results }
 import ./review
@@ -56,13 +56,13 @@ fn take_up(chosen: Hall, take own: Round) {
   @pace = Pace()
   @origin = :own
   @last_try = none
-  memory.forget()
+  unfinished_storage.forget()
   leave_review()
 }
 
 // Brings back the round that was left unfinished, if there is one.
 pub fn carry_on() {
-  if memory.recall() is some(left) { bring_back(left) }
+  if unfinished_storage.recall() is some(left) { bring_back(left) }
 }
 
 fn bring_back(take left: Unfinished) {
@@ -84,10 +84,10 @@ fn bring_back(take left: Unfinished) {
 task catch_up {
   loop {
     await Window.wait_for(["pagehide"])
-    was_remembered = memory.has_round()
+    was_remembered = unfinished_storage.has_round()
     await Window.wait_for(["pageshow"])
     if review.report is not none or not has_moves() { continue }
-    match memory.recall() {
+    match unfinished_storage.recall() {
       some(left) => if left != in_play() or not @is_paused { bring_back(left) }
       // It has been ended since, unless there had been no room for it.
       none => if was_remembered { start(@hall) }
@@ -99,7 +99,7 @@ fn has_moves() -> Bool { @round.knocks_used() > 0 or @last_try is not none }
 
 // With nothing to lose, this leaves alone whatever another tab has remembered.
 fn remember() {
-  if has_moves() { memory.keep(in_play()) }
+  if has_moves() { unfinished_storage.keep(in_play()) }
 }
 
 fn in_play() -> Unfinished {
@@ -189,7 +189,7 @@ pub fn pass(frame: Duration) {
   has_faded = @round.bursts.all(burst => burst.last_tick() + closing_ticks <= @round.now)
   if @round.is_over() and has_faded {
     review.open(@round)
-    memory.forget()
+    unfinished_storage.forget()
   } else if @round.now / remembering_ticks != before / remembering_ticks {
     remember()
   }
@@ -203,7 +203,7 @@ fn save_outcome() {
   proved require @origin == :own
 
   // If storage is nearly full, the unfinished round mustn't take the room that the result needs.
-  memory.forget()
+  unfinished_storage.forget()
   @results.record(@hall, @round)
   remember()
 }
