@@ -1,15 +1,16 @@
-// The round that's being played, and its clock.
+// The round that's being played, and its clock. This decides when a result is saved and when the
+// round is remembered, and the two storage files do the keeping.
 import router
 import widgets/toasts
 import ./geometry { Point }
 import ./hall { Hall }
-import ./unfinished_storage
 import ./pace { Pace }
 import ./results_storage { stored_results }
 import ./review
 import ./round { Round, Undone }
 import ./sound
 import ./unfinished { Unfinished }
+import ./unfinished_storage
 
 // The last sparks are given this many ticks to fade before the review opens.
 const closing_ticks = 40
@@ -41,6 +42,16 @@ var pace = Pace()
 pub live is_paused = @pace.is_paused
 pub live is_hurried = @pace.is_hurried()
 
+// Every change of round comes through here, so nothing of the last one is left over. The broom
+// alone stays where it was, since it follows the player's hand.
+fn set_round(new_hall: Hall, take new_round: Round, whose: Origin, undone: Undone? = none) {
+  @hall = new_hall
+  @round = new_round
+  @origin = whose
+  @last_try = undone
+  @pace = Pace()
+}
+
 pub fn start(chosen: Hall) { take_up(chosen, Round(chosen.scraps())) }
 
 // Opens the round that earned a hall's best result, as the player's own review.
@@ -50,60 +61,19 @@ pub fn look_back(swept: Hall) {
   review.open(@round)
 }
 
+// A round of the player's own takes the place of the one that's remembered.
 fn take_up(chosen: Hall, take own: Round) {
-  @hall = chosen
-  @round = own
-  @pace = Pace()
-  @origin = :own
-  @last_try = none
+  set_round(chosen, own, :own)
   unfinished_storage.forget()
   leave_review()
 }
 
-// Brings back the round that was left unfinished, if there is one.
-pub fn carry_on() {
-  if unfinished_storage.recall() is some(left) { bring_back(left) }
-}
-
-fn bring_back(take left: Unfinished) {
-  @hall = left.hall
-  @round = left.round
-  @origin = if left.is_borrowed { :borrowed } else { :own }
-  @last_try = left.last_try
-  if @last_try is some(undone) { @aim = undone.place }
-  @pace.halt()
-  toasts.show("Carrying on where you left off.")
-
-  // Its result may have found no room when it was decided.
-  if is_decided() and @origin == :own { save_outcome() }
-}
-
-// Back and Forward can wake a page as it was left, after another has taken up its round. If this
-// one played on, it would remember its own over that, so it goes by what's remembered, as a reload
-// does.
-task catch_up {
-  loop {
-    await Window.wait_for(["pagehide"])
-    was_remembered = unfinished_storage.has_round()
-    await Window.wait_for(["pageshow"])
-    if review.report is not none or not has_moves() { continue }
-    match unfinished_storage.recall() {
-      some(left) => if left != in_play() or not @is_paused { bring_back(left) }
-      // It has been ended since, unless there had been no room for it.
-      none => if was_remembered { start(@hall) }
-    }
-  }
-}
-
-fn has_moves() -> Bool { @round.knocks_used() > 0 or @last_try is not none }
-
-// With nothing to lose, this leaves alone whatever another tab has remembered.
-fn remember() {
-  if has_moves() { unfinished_storage.keep(in_play()) }
-}
-
-fn in_play() -> Unfinished {
-  Unfinished { hall: @hall, round: @round, last_try: @last_try, is_borrowed: @origin != :own }
+// Opens someone else's finished round at its replay. It earns no stars, and leaves alone the round
+// that's remembered.
+pub fn watch(swept: Hall, take finished: Round) {
+  set_round(swept, finished, :shared)
+  review.open(@round)
+  review.show(:replay)
 }
 
 // Goes back from a review to just before a knock, counting from 1.
@@ -119,15 +89,6 @@ fn leave_review() {
 
   // A link that couldn't be copied is left in the address, and a reload would go back to its round.
   if router.query("sweep") is not none { router.replace("?") }
-}
-
-// Opens someone else's finished round at its replay. It earns no stars.
-pub fn watch(swept: Hall, take finished: Round) {
-  review.open(finished)
-  review.show(:replay)
-  @hall = swept
-  @round = finished
-  @origin = :shared
 }
 
 // Either of these may let a chain go on after a reload, before any knock has woken the sound.
@@ -212,4 +173,48 @@ fn save_outcome() {
 fn leave_cleared_hall(opened_in: Hall) {
   next = @results.opening_hall
   if @hall == opened_in and @hall != next and not has_moves() { start(next) }
+}
+
+// Brings back the round that was left unfinished, if there is one.
+pub fn carry_on() {
+  if unfinished_storage.recall() is some(left) { bring_back(left) }
+}
+
+fn bring_back(take left: Unfinished) {
+  whose: Origin = if left.is_borrowed { :borrowed } else { :own }
+  set_round(left.hall, left.round, whose, undone: left.last_try)
+  if @last_try is some(undone) { @aim = undone.place }
+  @pace.halt()
+  toasts.show("Carrying on where you left off.")
+
+  // Its result may have found no room when it was decided.
+  if is_decided() and @origin == :own { save_outcome() }
+}
+
+// Back and Forward can wake a page as it was left, after another has taken up its round. If this
+// one played on, it would remember its own over that, so it goes by what's remembered, as a reload
+// does.
+task catch_up {
+  loop {
+    await Window.wait_for(["pagehide"])
+    was_remembered = unfinished_storage.has_round()
+    await Window.wait_for(["pageshow"])
+    if review.report is not none or not has_moves() { continue }
+    match unfinished_storage.recall() {
+      some(left) => if left != in_play() or not @is_paused { bring_back(left) }
+      // It has been ended since, unless there had been no room for it.
+      none => if was_remembered { start(@hall) }
+    }
+  }
+}
+
+fn has_moves() -> Bool { @round.knocks_used() > 0 or @last_try is not none }
+
+// With nothing to lose, this leaves alone whatever another tab has remembered.
+fn remember() {
+  if has_moves() { unfinished_storage.keep(in_play()) }
+}
+
+fn in_play() -> Unfinished {
+  Unfinished { hall: @hall, round: @round, last_try: @last_try, is_borrowed: @origin != :own }
 }
