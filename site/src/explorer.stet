@@ -10,7 +10,7 @@ import ./review
 import ./shape { idle_doublings }
 import ./words
 
-// This matches the layout in style.css in which the page doesn't scroll.
+// This matches the three columns of layout.css, in which the page doesn't scroll.
 fn fits_window() -> Bool {
   Window.matches_media("(width >= 72rem) and (height >= 32rem)")
 }

@@ -65,7 +65,7 @@ fn expect_play_in_sight(tab: BrowserTab, windows: [(Int, Int)]) {
   expect hidden_in(tab, windows, ".bar button") == []
 }
 
-// These lie on both sides of each change of layout in style.css.
+// These lie on both sides of each change of layout in layout.css.
 const widths = [320, 390, 568, 639, 640, 671, 672, 844, 1151, 1152, 1247, 1248, 1280, 1920]
 const heights = [280, 320, 375, 480, 511, 512, 664, 751, 752, 799, 800, 1180]
 
@@ -91,6 +91,41 @@ test "in any window, the hall can be seen whole, and no part of the page covers 
   }
 
   expect faults == []
+}
+
+// The parts are named by their classes.
+fn expect_top_to_bottom(tab: BrowserTab, window: (Int, Int), parts: Str) {
+  tab.resize(window.0, window.1)
+  names = parts.words().list()
+  expect names.reversed().sorted_by(name => tab.bounding_box(css(".{name}")).y) == names
+}
+
+test "each layout that rearranges the score has its parts in order, in play and in a review" {
+  set_time_limit(120s)
+  tablet = (820, 1180)
+  tall_phone = (390, 844)
+  tab = open_page(address: won_in_three.address())
+  tab.click("Retry from knock 3")
+  expect_top_to_bottom(tab, sideways_phone, "eyebrow blurb figures bar borrowed last-try panel")
+  for window in [tablet, tall_phone] {
+    expect_top_to_bottom(tab, window, "eyebrow blurb figures stage bar borrowed last-try panel")
+  }
+
+  expect_top_to_bottom(
+    tab,
+    smallest_phone,
+    "eyebrow stage bar figures borrowed last-try blurb panel",
+  )
+
+  _ = next_knock(tab)
+  expect_top_to_bottom(tab, sideways_phone, "figures borrowed longest choices retries bar panel")
+  expect_top_to_bottom(tab, tablet, "figures stage bar borrowed longest choices retries panel")
+  expect_top_to_bottom(tab, tall_phone, "figures stage choices retries bar borrowed longest panel")
+  expect_top_to_bottom(
+    tab,
+    smallest_phone,
+    "stage choices retries bar blurb figures borrowed longest panel",
+  )
 }
 
 test "the page fits a phone, a tablet and a laptop, and the hall stays put" {

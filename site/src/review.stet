@@ -6,7 +6,7 @@ import ./sound
 
 const unfolding_seconds = 0.9
 
-// This matches the layout in style.css in which a review is only all in sight from the page's top.
+// This matches the layout in layout.css in which a review is only all in sight from the page's top.
 const upright_phone = "(width < 40rem) and (orientation: portrait)"
 
 pub table Mode | label: Str {

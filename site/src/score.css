@@ -1,16 +1,19 @@
-.score,
-.figures {
-  display: grid;
+/* How the score looks. layout.css places its parts, and resizes some of them. */
+.score {
+  display: flex;
+  flex-direction: column;
   gap: 1rem;
 }
 
-.score {
-  grid-area: score;
-  align-self: safe center;
+.figures {
+  display: grid;
+  grid-template-columns: 1fr 1fr;
+  align-items: end;
+  gap: 1rem;
 }
 
 h2 {
-  font-size: 1.9rem;
+  font-size: 1.5rem;
   font-weight: 500;
   line-height: 1.1;
 }
@@ -20,7 +23,7 @@ h2 {
 }
 
 .cleared strong {
-  font-size: 2.2rem;
+  font-size: 1.5rem;
   font-weight: 600;
   font-variant-numeric: tabular-nums;
   line-height: 1.2;
@@ -63,7 +66,7 @@ progress {
 }
 
 [role="status"] {
-  min-height: 4lh;
+  min-height: 3lh;
   margin: 0;
 }
 
@@ -73,9 +76,9 @@ progress {
 }
 
 .blurb {
-  margin-top: 0.5rem;
+  margin-top: 0.15rem;
   font-family: var(--font-heading);
-  font-size: 1.05rem;
+  font-size: 1rem;
   font-style: italic;
   line-height: 1.35;
 }
@@ -108,154 +111,7 @@ progress {
 }
 
 .verdict {
-  display: grid;
+  display: flex;
+  flex-direction: column;
   gap: 0.75rem;
-}
-
-@media (width < 72rem), (height < 32rem) {
-  .figures {
-    grid-template-columns: 1fr 1fr;
-    align-items: end;
-  }
-
-  h2,
-  .cleared strong {
-    font-size: 1.5rem;
-  }
-
-  [role="status"] {
-    min-height: 3lh;
-  }
-
-  .blurb {
-    margin-top: 0.15rem;
-    font-size: 1rem;
-  }
-}
-
-/* On a phone that's held sideways, a review closes up to leave room for the verdict's buttons. */
-@media (width >= 40rem) and (height < 32rem) {
-  .score:has(.verdict) {
-    hgroup {
-      display: flex;
-      flex-wrap: wrap;
-      align-items: baseline;
-      justify-content: space-between;
-      gap: 0 0.5rem;
-    }
-
-    h2 {
-      order: -1;
-    }
-
-    .blurb {
-      display: none;
-    }
-
-    .figures {
-      margin-block: 0.125rem 0.5rem;
-    }
-  }
-
-  .verdict {
-    display: flex;
-    flex-wrap: wrap;
-    align-items: center;
-    gap: 0.25rem 0.75rem;
-  }
-
-  .verdict .row {
-    width: 100%;
-  }
-
-  /* Three of these then fit in a row. */
-  .retries button {
-    padding-inline: 0.4rem;
-  }
-}
-
-/* On a phone that's held upright, a review closes up too. Its stars share the headline's row. */
-@media (width < 40rem) and (orientation: portrait) {
-  .score:has(.verdict) {
-    [role="status"] {
-      justify-self: start;
-      font-size: 1.2rem;
-    }
-
-    .longest,
-    .borrowed {
-      order: 4;
-    }
-  }
-
-  .verdict {
-    display: contents;
-  }
-
-  .verdict :global(.stars) {
-    order: 2;
-    justify-self: end;
-    margin-top: -1.8rem;
-    font-size: 1.2rem;
-  }
-
-  .verdict .row {
-    --gap: 0.375rem;
-    order: 2;
-  }
-
-  .verdict button {
-    padding-inline: 0.6rem;
-  }
-
-  /* Three of these fit in a row, on two lines each. */
-  .retries {
-    flex-wrap: nowrap;
-  }
-
-  .retries button {
-    flex: 0 1 auto;
-    line-height: 1.15;
-    white-space: normal;
-  }
-}
-
-/* On a short one, the title and its eyebrow share a row, and the rest goes under the buttons. */
-@media (width < 40rem) and (height < 50rem) and (orientation: portrait) {
-  hgroup {
-    display: contents;
-  }
-
-  h2,
-  .eyebrow {
-    grid-area: 1 / 1;
-    align-self: center;
-  }
-
-  h2 {
-    justify-self: start;
-    font-size: 1.2rem;
-    line-height: 1.75rem;
-  }
-
-  .eyebrow {
-    justify-self: end;
-    max-width: calc(100% - 10.5rem);
-    margin: 0;
-    letter-spacing: 0.05em;
-    line-height: 1.1;
-    text-align: end;
-  }
-
-  .figures {
-    order: 2;
-  }
-
-  .blurb {
-    order: 3;
-  }
-
-  .score:has(.verdict) :is(.figures, .blurb) {
-    order: 4;
-  }
 }

@@ -59,7 +59,7 @@ view Verdict(longest_chain: Int) {
       <Stars count={outcome_of(game.round).stars()}/>
     }
     <p class="longest muted">"Longest chain: {longest_chain.with_noun("scrap", "scraps")}"</p>
-    <div class="row">
+    <div class="row choices">
       if @next is some(hall) {
         <button class="primary" on.click={game.start(hall)}>
           "Next hall"<Icon name={icons.arrow_right}/>
